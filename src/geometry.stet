@@ -1,0 +1,25 @@
+// Positions on a map, in meters, and the turns and shifts that lay one map over another.
+import vectors { Vec2, vec2 }
+
+pub type Point = Vec2<F64>
+
+// This is far beyond any map of the Earth, and a float that large still resolves a micrometer.
+pub const max_meters = 1_000_000_000.0
+
+pub type Distance = F64
+  where 0.001 <= it <= max_meters, "has to be from 0.001 to 1,000,000,000 meters"
+
+// A counterclockwise turn about the origin, and then a shift. It holds the cosine and the sine, and
+// not the angle, so that C and Stet move a point to exactly the same place.
+pub data Alignment { cosine: F64, sine: F64, shift: Point }
+  where (cosine * cosine + sine * sine - 1.0).abs() < 1e-9
+
+pub fn Alignment.new(radians: F64, shift: Point) -> Alignment {
+  Alignment { cosine: radians.cos(), sine: radians.sin(), shift }
+}
+
+pub fn Alignment.apply(self, point: Point) -> Point {
+  vec2(@cosine * point.x - @sine * point.y, @sine * point.x + @cosine * point.y) + @shift
+}
+
+pub fn distance_squared(a: Point, b: Point) -> F64 { (a - b).length_squared() }

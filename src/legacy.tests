@@ -1,0 +1,65 @@
+// These tests call the real C code.
+import math { pi }
+import vectors { vec2 }
+import ./geometry { distance_squared }
+
+const unmoved = Alignment(0.0, vec2(0.0, 0.0))
+
+// Pairs trees that stand on one line, at most 2 m apart.
+fn pairs_on_line(earlier: [F64], later: [F64]) -> List<(Int, Int)> {
+  pairs =
+    Legacy.pair_trees(earlier.map(x => vec2(x, 0.0)), later.map(x => vec2(x, 0.0)), 2.0, unmoved)
+  pairs.map(pair => (Int(pair.earlier), Int(pair.later)))
+}
+
+test "trees are paired up to the allowed distance, and no further" {
+  expect pairs_on_line([0.0, 10.0, -10.0], [2.0, 12.001, -12.0]) == [(0, 0), (2, 2)]
+}
+
+test "a tree that loses its closest partner takes the next closest" {
+  expect pairs_on_line([0.0, 2.5], [1.0, 0.1]) == [(0, 1), (1, 0)]
+}
+
+test "an empty survey has no pairs" {
+  expect pairs_on_line([], [1.0]).is_empty() and pairs_on_line([1.0], []).is_empty()
+}
+
+test "the later survey is turned and then shifted" {
+  alignment = Alignment(pi / 2.0, vec2(100.0, 0.0))
+  expect Legacy.pair_trees([vec2(100.0, 10.0)], [vec2(10.0, 0.0)], 0.001, alignment).size == 1
+}
+
+fn pair_plainly(earlier: [Point], later: [Point], max_distance: F64) -> List<Pair> {
+  var in_range = List<Pair>(), pairs = List<Pair>()
+  for i, a in earlier {
+    for j, b in later {
+      if (a - b).length() <= max_distance { in_range.push(Pair { earlier: i, later: j }) }
+    }
+  }
+
+  in_range.sort_by(pair => distance_squared(earlier[pair.earlier], later[pair.later]))
+  for pair in in_range {
+    if pairs.all(made => made.earlier != pair.earlier and made.later != pair.later) {
+      pairs.push(pair)
+    }
+  }
+
+  pairs.sorted_by(pair => pair.earlier)
+}
+
+// With so few positions, ties and rivals are common.
+type Crowded = Int where -4 <= it <= 4
+
+fn points(spots: [(Crowded, Crowded)]) -> List<Point> {
+  spots.map(((x, y)) => vec2(F64(x), F64(y)))
+}
+
+test "the scorer agrees with sorting every possible pair" (
+  a: List<(Crowded, Crowded)>,
+  b: List<(Crowded, Crowded)>,
+) {
+  for max_distance in [0.5, 2.0, 5.0] {
+    expect Legacy.pair_trees(points(a), points(b), max_distance, unmoved)
+      == pair_plainly(points(a), points(b), max_distance)
+  }
+}
