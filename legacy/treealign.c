@@ -128,3 +128,52 @@ size_t ta_score(ta_scorer *scorer, ta_alignment alignment) {
 size_t ta_partner(const ta_scorer *scorer, size_t earlier) {
   return scorer->partners[earlier].later;
 }
+
+static double total_distance_squared(const ta_scorer *scorer) {
+  double total = 0;
+  for (size_t tree = 0; tree < scorer->earlier_count; tree++) {
+    if (scorer->partners[tree].later != TA_NONE) total += scorer->partners[tree].distance_squared;
+  }
+  return total;
+}
+
+static ta_point center_of(const ta_point *points, size_t count) {
+  ta_point center = {0, 0};
+  for (size_t i = 0; i < count; i++) {
+    center.x += points[i].x / count;
+    center.y += points[i].y / count;
+  }
+  return center;
+}
+
+static ta_alignment turn_about(ta_point center, double degrees) {
+  double radians = degrees * acos(-1) / 180;
+  ta_alignment turn = {cos(radians), sin(radians), {0, 0}};
+  ta_point drifted = moved(turn, center);
+  turn.shift = (ta_point){center.x - drifted.x, center.y - drifted.y};
+  return turn;
+}
+
+ta_alignment ta_search_grid(ta_scorer *scorer, int max_shift, int max_degrees) {
+  ta_point center = center_of(scorer->later, scorer->later_count);
+  ta_alignment best = {1, 0, {0, 0}};
+  size_t best_pairs = 0;
+  double best_total = 0;
+
+  for (int half_degrees = -2 * max_degrees; half_degrees <= 2 * max_degrees; half_degrees++) {
+    ta_alignment turn = turn_about(center, half_degrees / 2.0);
+    for (int y = -max_shift; y <= max_shift; y++) {
+      for (int x = -max_shift; x <= max_shift; x++) {
+        ta_alignment trial = {turn.cosine, turn.sine, {turn.shift.x + x, turn.shift.y + y}};
+        size_t pairs = ta_score(scorer, trial);
+        if (pairs < best_pairs) continue;
+        double total = total_distance_squared(scorer);
+        if (pairs == best_pairs && total >= best_total) continue;
+        best = trial;
+        best_pairs = pairs;
+        best_total = total;
+      }
+    }
+  }
+  return best;
+}

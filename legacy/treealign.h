@@ -25,4 +25,9 @@ size_t ta_score(ta_scorer *scorer, ta_alignment alignment);
 /* Returns the later tree that the last ta_score paired with this earlier tree, or TA_NONE. */
 size_t ta_partner(const ta_scorer *scorer, size_t earlier);
 
+/* Scores every shift up to max_shift along each axis, a meter apart, with every turn up to
+   max_degrees about the later survey's center, half a degree apart. Returns the alignment with the
+   most pairs, and of those the one whose pairs are closest. */
+ta_alignment ta_search_grid(ta_scorer *scorer, int max_shift, int max_degrees);
+
 #endif

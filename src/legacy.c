@@ -43,3 +43,10 @@ static PairList legacy_pair_trees(PointList earlier, PointList later, double max
   close_session(session);
   return pairs;
 }
+
+static Alignment legacy_search_grid(PointList earlier, PointList later, double max_distance, Grid grid) {
+  Session session = open_session(earlier, later, max_distance);
+  ta_alignment best = ta_search_grid(session.scorer, grid.max_shift, grid.max_turn);
+  close_session(session);
+  return (Alignment){best.cosine, best.sine, {best.shift.x, best.shift.y}};
+}

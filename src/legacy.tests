@@ -63,3 +63,18 @@ test "the scorer agrees with sorting every possible pair" (
       == pair_plainly(points(a), points(b), max_distance)
   }
 }
+
+test "the grid search finds an alignment at the very edge of its grid" {
+  later = [vec2(-90.0, 0.0), vec2(30.0, 70.0), vec2(60.0, -70.0)]
+  sign = each(-1.0, 1.0)
+  truth = Alignment((2.0 * sign).to_radians(), vec2(3.0 * sign, -3.0 * sign))
+  earlier = later.map(point => truth.apply(point))
+  found = Legacy.search_grid(earlier, later, 2.0, Grid { max_shift: 3, max_turn: 2 })
+  expect later.all(point => distance_squared(found.apply(point), truth.apply(point)) < 1e-12)
+}
+
+test "the grid search moves nothing if it can pair nothing" {
+  grid = Grid { max_shift: 3, max_turn: 2 }
+  expect Legacy.search_grid([vec2(0.0, 0.0)], [vec2(50.0, 0.0)], 2.0, grid) == unmoved
+  expect Legacy.search_grid([], [], 2.0, grid) == unmoved
+}
