@@ -1,0 +1,60 @@
+// One year's map of treetops, and the CSV that it's read from.
+import csv
+import vectors { vec2 }
+import ./geometry { Point, max_meters }
+
+// Heights are kept to the centimeter, so a printed change is exactly what the printed heights give.
+pub type Meters = Decimal(2)
+pub type Height = Meters where 0 <= it <= 1_000_000_000
+
+pub data Tree { id: Text, position: Point, height: Height }
+
+pub fn positions(trees: [Tree]) -> List<Point> { trees.map(tree => tree.position) }
+
+pub table Problem | message: LogLine {
+  blank_id        | "the id is blank"
+  repeated_id     | "another tree has the same id"
+  bad_position    | "x and y have to be within 1,000,000,000 meters of 0"
+  bad_height      | "the height has to be from 0 to 1,000,000,000 meters"
+}
+
+pub data BadTree { line: Int, problem: Problem }
+
+pub BadTree is Shown {
+  fn text(self) -> LogLine { "line {@line}: {@problem.message}" }
+}
+
+pub data BadHeader {}
+
+pub BadHeader is Shown {
+  fn text(self) -> LogLine { "the first line has to name the columns id, x, y and height" }
+}
+
+data Row { id: Text, x: F64, y: F64, height: F64 }
+
+Row is csv.Csv
+
+fn Row.tree(self) -> Tree {
+  if @id.is_blank() { fail Problem.blank_id }
+  if not (@x.abs() <= max_meters and @y.abs() <= max_meters) { fail Problem.bad_position }
+  rounded = Meters.from_float(@height, :half_even) else fail Problem.bad_height
+  height = Height.of(rounded) else fail Problem.bad_height
+  Tree { id: @id, position: vec2(@x, @y), height }
+}
+
+pub fn parse(text: Str) -> List<Tree> {
+  var reader = csv.named_reader(text, ',')
+  reader.rename_columns(name => name.trim().lower_ascii())
+  if not csv.column_names<Row>().all(name => reader.names.has(name)) { fail BadHeader {} }
+
+  var trees = List<Tree>(), ids = Set<Text>()
+  while reader.next() {
+    row = reader.decode<Row>(csv.RecordOptions { trim_cells: true })
+    tree = row.tree() catch problem { fail BadTree { line: reader.line, problem } }
+    if ids.has(tree.id) { fail BadTree { line: reader.line, problem: :repeated_id } }
+    ids.add(tree.id)
+    trees.push(tree)
+  }
+
+  trees
+}
