@@ -1,0 +1,78 @@
+// An alignment with the trees that it pairs. Nothing can be proved about the C that pairs them, so
+// its answer is checked here.
+import ./geometry { Alignment, Distance, distance_squared }
+import ./legacy { Legacy, Pair }
+import ./survey { Tree, positions }
+
+pub data Surveys { earlier: [Tree], later: [Tree], max_distance: Distance }
+
+pub data Fit { alignment: Alignment, pairs: List<Pair> }
+
+pub spec fn Fit.matches_no_tree_twice(self) -> Bool {
+  every i in 0..@pairs.size {
+    every j in 0..i {
+      @pairs[i].earlier != @pairs[j].earlier and @pairs[i].later != @pairs[j].later
+    }
+  }
+}
+
+pub spec fn Fit.matches_only_close_trees(self, surveys: Surveys) -> Bool {
+  every pair in @pairs { is_close(surveys, @alignment, pair) }
+}
+
+spec fn is_close(surveys: Surveys, alignment: Alignment, pair: Pair) -> Bool {
+  if pair.earlier >= surveys.earlier.size or pair.later >= surveys.later.size { return false }
+  a = surveys.earlier[pair.earlier].position
+  b = alignment.apply(surveys.later[pair.later].position)
+  (a.x - b.x) * (a.x - b.x) + (a.y - b.y) * (a.y - b.y)
+    <= surveys.max_distance * surveys.max_distance
+}
+
+pub fn Surveys.score(self, alignment: Alignment) -> Fit {
+  claim identical(result.alignment, alignment)
+  claim result.matches_no_tree_twice()
+  claim result.matches_only_close_trees(self)
+
+  pairs = Legacy.pair_trees(positions(@earlier), positions(@later), @max_distance, alignment)
+  fit = Fit { alignment, pairs }
+  if fit.repeats_a_tree() { panic("the C scorer paired a tree twice") }
+  for pair in fit.pairs {
+    if not @can_pair(alignment, pair) { panic("the C scorer paired a distant or unknown tree") }
+  }
+
+  fit
+}
+
+// Returns the square of the distance between a pair's treetops, once they're aligned.
+pub fn Surveys.gap_squared(self, alignment: Alignment, pair: Pair) -> F64 {
+  distance_squared(@earlier[pair.earlier].position, alignment.apply(@later[pair.later].position))
+}
+
+fn Surveys.can_pair(self, alignment: Alignment, pair: Pair) -> Bool {
+  claim result == is_close(self, alignment, pair)
+
+  pair.earlier < @earlier.size
+    and pair.later < @later.size
+    and @gap_squared(alignment, pair) <= @max_distance * @max_distance
+}
+
+fn Fit.repeats_a_tree(self) -> Bool {
+  claim result == not @matches_no_tree_twice()
+
+  var earlier_seen = Set<Size>(), later_seen = Set<Size>()
+  for at, pair in @pairs {
+    invariant every tree in earlier_seen {
+      any j in 0..at { @pairs[j].earlier == tree }
+    }
+
+    invariant every tree in later_seen {
+      any j in 0..at { @pairs[j].later == tree }
+    }
+
+    if earlier_seen.has(pair.earlier) or later_seen.has(pair.later) { return true }
+    earlier_seen.add(pair.earlier)
+    later_seen.add(pair.later)
+  }
+
+  false
+}
