@@ -1,0 +1,31 @@
+import vectors { vec2 }
+import ./geometry { Alignment }
+import ./survey { Tree }
+
+const corners: List<(F64, F64)> = [(0.0, 0.0), (20.0, 0.0), (0.0, 20.0), (20.0, 20.0)]
+
+fn trees_at(places: [(F64, F64)], east: F64) -> List<Tree> {
+  places.map(((x, y)) => Tree { id: "{x} {y}", position: vec2(x + east, y), height: 30 })
+}
+
+// Both surveys have a square's corners and then these trees, and the later one is 100 m off.
+fn compare(earlier: List<(F64, F64)>, later: List<(F64, F64)>) -> Comparison {
+  (first, second) = (trees_at(corners + earlier, 0.0), trees_at(corners + later, 100.0))
+  surveys = Surveys { earlier: first, later: second, max_distance: 2.0 }
+  Comparison(surveys, surveys.score(Alignment(0.0, vec2(-100.0, 0.0))), 30.0)
+}
+
+test "an unmatched tree is missing only well inside the other survey" {
+  comparison = compare([(5.0, 5.0), (25.0, 5.0), (1.0, 10.0)], [(10.0, -5.0), (15.0, 15.0)])
+  expect comparison.earlier.count(:matched) == 4 and comparison.later.count(:matched) == 4
+  expect comparison.earlier.fates[4..] == [:missing, :outside, :outside]
+  expect comparison.later.fates[4..] == [:outside, :missing]
+}
+
+test "a fit is convincing unless most trees of both surveys are missing" {
+  south = [4.0, 7.0, 10.0, 13.0, 16.0].map(x => (x, 5.0))
+  north = south.map(((x, _)) => (x, 15.0))
+  expect compare(south, []).is_convincing() and compare([], north).is_convincing()
+  expect compare(south, north[..4]).is_convincing()
+  expect not compare(south, north).is_convincing()
+}
