@@ -22,4 +22,11 @@ pub fn Alignment.apply(self, point: Point) -> Point {
   vec2(@cosine * point.x - @sine * point.y, @sine * point.x + @cosine * point.y) + @shift
 }
 
+pub fn Alignment.radians(self) -> F64 { @sine.atan2(@cosine) }
+
 pub fn distance_squared(a: Point, b: Point) -> F64 { (a - b).length_squared() }
+
+pub fn center(points: [Point]) -> Point? {
+  if points.is_empty() { return none }
+  vec2(points.sum(point => point.x), points.sum(point => point.y)).scale(1.0 / F64(points.size))
+}
