@@ -30,3 +30,25 @@ pub fn center(points: [Point]) -> Point? {
   if points.is_empty() { return none }
   vec2(points.sum(point => point.x), points.sum(point => point.y)).scale(1.0 / F64(points.size))
 }
+
+// Returns the turn and shift that bring each point of `from` closest to its partner in `to`, by
+// least squares, or none if there are no points.
+pub fn Alignment.between(from: [Point], to: [Point]) -> Alignment? {
+  require from.size == to.size
+
+  (from_center, to_center) = (try center(from), try center(to))
+  var along = 0.0, across = 0.0
+  for index in 0..from.size {
+    (a, b) = (from[index] - from_center, to[index] - to_center)
+    along += a.dot(b)
+    across += a.cross(b)
+  }
+
+  turn = Alignment(across.atan2(along), Vec2.zero())
+  Alignment { ..turn, shift: to_center - turn.apply(from_center) }
+}
+
+pub fn Alignment.inverse(self) -> Alignment {
+  turn = Alignment { cosine: @cosine, sine: -@sine, shift: Vec2.zero() }
+  Alignment { ..turn, shift: -turn.apply(@shift) }
+}
