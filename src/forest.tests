@@ -1,0 +1,57 @@
+// Makes up two surveys of one forest, for tests that need to know the right answer. A tree has the
+// same id in both.
+import random
+import vectors { vec2 }
+import ./fit { Surveys }
+import ./geometry { Alignment, Point }
+import ./survey { Meters, Tree }
+
+// A square, in meters from the forest's southwest corner.
+pub data Plot { west: F64 = 0.0, south: F64 = 0.0, width: F64 = 200.0 }
+
+fn Plot.has(self, point: Point) -> Bool {
+  @west <= point.x < @west + @width and @south <= point.y < @south + @width
+}
+
+fn Plot.extent(self) -> F64 { max(@west, @south) + @width }
+
+pub data Plan {
+  earlier: Plot = Plot {},
+  later: Plot = Plot {},
+  degrees: F64 = 1.3,
+  shift: Point = vec2(2.4, -1.7),
+}
+
+pub data Forest { earlier: List<Tree>, later: List<Tree>, truth: Alignment }
+
+// There are 100 trees to a hectare. One in 25 falls, one in 25 is new, and the others' tops move by
+// up to half a meter each way and grow by up to a meter.
+pub fn Forest.new(seed: Int, plan: Plan) -> Forest {
+  var rng = random.new(seed), earlier = List<Tree>(), later = List<Tree>()
+  truth = Alignment(plan.degrees.to_radians(), plan.shift)
+  width = max(plan.earlier.extent(), plan.later.extent())
+  count = (width * width / 100.0).floor().to_int() else panic("a plot is small")
+  for number in 0..count {
+    position = vec2(rng.float(), rng.float()).scale(width)
+    tree = Tree { id: "{number}", position, height: Meters.units(rng.between(2000, 5000)) }
+    if plan.earlier.has(position) and number % 25 != 0 { earlier.push(tree) }
+
+    seen_at = position + vec2(rng.float() - 0.5, rng.float() - 0.5)
+    if plan.later.has(seen_at) and number % 25 != 1 {
+      height = tree.height + Meters.units(rng.below(100))
+      later.push(Tree { id: tree.id, position: truth.inverse().apply(seen_at), height })
+    }
+  }
+
+  rng.shuffle(edit later)
+  Forest { earlier, later, truth }
+}
+
+pub fn Forest.surveys(self) -> Surveys {
+  Surveys { earlier: @earlier, later: @later, max_distance: 2.0 }
+}
+
+// Returns how many meters from its true place the alignment puts a point of the later map.
+pub fn Forest.error_at(self, point: Point, alignment: Alignment) -> F64 {
+  (alignment.apply(point) - @truth.apply(point)).length()
+}

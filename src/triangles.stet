@@ -1,0 +1,139 @@
+// Proposes alignments by finding the same triangles of tall trees in both surveys.
+import vectors { vec2 }
+import ./fit { Surveys }
+import ./geometry { Alignment, Distance, Point }
+import ./point_index { PointIndex }
+import ./survey { Tree, positions }
+
+const rivals_per_tall_tree = 4
+const neighbors_per_corner = 5
+const max_probes = 300
+const witnesses_per_probe = 32
+const max_proposals = 8
+
+// A survey with fewer trees has too few tall ones, so any tree may be a corner.
+const small_survey = 150
+
+// The alignment is only accurate near `anchor`, a place on the later map. Its support is the number
+// of trees around there that it lays on a tree of the other survey.
+pub data Proposal { alignment: Alignment, anchor: Point, support: Int }
+
+// Returns the best supported proposals, best first.
+pub fn propose(surveys: Surveys) -> List<Proposal> {
+  (earlier, later) = (Stand(surveys.earlier), Stand(surveys.later))
+
+  // The probes come from the smaller survey, since more of it lies in the shared area.
+  if later.trees.size <= earlier.trees.size {
+    return strongest(match_triangles(later, earlier, surveys.max_distance))
+  }
+
+  strongest(match_triangles(earlier, later, surveys.max_distance)).map(found => found.reversed())
+}
+
+fn Proposal.reversed(self) -> Proposal {
+  Proposal { ..self, alignment: @alignment.inverse(), anchor: @alignment.apply(@anchor) }
+}
+
+// Weak proposals are dropped even if there's room for them. Where surveys barely overlap, a wrong
+// alignment that stacks them can pair more trees by chance than the right one does.
+fn strongest(take proposals: List<Proposal>) -> List<Proposal> {
+  most = proposals.map(proposal => proposal.support).max() else return []
+  proposals.retain(proposal => 10 * proposal.support >= 9 * most)
+  proposals.sort_by(proposal => (-proposal.support, proposal.alignment.radians().abs()))
+  proposals.truncate(max_proposals)
+  proposals
+}
+
+fn match_triangles(from: Stand, onto: Stand, tolerance: Distance) -> List<Proposal> {
+  only_tall = from.trees.size >= small_survey
+  probes = from.triangles(only_tall)
+  catalog = Catalog(onto.triangles(only_tall))
+  probe_count = min(probes.size, max_probes)
+
+  var proposals = List<Proposal>()
+  for number in 0..probe_count {
+    probe = probes[number * probes.size / probe_count]
+    anchor = probe.corners[0]
+    witnesses = from.index.nearest(anchor, witnesses_per_probe).map(at => from.trees[at].position)
+    for alignment in catalog.alignments_for(probe, tolerance) {
+      support = witnesses.count(witness => onto.has_tree_near(alignment.apply(witness), tolerance))
+      if 2 * support >= witnesses.size { proposals.push(Proposal { alignment, anchor, support }) }
+    }
+  }
+
+  proposals
+}
+
+// A survey's trees, indexed by position.
+type Stand { trees: [Tree], index: PointIndex }
+
+fn Stand.new(trees: [Tree]) -> Stand { Stand { trees, index: PointIndex(positions(trees)) } }
+
+fn Stand.has_tree_near(self, point: Point, distance: Distance) -> Bool {
+  not @index.in_circle(point, distance).is_empty()
+}
+
+// A tree is tall if none of its nearest neighbors is taller. Unlike a fixed height, that picks the
+// same trees whatever ground a survey covers, and even if all its heights are off.
+fn Stand.is_tall(self, tree: Tree) -> Bool {
+  @index.nearest(tree.position, rivals_per_tall_tree + 1)
+    .all(at => @trees[at].height <= tree.height)
+}
+
+// Returns the triangles that each corner tree makes with two of the corner trees nearest to it.
+fn Stand.triangles(self, only_tall: Bool) -> List<Triangle> {
+  corners = positions(@trees.filter(tree => not only_tall or @is_tall(tree)))
+  index = PointIndex(corners)
+  var triples = Set<[Int; 3]>()
+  for first, corner in corners {
+    others = index.nearest(corner, neighbors_per_corner + 1).filter(at => corners[at] != corner)
+    for rank, second in others {
+      for third in others[..rank] {
+        var triple: [Int; 3] = [first, second, third]
+        triple.sort()
+        triples.add(triple)
+      }
+    }
+  }
+
+  triples.map(([a, b, c]) => Triangle(corners[a], corners[b], corners[c]))
+}
+
+// The corners go counterclockwise, so a triangle doesn't match its mirror image.
+type Triangle { corners: [Point; 3] }
+
+fn Triangle.new(a: Point, b: Point, c: Point) -> Triangle {
+  Triangle { corners: if (b - a).cross(c - a) >= 0.0 { [a, b, c] } else { [a, c, b] } }
+}
+
+fn Triangle.side(self, from: Int) -> F64 { (@corners[(from + 1) % 3] - @corners[from]).length() }
+
+fn Triangle.first_two_sides(self) -> Point { vec2(@side(0), @side(1)) }
+
+fn Triangle.starting_at(self, first: Int) -> Triangle {
+  Triangle { corners: [@corners[first], @corners[(first + 1) % 3], @corners[(first + 2) % 3]] }
+}
+
+// Triangles, indexed by the lengths of their sides.
+type Catalog { triangles: List<Triangle>, by_sides: PointIndex }
+
+fn Catalog.new(take triangles: List<Triangle>) -> Catalog {
+  by_sides = PointIndex(triangles.map(triangle => triangle.first_two_sides()))
+  Catalog { triangles, by_sides }
+}
+
+// Returns the alignments that lay `probe` on a triangle with nearly the same sides.
+fn Catalog.alignments_for(self, probe: Triangle, tolerance: Distance) -> List<Alignment> {
+  var alignments = List<Alignment>()
+  for first in 0..3 {
+    shape = probe.starting_at(first)
+    for at in @by_sides.in_circle(shape.first_two_sides(), tolerance) {
+      similar = @triangles[at]
+      if (similar.side(2) - shape.side(2)).abs() > tolerance { continue }
+      alignment = Alignment.between(shape.corners, similar.corners) else panic("it has corners")
+      alignments.push(alignment)
+    }
+  }
+
+  alignments
+}
