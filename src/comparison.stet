@@ -10,7 +10,11 @@ import ./survey { positions }
 pub type Fate = matched | missing | outside
 
 // One survey's trees, in its own order, with their positions on the earlier survey's map.
-pub data Side { positions: List<Point>, fates: List<Fate> }
+pub data Side {
+  positions: List<Point>,
+  fates: List<Fate>,
+  covered: Int,  // how many stand in the shared area, matched or not
+}
 
 pub data Comparison { fit: Fit, earlier: Side, later: Side }
 
@@ -57,27 +61,35 @@ fn judge(trees: [Point], paired: [Size], other: Coverage, margin: Distance) -> S
   claim every tree, fate in result.fates { (fate is :matched) == paired.has(tree) }
 
   matched = Set.of(paired)
-  var fates = List<Fate>()
+  var fates = List<Fate>(), covered = 0
   for tree, position in trees {
-    fates.push(
-      if matched.has(tree) {
-        :matched
-      } else if other.covers(position, margin) {
-        :missing
-      } else {
-        :outside
-      }
-    )
+    is_covered = other.covers(position, margin)
+    if is_covered { covered += 1 }
+    fates.push(fate_of(matched.has(tree), is_covered))
   }
 
-  Side { positions: trees, fates }
+  Side { positions: trees, fates, covered }
+}
+
+table fate_of(is_matched: Bool, is_covered: Bool) -> Fate {
+  true  | _     => :matched
+  false | true  => :missing
+  false | false => :outside
 }
 
 pub fn Side.count(self, fate: Fate) -> Int { @fates.count(other => other == fate) }
 
-// Unrelated maps still pair a few trees by chance, and the rest would be reported as fallen. So a
-// fit has to match half of the shared area's trees, in one survey or the other. Asking that of both
-// would refuse a real blowdown.
+// Unrelated maps still pair a few trees by chance, and the rest would be reported as fallen. Asking
+// for both surveys to be mostly matched would refuse a real blowdown.
 pub fn Comparison.is_convincing(self) -> Bool {
-  @fit.pairs.size >= min(@earlier.count(:missing), @later.count(:missing))
+  @earlier.is_mostly_matched() or @later.is_mostly_matched()
+}
+
+const min_matches_inside = 3
+
+// Half of the whole survey has to be matched, or else half of its part of the shared area.
+fn Side.is_mostly_matched(self) -> Bool {
+  if 2 * @count(:matched) >= @fates.size { return true }
+  matched_inside = @covered - @count(:missing)
+  matched_inside >= min_matches_inside and 2 * matched_inside >= @covered
 }

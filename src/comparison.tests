@@ -29,3 +29,10 @@ test "a fit is convincing unless most trees of both surveys are missing" {
   expect compare(south, north[..4]).is_convincing()
   expect not compare(south, north).is_convincing()
 }
+
+test "matches along the edge don't make up for missing trees inside" {
+  fates =
+    List.filled(8, Fate.matched) + List.filled(6, Fate.missing) + List.filled(20, Fate.outside)
+  expect Side { positions: [], fates, covered: 12 }.is_mostly_matched()
+  expect not Side { positions: [], fates, covered: 11 }.is_mostly_matched()
+}

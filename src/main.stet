@@ -7,9 +7,10 @@ import system
 import ./comparison { Comparison }
 import ./fit { Surveys }
 import ./geometry { Distance }
-import ./legacy { Grid, GridDegrees, GridMeters, Legacy }
+import ./legacy { Grid, GridDegrees, GridMeters }
 import ./report
-import ./survey { Tree, positions }
+import ./search { Contest }
+import ./survey { Tree }
 
 // Aligns two CSV maps of treetops (id, x, y and height, in meters), and lists the trees that match,
 // have fallen or have appeared.
@@ -44,11 +45,10 @@ fn run(options: Options) {
   (earlier, later) = (read_survey(options.earlier), read_survey(options.later))
   surveys = Surveys { earlier, later, max_distance: options.max_distance }
   grid = Grid { max_shift: options.grid_shift, max_turn: options.grid_turn }
-  alignment = Legacy.search_grid(positions(earlier), positions(later), options.max_distance, grid)
-  comparison = Comparison(surveys, surveys.score(alignment), options.reach)
+  contest = Contest(surveys, grid)
+  comparison = Comparison(surveys, contest.winner(), options.reach)
   if not comparison.is_convincing() {
-    message =
-      "the surveys don't line up: the best fit matches under half of the trees in their shared area"
+    message = "the surveys don't line up: even the best fit matches too few trees"
     fail Failure { exit_code: no_alignment, message }
   }
 
@@ -56,7 +56,7 @@ fn run(options: Options) {
     fail Failure { exit_code: lost_output, message: "the output is incomplete: {e}" }
   }
 
-  io.print_error(report.summary(surveys, comparison))
+  io.print_error(report.summary(surveys, contest, comparison))
 }
 
 fn main() -> u8 {

@@ -1,5 +1,7 @@
 // These tests run the real main, with the real C code, on a simulated machine.
+import csv
 import server/scenarios { CommandResult, run_command, start_command, write_file }
+import ./forest { Forest, Plan, Plot }
 
 const survey_2025: [u8] = embed "../example/2025.csv"
 const survey_2026: [u8] = embed "../example/2026.csv"
@@ -17,7 +19,11 @@ test "the example's trees are matched, fallen, appeared or outside" with scenari
   with_example(() => {
     outcome = run_command("2025.csv 2026.csv")
     expect outcome.exit_code == 0 and outcome.stdout.bytes == changes
-    expect outcome.stderr.ends_with("5 matched, 1 fallen, 1 appeared, 1 outside the shared area.\n")
+    expect outcome.stderr.lines() == [
+      "Used the triangles' fit: triangles matched 5, and the grid 5.",
+      "Turned the later survey 2.777 degrees about (18.00, 13.06), and shifted it by (-4.01, 2.26).",
+      "5 matched, 1 fallen, 1 appeared, 1 outside the shared area.",
+    ]
   })
 }
 
@@ -26,6 +32,45 @@ test "an empty survey shares no area with another" with scenarios {
     outcome = run_command(each("2025.csv empty.csv", "empty.csv 2025.csv"))
     expect outcome.exit_code == 0
     expect outcome.stderr.ends_with("0 matched, 0 fallen, 0 appeared, 7 outside the shared area.\n")
+  })
+}
+
+fn compare_trees(earlier: [Tree], later: [Tree]) -> CommandResult {
+  for (name, trees) in [("earlier.csv", earlier), ("later.csv", later)] {
+    lines = trees.map(tree => "{tree.id},{tree.position.x},{tree.position.y},{tree.height}\n")
+    write_file(name, "id,x,y,height\n" + lines.join(""))
+  }
+
+  run_command("earlier.csv later.csv --grid-shift 2 --grid-turn 1")
+}
+
+data Printed { status: Text, earlier_id: Text?, later_id: Text?, x: F64, y: F64 }
+
+Printed is csv.Csv
+
+test "every tree is printed once, and changes only inside the shared area" with scenarios {
+  forest = Forest(each(0..5), Plan { later: Plot { west: 60.0, south: 30.0 } })
+  (earlier_ids, later_ids) =
+    (forest.earlier.map(tree => tree.id), forest.later.map(tree => tree.id))
+  with_example(() => {
+    rows = csv.decode<Printed>(compare_trees(forest.earlier, forest.later).stdout, ',')
+    expect rows.filter_map(row => row.earlier_id).sorted() == earlier_ids.sorted()
+    expect rows.filter_map(row => row.later_id).sorted() == later_ids.sorted()
+    expect rows.any(row => row.status == "fallen") and rows.any(row => row.status == "appeared")
+    for row in rows {
+      depth = min(min(row.x - 60.0, 200.0 - row.x), min(row.y - 30.0, 200.0 - row.y))
+      if row.status is "fallen" | "appeared" { expect depth > 0.0 }
+      if row.status == "outside" { expect depth < 20.0 }
+    }
+  })
+}
+
+test "surveys of different forests are refused" with scenarios {
+  plan = Plan { earlier: Plot { width: each(60.0, 200.0) } }
+  with_example(() => {
+    outcome = compare_trees(Forest(1, plan).earlier, Forest(2, plan).later)
+    expect outcome.exit_code == 1 and outcome.stdout == ""
+    expect outcome.stderr.contains("the surveys don't line up")
   })
 }
 

@@ -4,6 +4,7 @@ import ./comparison { Comparison, Side }
 import ./fit { Surveys }
 import ./geometry { Alignment, Point }
 import ./legacy { Pair }
+import ./search { Contest }
 import ./survey { Meters, Tree, positions }
 
 type Status = matched | fallen | appeared | outside
@@ -96,8 +97,16 @@ fn totals(earlier: Side, later: Side) -> Text {
     + "{later.count(:missing)} appeared, {outside} outside the shared area."
 }
 
-pub fn summary(surveys: Surveys, comparison: Comparison) -> Text {
-  movement(surveys.later, comparison.fit.alignment)
-    + "\n"
-    + totals(comparison.earlier, comparison.later)
+fn verdict(contest: Contest) -> Text {
+  triangles = contest.triangles else return "Kept the grid search's fit: triangles proposed none."
+  choice = if contest.keeps_grid() { "Kept the grid search's" } else { "Used the triangles'" }
+  "{choice} fit: triangles matched {triangles.pairs.size}, and the grid {contest.grid.pairs.size}."
+}
+
+pub fn summary(surveys: Surveys, contest: Contest, comparison: Comparison) -> Text {
+  """
+    {verdict(contest)}
+    {movement(surveys.later, comparison.fit.alignment)}
+    {totals(comparison.earlier, comparison.later)}
+    """
 }

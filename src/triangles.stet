@@ -10,6 +10,7 @@ const neighbors_per_corner = 5
 const max_probes = 300
 const witnesses_per_probe = 32
 const max_proposals = 8
+const alike_degrees: F64 = 5.0
 
 // A survey with fewer trees has too few tall ones, so any tree may be a corner.
 const small_survey = 150
@@ -24,24 +25,14 @@ pub fn propose(surveys: Surveys) -> List<Proposal> {
 
   // The probes come from the smaller survey, since more of it lies in the shared area.
   if later.trees.size <= earlier.trees.size {
-    return strongest(match_triangles(later, earlier, surveys.max_distance))
+    return match_triangles(later, earlier, surveys.max_distance)
   }
 
-  strongest(match_triangles(earlier, later, surveys.max_distance)).map(found => found.reversed())
+  match_triangles(earlier, later, surveys.max_distance).map(found => found.reversed())
 }
 
 fn Proposal.reversed(self) -> Proposal {
   Proposal { ..self, alignment: @alignment.inverse(), anchor: @alignment.apply(@anchor) }
-}
-
-// Weak proposals are dropped even if there's room for them. Where surveys barely overlap, a wrong
-// alignment that stacks them can pair more trees by chance than the right one does.
-fn strongest(take proposals: List<Proposal>) -> List<Proposal> {
-  most = proposals.map(proposal => proposal.support).max() else return []
-  proposals.retain(proposal => 10 * proposal.support >= 9 * most)
-  proposals.sort_by(proposal => (-proposal.support, proposal.alignment.radians().abs()))
-  proposals.truncate(max_proposals)
-  proposals
 }
 
 fn match_triangles(from: Stand, onto: Stand, tolerance: Distance) -> List<Proposal> {
@@ -61,7 +52,26 @@ fn match_triangles(from: Stand, onto: Stand, tolerance: Distance) -> List<Propos
     }
   }
 
-  proposals
+  strongest(proposals, tolerance)
+}
+
+// Weak proposals are dropped even if there's room for them. Where surveys barely overlap, a wrong
+// alignment that stacks them can pair more trees by chance than the right one does.
+fn strongest(take proposals: List<Proposal>, tolerance: Distance) -> List<Proposal> {
+  proposals.sort_by(proposal => (-proposal.support, proposal.alignment.radians().abs()))
+  var kept = List<Proposal>()
+  for proposal in proposals {
+    is_weak = 10 * proposal.support < 9 * proposals[0].support
+    if is_weak or kept.size == max_proposals { break }
+    if not kept.any(other => proposal.repeats(other.alignment, tolerance)) { kept.push(proposal) }
+  }
+
+  kept
+}
+
+fn Proposal.repeats(self, other: Alignment, tolerance: Distance) -> Bool {
+  turns_alike = (@alignment.radians() - other.radians()).cos() > alike_degrees.to_radians().cos()
+  turns_alike and (@alignment.apply(@anchor) - other.apply(@anchor)).length() <= tolerance
 }
 
 // A survey's trees, indexed by position.

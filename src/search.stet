@@ -1,0 +1,84 @@
+// Finds the best fit from triangles, and sets it against the old grid search's.
+import ./fit { Fit, Surveys }
+import ./geometry { Alignment, distance_squared }
+import ./legacy { Grid, Legacy }
+import ./survey { positions }
+import ./triangles { Proposal }
+
+// The fit that each search found.
+pub data Contest { grid: Fit, triangles: Fit? }
+
+pub fn Contest.new(surveys: Surveys, grid: Grid) -> Contest {
+  claim result.winner().matches_no_tree_twice()
+  claim result.winner().matches_only_close_trees(surveys)
+
+  // The old search is given both whole surveys, and its alignment competes unchanged.
+  claim any Legacy.search_grid(earlier, later, distance, searched) returned alignment {
+    identical(earlier, positions(surveys.earlier)[..])
+      and identical(later, positions(surveys.later)[..])
+      and identical(distance, surveys.max_distance)
+      and searched == grid
+      and identical(result.grid.alignment, alignment)
+  }
+
+  old_alignment = Legacy.search_grid(
+    positions(surveys.earlier),
+    positions(surveys.later),
+    surveys.max_distance,
+    grid,
+  )
+  Contest { grid: surveys.score(old_alignment), triangles: best_from_triangles(surveys) }
+}
+
+pub fn Contest.keeps_grid(self) -> Bool {
+  challenger = @triangles else return true
+  @grid.pairs.size > challenger.pairs.size
+}
+
+pub fn Contest.winner(self) -> Fit {
+  // The old alignment is kept whenever it matches more trees, or has no rival, and only then.
+  claim if @triangles is some(rival) and rival.pairs.size >= @grid.pairs.size {
+    identical(result, rival)
+  } else {
+    identical(result, @grid)
+  }
+
+  // Nobody gets fewer matches than the old module would have given them.
+  claim result.pairs.size >= @grid.pairs.size
+
+  if @triangles is some(challenger) and not @keeps_grid() { challenger } else { @grid }
+}
+
+// Heights settle a tie, as between the ways that a square plantation fits itself.
+fn best_from_triangles(surveys: Surveys) -> Fit? {
+  fits = triangles.propose(surveys).map(proposal => surveys.score(refine(surveys, proposal)))
+  fits.min_by(fit => (-fit.pairs.size, height_mismatch(surveys, fit)))
+}
+
+fn height_mismatch(surveys: Surveys, fit: Fit) -> F64 {
+  fit.pairs.sum(
+    pair => F64(surveys.later[pair.later].height - surveys.earlier[pair.earlier].height).abs()
+  )
+}
+
+const first_patch_size = 16
+
+// One triangle gives the turn to about a degree, so distant trees would be paired with strangers.
+// This refits to a patch around the anchor, and doubles the patch until it's the whole survey.
+fn refine(surveys: Surveys, proposal: Proposal) -> Alignment {
+  outward = surveys.later.sorted_by(tree => distance_squared(tree.position, proposal.anchor))
+  var alignment = proposal.alignment, patch_size = first_patch_size
+  while patch_size < outward.size {
+    alignment = refit(Surveys { ..surveys, later: outward[..patch_size] }, alignment)
+    patch_size *= 2
+  }
+
+  refit(surveys, alignment)
+}
+
+fn refit(surveys: Surveys, alignment: Alignment) -> Alignment {
+  pairs = surveys.score(alignment).pairs
+  from = pairs.map(pair => surveys.later[pair.later].position)
+  to = pairs.map(pair => surveys.earlier[pair.earlier].position)
+  Alignment.between(from, to) else alignment
+}

@@ -1,0 +1,68 @@
+import vectors { vec2 }
+import ./forest { Forest, Plan, Plot }
+import ./survey { Meters, Tree }
+
+const small_grid = Grid { max_shift: 2, max_turn: 1 }
+
+fn expect_aligned(forest: Forest) {
+  contest = Contest(forest.surveys(), small_grid)
+  expect not contest.keeps_grid()
+
+  fit = contest.winner()
+  for pair in fit.pairs {
+    expect forest.error_at(forest.later[pair.later].position, fit.alignment) < 0.3
+  }
+
+  // Two treetops that are within a meter of each other may be swapped.
+  ids = Set.of(forest.earlier.map(tree => tree.id))
+  survivors = forest.later.count(tree => ids.has(tree.id))
+  right = fit.pairs.count(pair => forest.earlier[pair.earlier].id == forest.later[pair.later].id)
+  expect 100 * right >= 95 * survivors
+}
+
+test "triangles align surveys that are beyond the grid's reach" {
+  plan = Plan { degrees: each(0.2, -7.0, 135.0), shift: vec2(-43.0, 18.5) }
+  expect_aligned(Forest(each(0..4), plan))
+}
+
+test "the fit stays accurate far from the triangle" {
+  plot = Plot { width: 800.0 }
+  expect_aligned(Forest(1, Plan { earlier: plot, later: plot }))
+}
+
+test "surveys that share only a corner aren't stacked on each other" {
+  (earlier, later) = (Plot { width: 400.0 }, Plot { west: 280.0, south: 280.0, width: 400.0 })
+  expect_aligned(Forest(each(0..3), Plan { earlier, later }))
+}
+
+// A square of four trees, 40 m wide, with each moved this far to the east.
+fn square(moves: [F64; 4]) -> List<Tree> {
+  List.filled_by(4, at => {
+    position = vec2(F64(at % 2) * 40.0 + moves[at], F64(at / 2) * 40.0)
+    Tree { id: "{at}", position, height: Meters(30 + at) }
+  })
+}
+
+fn contest_between(earlier: [Tree], later: [Tree]) -> Contest {
+  Contest(Surveys { earlier, later, max_distance: 2.0 }, small_grid)
+}
+
+test "the old alignment is kept when it matches more trees" {
+  // Following the three trees that moved together leaves the fourth out of range.
+  contest = contest_between(square([0.0; 4]), square([1.5, 1.5, 1.5, -1.5]))
+  expect contest.triangles?.pairs.size == 3 and contest.grid.pairs.size == 4
+  expect contest.winner() == contest.grid
+}
+
+test "the old alignment is kept when there are no triangles" {
+  contest = contest_between(square([0.0; 4]), square([1.0; 4])[..2])
+  expect contest.triangles is none and contest.winner().pairs.size == 2
+}
+
+test "triangles win a tie, and heights choose among their fits" {
+  earlier = square([0.0; 4])
+  turned = earlier.map(tree => Tree { ..tree, position: vec2(40.0, 40.0) - tree.position })
+  contest = contest_between(earlier, turned)
+  expect contest.grid.pairs.size == 4 and not contest.keeps_grid()
+  expect contest.winner().pairs.all(pair => pair.earlier == pair.later)
+}
