@@ -47,7 +47,7 @@ fn match_triangles(from: Stand, onto: Stand, tolerance: Distance) -> List<Propos
     anchor = probe.corners[0]
     witnesses = from.index.nearest(anchor, witnesses_per_probe).map(at => from.trees[at].position)
     for alignment in catalog.alignments_for(probe, tolerance) {
-      support = witnesses.count(witness => onto.has_tree_near(alignment.apply(witness), tolerance))
+      support = witnesses.count(tree => onto.index.has_point_near(alignment.apply(tree), tolerance))
       if 2 * support >= witnesses.size { proposals.push(Proposal { alignment, anchor, support }) }
     }
   }
@@ -78,10 +78,6 @@ fn Proposal.repeats(self, other: Alignment, tolerance: Distance) -> Bool {
 type Stand { trees: [Tree], index: PointIndex }
 
 fn Stand.new(trees: [Tree]) -> Stand { Stand { trees, index: PointIndex(positions(trees)) } }
-
-fn Stand.has_tree_near(self, point: Point, distance: Distance) -> Bool {
-  not @index.in_circle(point, distance).is_empty()
-}
 
 // A tree is tall if none of its nearest neighbors is taller. Unlike a fixed height, that picks the
 // same trees whatever ground a survey covers, and even if all its heights are off.
