@@ -85,7 +85,8 @@ pub fn Comparison.is_convincing(self) -> Bool {
   @earlier.is_mostly_matched() or @later.is_mostly_matched()
 }
 
-const min_matches_inside = 3
+// With fewer than this, half of a small shared area is often matched by luck.
+const min_matches_inside = 10
 
 // Half of the whole survey has to be matched, or else half of its part of the shared area.
 fn Side.is_mostly_matched(self) -> Bool {

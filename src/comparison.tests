@@ -30,9 +30,19 @@ test "a fit is convincing unless most trees of both surveys are missing" {
   expect not compare(south, north).is_convincing()
 }
 
+// A survey that's mostly outside the shared area, with five more matches along that area's edge.
+fn overlapping(matched_inside: Size, missing: Size) -> Side {
+  fates = List.filled(matched_inside + 5, Fate.matched)
+    + List.filled(missing, Fate.missing)
+    + List.filled(50, Fate.outside)
+  Side { positions: [], fates, covered: matched_inside + missing }
+}
+
 test "matches along the edge don't make up for missing trees inside" {
-  fates =
-    List.filled(8, Fate.matched) + List.filled(6, Fate.missing) + List.filled(20, Fate.outside)
-  expect Side { positions: [], fates, covered: 12 }.is_mostly_matched()
-  expect not Side { positions: [], fates, covered: 11 }.is_mostly_matched()
+  expect overlapping(10, missing: 10).is_mostly_matched()
+  expect not overlapping(10, missing: 11).is_mostly_matched()
+}
+
+test "a handful of matches in a small shared area isn't enough" {
+  expect not overlapping(9, missing: 0).is_mostly_matched()
 }
