@@ -30,6 +30,7 @@ spec fn is_close(surveys: Surveys, alignment: Alignment, pair: Pair) -> Bool {
 
 pub fn Surveys.score(self, alignment: Alignment) -> Fit {
   claim identical(result.alignment, alignment)
+  claim last Legacy.pair_trees returned answer and answer == result.pairs
   claim result.matches_no_tree_twice()
   claim result.matches_only_close_trees(self)
 

@@ -10,6 +10,7 @@ import ./geometry { Distance }
 import ./legacy { Grid, GridDegrees, GridMeters }
 import ./report
 import ./search { Contest }
+import ./surround { Spot }
 import ./survey { Tree }
 
 // Aligns two CSV maps of treetops (id, x, y and height, in meters), and lists the trees that match,
@@ -42,6 +43,22 @@ fn read_survey(file: cli.File) -> List<Tree> {
 }
 
 fn run(options: Options) {
+  // The rules hold for whatever is reported, at the distance that the user asked for.
+  claim before report.trees_csv(compared, reported) {
+    identical(compared.max_distance, options.max_distance)
+      and reported.fit.matches_no_tree_twice()
+      and reported.fit.matches_only_close_trees(compared)
+  }
+
+  claim before report.trees_csv(_, reported) {
+    reported.earlier.is_missing_only_inside(reported.later.positions.map(tree => Spot(tree)))
+      and reported.later.is_missing_only_inside(reported.earlier.positions.map(tree => Spot(tree)))
+  }
+
+  claim before report.trees_csv(_, reported) {
+    last Contest.new returned held and identical(reported.fit, held.winner())
+  }
+
   (earlier, later) = (read_survey(options.earlier), read_survey(options.later))
   surveys = Surveys { earlier, later, max_distance: options.max_distance }
   grid = Grid { max_shift: options.grid_shift, max_turn: options.grid_turn }
