@@ -3,7 +3,6 @@ import ./coverage { Coverage }
 import ./fit { Fit, Surveys }
 import ./geometry { Distance, Point }
 import ./surround { Spot, is_among }
-import ./survey { positions }
 
 // A tree is missing if the other survey covers its place but has no match for it. So a missing
 // earlier tree seems to have fallen, and a missing later one to have appeared.
@@ -27,10 +26,10 @@ pub spec fn Side.is_missing_only_inside(self, other: [Spot]) -> Bool {
 
 pub fn Comparison.new(surveys: Surveys, fit: Fit, reach: Distance) -> Comparison {
   claim identical(result.fit, fit)
-  claim identical(result.earlier.positions, surveys.earlier.map(tree => tree.position))
+  claim identical(result.earlier.positions, surveys.earlier.positions)
   claim identical(
     result.later.positions,
-    surveys.later.map(tree => fit.alignment.apply(tree.position)),
+    surveys.later.positions.map(tree => fit.alignment.apply(tree)),
   )
 
   // A tree outside the shared area has neither fallen nor appeared.
@@ -46,8 +45,8 @@ pub fn Comparison.new(surveys: Surveys, fit: Fit, reach: Distance) -> Comparison
     (fate is :matched) == fit.pairs.any(pair => pair.later == tree)
   }
 
-  earlier = positions(surveys.earlier)
-  later = surveys.later.map(tree => fit.alignment.apply(tree.position))
+  earlier = surveys.earlier.positions
+  later = surveys.later.positions.map(tree => fit.alignment.apply(tree))
   margin = surveys.max_distance
   Comparison {
     fit,

@@ -1,11 +1,11 @@
 import vectors { vec2 }
 import ./geometry { Alignment }
-import ./survey { Tree }
+import ./survey { Survey, Tree }
 
 const corners: List<(F64, F64)> = [(0.0, 0.0), (20.0, 0.0), (0.0, 20.0), (20.0, 20.0)]
 
-fn trees_at(places: [(F64, F64)], east: F64) -> List<Tree> {
-  places.map(((x, y)) => Tree { id: "{x} {y}", position: vec2(x + east, y), height: 30 })
+fn trees_at(places: [(F64, F64)], east: F64) -> Survey {
+  Survey.of(places.map(((x, y)) => Tree { id: "{x} {y}", position: vec2(x + east, y), height: 30 }))
 }
 
 // Both surveys have a square's corners and then these trees, and the later one is 100 m off.

@@ -2,9 +2,9 @@
 // its answer is checked here.
 import ./geometry { Alignment, Distance, distance_squared }
 import ./legacy { Legacy, Pair }
-import ./survey { Tree, positions }
+import ./survey { Survey }
 
-pub data Surveys { earlier: [Tree], later: [Tree], max_distance: Distance }
+pub data Surveys { earlier: read Survey, later: read Survey, max_distance: Distance }
 
 pub data Fit { alignment: Alignment, pairs: List<Pair> }
 
@@ -21,9 +21,9 @@ pub spec fn Fit.matches_only_close_trees(self, surveys: Surveys) -> Bool {
 }
 
 spec fn is_close(surveys: Surveys, alignment: Alignment, pair: Pair) -> Bool {
-  if pair.earlier >= surveys.earlier.size or pair.later >= surveys.later.size { return false }
-  a = surveys.earlier[pair.earlier].position
-  b = alignment.apply(surveys.later[pair.later].position)
+  if pair.earlier >= surveys.earlier.size() or pair.later >= surveys.later.size() { return false }
+  a = surveys.earlier.positions[pair.earlier]
+  b = alignment.apply(surveys.later.positions[pair.later])
   (a.x - b.x) * (a.x - b.x) + (a.y - b.y) * (a.y - b.y)
     <= surveys.max_distance * surveys.max_distance
 }
@@ -34,7 +34,7 @@ pub fn Surveys.score(self, alignment: Alignment) -> Fit {
   claim result.matches_no_tree_twice()
   claim result.matches_only_close_trees(self)
 
-  pairs = Legacy.pair_trees(positions(@earlier), positions(@later), @max_distance, alignment)
+  pairs = Legacy.pair_trees(@earlier.positions, @later.positions, @max_distance, alignment)
   fit = Fit { alignment, pairs }
   if fit.repeats_a_tree() { panic("the C scorer paired a tree twice") }
   for pair in fit.pairs {
@@ -46,14 +46,14 @@ pub fn Surveys.score(self, alignment: Alignment) -> Fit {
 
 // Returns the square of the distance between a pair's treetops, once they're aligned.
 pub fn Surveys.gap_squared(self, alignment: Alignment, pair: Pair) -> F64 {
-  distance_squared(@earlier[pair.earlier].position, alignment.apply(@later[pair.later].position))
+  distance_squared(@earlier.positions[pair.earlier], alignment.apply(@later.positions[pair.later]))
 }
 
 fn Surveys.can_pair(self, alignment: Alignment, pair: Pair) -> Bool {
   claim result == is_close(self, alignment, pair)
 
-  pair.earlier < @earlier.size
-    and pair.later < @later.size
+  pair.earlier < @earlier.size()
+    and pair.later < @later.size()
     and @gap_squared(alignment, pair) <= @max_distance * @max_distance
 }
 

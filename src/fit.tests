@@ -1,14 +1,15 @@
 import sim
 import tasks
 import vectors { vec2 }
+import ./survey { Tree }
 
 const unmoved = Alignment(0.0, vec2(0.0, 0.0))
 
-const trees: List<Tree> = [
+const trees = Survey.of([
   Tree { id: "a", position: vec2(0.0, 0.0), height: 30 },
   Tree { id: "b", position: vec2(2.0, 0.0), height: 30 },
   Tree { id: "c", position: vec2(4.001, 0.0), height: 30 },
-]
+])
 
 // Scores the trees against themselves, with these pairs in place of the C scorer's.
 fn accepts_answer(pairs: [(Size, Size)]) -> Bool {

@@ -4,7 +4,7 @@ import random
 import vectors { vec2 }
 import ./fit { Surveys }
 import ./geometry { Alignment, Point }
-import ./survey { Meters, Tree }
+import ./survey { Meters, Survey, Tree }
 
 // A square, in meters from the forest's southwest corner.
 pub data Plot { west: F64 = 0.0, south: F64 = 0.0, width: F64 = 200.0 }
@@ -22,7 +22,7 @@ pub data Plan {
   shift: Point = vec2(2.4, -1.7),
 }
 
-pub data Forest { earlier: List<Tree>, later: List<Tree>, truth: Alignment }
+pub data Forest { earlier: Survey, later: Survey, truth: Alignment }
 
 // There are 100 trees to a hectare. One in 25 falls, one in 25 is new, and the others' tops move by
 // up to half a meter each way and grow by up to a meter.
@@ -44,7 +44,7 @@ pub fn Forest.new(seed: Int, plan: Plan) -> Forest {
   }
 
   rng.shuffle(edit later)
-  Forest { earlier, later, truth }
+  Forest { earlier: Survey.of(earlier), later: Survey.of(later), truth }
 }
 
 pub fn Forest.surveys(self) -> Surveys {

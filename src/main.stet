@@ -11,7 +11,7 @@ import ./legacy { Grid, GridDegrees, GridMeters }
 import ./report
 import ./search { Contest }
 import ./surround { Spot }
-import ./survey { Tree }
+import ./survey { Survey }
 
 // Aligns two CSV maps of treetops (id, x, y and height, in meters), and lists the trees that match,
 // have fallen or have appeared.
@@ -32,7 +32,7 @@ const no_alignment: u8 = 1
 const bad_input: u8 = 2
 const lost_output: u8 = 3
 
-fn read_survey(file: cli.File) -> List<Tree> {
+fn read_survey(file: cli.File) -> Survey {
   text = io.read_text(file.path()) catch e {
     fail Failure { exit_code: bad_input, message: "{e.unquoted()}" }
   }

@@ -35,8 +35,8 @@ test "an empty survey shares no area with another" with scenarios {
   })
 }
 
-fn compare_trees(earlier: [Tree], later: [Tree]) -> CommandResult {
-  for (name, trees) in [("earlier.csv", earlier), ("later.csv", later)] {
+fn compare_trees(earlier: Survey, later: Survey) -> CommandResult {
+  for (name, trees) in [("earlier.csv", earlier.trees()), ("later.csv", later.trees())] {
     lines = trees.map(tree => "{tree.id},{tree.position.x},{tree.position.y},{tree.height}\n")
     write_file(name, "id,x,y,height\n" + lines.join(""))
   }
@@ -51,7 +51,7 @@ Printed is csv.Csv
 test "every tree is printed once, and changes only inside the shared area" with scenarios {
   forest = Forest(each(0..5), Plan { later: Plot { west: 60.0, south: 30.0 } })
   (earlier_ids, later_ids) =
-    (forest.earlier.map(tree => tree.id), forest.later.map(tree => tree.id))
+    (forest.earlier.trees().map(tree => tree.id), forest.later.trees().map(tree => tree.id))
   with_example(() => {
     rows = csv.decode<Printed>(compare_trees(forest.earlier, forest.later).stdout, ',')
     expect rows.filter_map(row => row.earlier_id).sorted() == earlier_ids.sorted()

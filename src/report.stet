@@ -5,7 +5,7 @@ import ./fit { Surveys }
 import ./geometry { Alignment, Point }
 import ./legacy { Pair }
 import ./search { Contest }
-import ./survey { Meters, Tree, positions }
+import ./survey { Meters, Survey }
 
 type Status = matched | fallen | appeared | outside
 
@@ -32,26 +32,26 @@ fn rounded<D: Decimal>(number: F64) -> D {
 }
 
 fn matched_row(surveys: Surveys, alignment: Alignment, pair: Pair) -> Row {
-  (earlier, later) = (surveys.earlier[pair.earlier], surveys.later[pair.later])
+  (earlier, later) = (surveys.earlier.heights[pair.earlier], surveys.later.heights[pair.later])
   Row {
-    ..Row(:matched, earlier.position),
-    earlier_id: earlier.id,
-    later_id: later.id,
+    ..Row(:matched, surveys.earlier.positions[pair.earlier]),
+    earlier_id: surveys.earlier.id(pair.earlier),
+    later_id: surveys.later.id(pair.later),
     distance: rounded<Meters>(surveys.gap_squared(alignment, pair).sqrt()),
-    earlier_height: earlier.height,
-    later_height: later.height,
-    height_change: later.height - earlier.height,
+    earlier_height: earlier,
+    later_height: later,
+    height_change: later - earlier,
   }
 }
 
 fn rows(surveys: Surveys, comparison: Comparison) -> List<Row> {
   var all = comparison.fit.pairs.map(pair => matched_row(surveys, comparison.fit.alignment, pair))
-  for index, tree in surveys.earlier {
+  for index, tree in surveys.earlier.trees() {
     row = unmatched_row(comparison.earlier, index, if_missing: :fallen) else continue
     all.push(Row { ..row, earlier_id: tree.id, earlier_height: tree.height })
   }
 
-  for index, tree in surveys.later {
+  for index, tree in surveys.later.trees() {
     row = unmatched_row(comparison.later, index, if_missing: :appeared) else continue
     all.push(Row { ..row, later_id: tree.id, later_height: tree.height })
   }
@@ -82,8 +82,8 @@ type Degrees = Decimal(3)
 
 // A turn about the origin would come with a huge shift in map coordinates such as UTM, so this
 // describes it as a turn about the later survey's center.
-fn movement(later: [Tree], alignment: Alignment) -> Text {
-  center = geometry.center(positions(later)) else return "The later survey has no trees."
+fn movement(later: Survey, alignment: Alignment) -> Text {
+  center = geometry.center(later.positions) else return "The later survey has no trees."
   turn = rounded<Degrees>(alignment.radians().to_degrees())
   shift = alignment.apply(center) - center
   "Turned the later survey {turn} degrees about {shown(center)}, and shifted it by {shown(shift)}."

@@ -2,7 +2,7 @@
 import ./fit { Fit, Surveys }
 import ./geometry { Alignment, distance_squared }
 import ./legacy { Grid, Legacy }
-import ./survey { positions }
+import ./survey { Survey }
 import ./triangles { Proposal }
 
 // The fit that each search found.
@@ -14,18 +14,15 @@ pub fn Contest.new(surveys: Surveys, grid: Grid) -> Contest {
 
   // The old search is given both whole surveys, and its alignment competes unchanged.
   claim any Legacy.search_grid(earlier, later, distance, searched) returned alignment {
-    identical(earlier, positions(surveys.earlier)[..])
-      and identical(later, positions(surveys.later)[..])
+    identical(earlier, surveys.earlier.positions[..])
+      and identical(later, surveys.later.positions[..])
       and identical(distance, surveys.max_distance)
       and searched == grid
       and identical(result.grid.alignment, alignment)
   }
 
   old_alignment = Legacy.search_grid(
-    positions(surveys.earlier),
-    positions(surveys.later),
-    surveys.max_distance,
-    grid,
+    surveys.earlier.positions, surveys.later.positions, surveys.max_distance, grid,
   )
   Contest { grid: surveys.score(old_alignment), triangles: best_from_triangles(surveys) }
 }
@@ -57,7 +54,7 @@ fn best_from_triangles(surveys: Surveys) -> Fit? {
 
 fn height_mismatch(surveys: Surveys, fit: Fit) -> F64 {
   fit.pairs.sum(
-    pair => F64(surveys.later[pair.later].height - surveys.earlier[pair.earlier].height).abs()
+    pair => F64(surveys.later.heights[pair.later] - surveys.earlier.heights[pair.earlier]).abs()
   )
 }
 
@@ -66,10 +63,12 @@ const first_patch_size = 16
 // One triangle gives the turn to about a degree, so distant trees would be paired with strangers.
 // This refits to a patch around the anchor, and doubles the patch until it's the whole survey.
 fn refine(surveys: Surveys, proposal: Proposal) -> Alignment {
-  outward = surveys.later.sorted_by(tree => distance_squared(tree.position, proposal.anchor))
+  outward =
+    surveys.later.trees().sorted_by(tree => distance_squared(tree.position, proposal.anchor))
   var alignment = proposal.alignment, patch_size = first_patch_size
   while patch_size < outward.size {
-    alignment = refit(Surveys { ..surveys, later: outward[..patch_size] }, alignment)
+    patch = Survey.of(outward[..patch_size])
+    alignment = refit(Surveys { ..surveys, later: patch }, alignment)
     patch_size *= 2
   }
 
@@ -78,7 +77,7 @@ fn refine(surveys: Surveys, proposal: Proposal) -> Alignment {
 
 fn refit(surveys: Surveys, alignment: Alignment) -> Alignment {
   pairs = surveys.score(alignment).pairs
-  from = pairs.map(pair => surveys.later[pair.later].position)
-  to = pairs.map(pair => surveys.earlier[pair.earlier].position)
+  from = pairs.map(pair => surveys.later.positions[pair.later])
+  to = pairs.map(pair => surveys.earlier.positions[pair.earlier])
   Alignment.between(from, to) else alignment
 }

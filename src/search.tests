@@ -10,13 +10,13 @@ fn expect_aligned(forest: Forest) {
 
   fit = contest.winner()
   for pair in fit.pairs {
-    expect forest.error_at(forest.later[pair.later].position, fit.alignment) < 0.3
+    expect forest.error_at(forest.later.positions[pair.later], fit.alignment) < 0.3
   }
 
   // Two treetops that are within a meter of each other may be swapped.
-  ids = Set.of(forest.earlier.map(tree => tree.id))
-  survivors = forest.later.count(tree => ids.has(tree.id))
-  right = fit.pairs.count(pair => forest.earlier[pair.earlier].id == forest.later[pair.later].id)
+  ids = Set.of(forest.earlier.trees().map(tree => tree.id))
+  survivors = forest.later.trees().count(tree => ids.has(tree.id))
+  right = fit.pairs.count(pair => forest.earlier.id(pair.earlier) == forest.later.id(pair.later))
   expect 100 * right >= 95 * survivors
 }
 
@@ -44,7 +44,8 @@ fn square(moves: [F64; 4]) -> List<Tree> {
 }
 
 fn contest_between(earlier: [Tree], later: [Tree]) -> Contest {
-  Contest(Surveys { earlier, later, max_distance: 2.0 }, small_grid)
+  (first, second) = (Survey.of(earlier), Survey.of(later))
+  Contest(Surveys { earlier: first, later: second, max_distance: 2.0 }, small_grid)
 }
 
 test "the old alignment is kept when it matches more trees" {

@@ -9,7 +9,41 @@ pub type Height = Meters where 0 <= it <= 1_000_000_000
 
 pub data Tree { id: Text, position: Point, height: Height }
 
-pub fn positions(trees: [Tree]) -> List<Point> { trees.map(tree => tree.position) }
+// The trees in their file's order, with a list for each column. The ids share one text.
+pub type Survey {
+  pub readonly positions: List<Point> = [],
+  pub readonly heights: List<Height> = [],
+  all_ids: Text = "",
+  id_ends: List<Size> = [],
+}
+
+pub fn Survey.of(trees: [Tree]) -> Survey {
+  var survey = Survey {}
+  for tree in trees { survey.add(tree.id, tree.position, tree.height) }
+  survey
+}
+
+fn Survey.add(edit self, id: Str, position: Point, height: Height) {
+  @all_ids.add(id)
+  @id_ends.push(@all_ids.size)
+  @positions.push(position)
+  @heights.push(height)
+}
+
+pub fn Survey.size(self) -> Size { @positions.size }
+
+pub fn Survey.id(self, tree: Size) -> Str {
+  start = if tree == 0 { 0 } else { @id_ends[tree - 1] }
+  @all_ids[start..@id_ends[tree]]
+}
+
+pub fn Survey.trees(self) -> List<Tree> {
+  List.filled_by(@size(), at => Tree {
+    id: @id(at),
+    position: @positions[at],
+    height: @heights[at],
+  })
+}
 
 pub table Problem | message: LogLine {
   blank_id        | "the id is blank"
@@ -42,19 +76,19 @@ fn Row.tree(self) -> Tree {
   Tree { id: @id, position: vec2(@x, @y), height }
 }
 
-pub fn parse(text: Str) -> List<Tree> {
+pub fn parse(text: Str) -> Survey {
   var reader = csv.named_reader(text, ',')
   reader.rename_columns(name => name.trim().lower_ascii())
   if not csv.column_names<Row>().all(name => reader.names.has(name)) { fail BadHeader {} }
 
-  var trees = List<Tree>(), ids = Set<Text>()
+  var survey = Survey {}, ids = Set<Text>()
   while reader.next() {
     row = reader.decode<Row>(csv.RecordOptions { trim_cells: true })
     tree = row.tree() catch problem { fail BadTree { line: reader.line, problem } }
     if ids.has(tree.id) { fail BadTree { line: reader.line, problem: :repeated_id } }
     ids.add(tree.id)
-    trees.push(tree)
+    survey.add(tree.id, tree.position, tree.height)
   }
 
-  trees
+  survey
 }

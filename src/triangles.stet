@@ -3,7 +3,7 @@ import vectors { vec2 }
 import ./fit { Surveys }
 import ./geometry { Alignment, Distance, Point }
 import ./point_index { PointIndex }
-import ./survey { Tree, positions }
+import ./survey { Survey }
 
 const rivals_per_tall_tree = 4
 const neighbors_per_corner = 5
@@ -24,7 +24,7 @@ pub fn propose(surveys: Surveys) -> List<Proposal> {
   (earlier, later) = (Stand(surveys.earlier), Stand(surveys.later))
 
   // The probes come from the smaller survey, since more of it lies in the shared area.
-  if later.trees.size <= earlier.trees.size {
+  if later.trees.size() <= earlier.trees.size() {
     return match_triangles(later, earlier, surveys.max_distance)
   }
 
@@ -36,7 +36,7 @@ fn Proposal.reversed(self) -> Proposal {
 }
 
 fn match_triangles(from: Stand, onto: Stand, tolerance: Distance) -> List<Proposal> {
-  only_tall = from.trees.size >= small_survey
+  only_tall = from.trees.size() >= small_survey
   probes = from.triangles(only_tall)
   catalog = Catalog(onto.triangles(only_tall))
   probe_count = min(probes.size, max_probes)
@@ -45,7 +45,7 @@ fn match_triangles(from: Stand, onto: Stand, tolerance: Distance) -> List<Propos
   for number in 0..probe_count {
     probe = probes[number * probes.size / probe_count]
     anchor = probe.corners[0]
-    witnesses = from.index.nearest(anchor, witnesses_per_probe).map(at => from.trees[at].position)
+    witnesses = from.index.nearest(anchor, witnesses_per_probe).map(at => from.trees.positions[at])
     for alignment in catalog.alignments_for(probe, tolerance) {
       support = witnesses.count(tree => onto.index.has_point_near(alignment.apply(tree), tolerance))
       if 2 * support >= witnesses.size { proposals.push(Proposal { alignment, anchor, support }) }
@@ -75,20 +75,24 @@ fn Proposal.repeats(self, other: Alignment, tolerance: Distance) -> Bool {
 }
 
 // A survey's trees, indexed by position.
-type Stand { trees: [Tree], index: PointIndex }
+type Stand { trees: read Survey, index: PointIndex }
 
-fn Stand.new(trees: [Tree]) -> Stand { Stand { trees, index: PointIndex(positions(trees)) } }
+fn Stand.new(trees: Survey) -> Stand { Stand { trees, index: PointIndex(trees.positions) } }
 
 // A tree is tall if none of its nearest neighbors is taller. Unlike a fixed height, that picks the
 // same trees whatever ground a survey covers, and even if all its heights are off.
-fn Stand.is_tall(self, tree: Tree) -> Bool {
-  @index.nearest(tree.position, rivals_per_tall_tree + 1)
-    .all(at => @trees[at].height <= tree.height)
+fn Stand.is_tall(self, tree: Size) -> Bool {
+  @index.nearest(@trees.positions[tree], rivals_per_tall_tree + 1)
+    .all(at => @trees.heights[at] <= @trees.heights[tree])
 }
 
 // Returns the triangles that each corner tree makes with two of the corner trees nearest to it.
 fn Stand.triangles(self, only_tall: Bool) -> List<Triangle> {
-  corners = positions(@trees.filter(tree => not only_tall or @is_tall(tree)))
+  var corners = List<Point>()
+  for tree, position in @trees.positions {
+    if not only_tall or @is_tall(tree) { corners.push(position) }
+  }
+
   index = PointIndex(corners)
   var triples = Set<[Int; 3]>()
   for first, corner in corners {

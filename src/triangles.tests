@@ -1,4 +1,5 @@
 import ./forest { Forest, Plan, Plot }
+import ./survey { Tree }
 
 fn expect_right_proposals(forest: Forest) {
   proposals = propose(forest.surveys())
@@ -21,7 +22,7 @@ test "a small survey is found inside a large one, whichever came first" {
 }
 
 fn proposals_for(earlier: [(F64, F64)], later: [(F64, F64)]) -> List<Proposal> {
-  (first, second) = (earlier.map(tree_at), later.map(tree_at))
+  (first, second) = (Survey.of(earlier.map(tree_at)), Survey.of(later.map(tree_at)))
   propose(Surveys { earlier: first, later: second, max_distance: 2.0 })
 }
 
@@ -44,6 +45,8 @@ test "trees in fewer than three places make no triangle" {
 test "a tree is tall if it tops its neighbors, even on low ground" {
   heights: List<survey.Height> = [10, 11, 15, 12, 10, 40, 41, 45, 42, 40]
   trees = List.filled_by(10, at => Tree { ..tree_at((F64(at) * 10.0, 0.0)), height: heights[at] })
-  stand = Stand(trees)
-  expect trees.filter(tree => stand.is_tall(tree)).map(tree => tree.height) == [15, 45]
+  row = Survey.of(trees)
+  stand = Stand(row)
+  tall = List.filled_by(10, at => Size(at)).filter(tree => stand.is_tall(tree))
+  expect tall.map(tree => heights[tree]) == [15, 45]
 }
