@@ -1,6 +1,7 @@
 // Makes up two surveys of one forest, for tests that need to know the right answer. A tree has the
 // same id in both.
 import random
+import sim
 import vectors { vec2 }
 import ./fit { Surveys }
 import ./geometry { Alignment, Point }
@@ -54,4 +55,43 @@ pub fn Forest.surveys(self) -> Surveys {
 // Returns how many meters from its true place the alignment puts a point of the later map.
 pub fn Forest.error_at(self, point: Point, alignment: Alignment) -> F64 {
   (alignment.apply(point) - @truth.apply(point)).length()
+}
+
+// Rounds the positions to multiples of `step`, so that distances tie and trees may coincide.
+pub fn snapped(survey: Survey, step: F64) -> Survey {
+  Survey.of(survey.trees().map(tree => {
+    Tree { ..tree, position: tree.position.map(meters => (meters / step).round() * step) }
+  }))
+}
+
+// A forest of up to this width, in a generated test. It may be far from the origin, have its
+// positions rounded, or have trees that are far from the others.
+pub fn any_forest(seed: Int, max_width: Int) -> Forest {
+  earlier = Plot { width: F64(max_width - Sim.below(max_width)) }
+  later = Plot {
+    west: sim.one_of([0.0, 0.0, 15.0]),
+    width: earlier.width * sim.one_of([1.0, 1.0, 0.8]),
+  }
+
+  plan = Plan {
+    earlier,
+    later,
+    degrees: sim.one_of([0.0, 0.5, -0.75, 1.3, 90.0]),
+    shift: vec2(F64(Sim.below(5)), -1.5),
+  }
+
+  forest = Forest(seed, plan)
+
+  origin = sim.one_of([vec2(0.0, 0.0), vec2(809_000.0, 9_712_000.0), vec2(-9e8, 9e8)])
+  (step, strays) = (sim.one_of([0.01, 0.01, 1.0, 4.0]), sim.one_of([0, 0, 0, 2]))
+  [first, second] = [forest.earlier.trees(), forest.later.trees()].map(trees => {
+    moved = List.filled_by(trees.size, at => {
+      away = if at < strays { vec2(5000.0, -70_000.0) } else { vec2(0.0, 0.0) }
+      Tree { ..trees[at], position: trees[at].position + origin + away }
+    })
+
+    snapped(Survey.of(moved), step)
+  }) else panic("there are two surveys")
+
+  Forest { ..forest, earlier: first, later: second }
 }

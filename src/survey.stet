@@ -2,6 +2,7 @@
 import csv
 import vectors { vec2 }
 import ./geometry { Point, max_meters }
+import ./stand { Stand }
 
 // Heights are kept to the centimeter, so a printed change is exactly what the printed heights give.
 pub type Meters = Decimal(2)
@@ -9,33 +10,47 @@ pub type Height = Meters where 0 <= it <= 1_000_000_000
 
 pub data Tree { id: Text, position: Point, height: Height }
 
-// The trees in their file's order, with a list for each column. The ids share one text.
+// The trees in their file's order, with a list for each column.
 pub type Survey {
-  pub readonly positions: List<Point> = [],
-  pub readonly heights: List<Height> = [],
-  all_ids: Text = "",
-  id_ends: List<Size> = [],
+  pub readonly positions: List<Point>,
+  pub readonly heights: List<Height>,
+  pub readonly ids: Ids,
+  pub readonly stand: Stand,
 }
 
-pub fn Survey.of(trees: [Tree]) -> Survey {
-  var survey = Survey {}
-  for tree in trees { survey.add(tree.id, tree.position, tree.height) }
-  survey
+// The ids share one text.
+pub type Ids { pub readonly joined: Text = "", ends: List<Size> = [] }
+
+pub fn Ids.at(self, tree: Size) -> Str {
+  start = if tree == 0 { 0 } else { @ends[tree - 1] }
+  @joined[start..@ends[tree]]
 }
 
-fn Survey.add(edit self, id: Str, position: Point, height: Height) {
-  @all_ids.add(id)
-  @id_ends.push(@all_ids.size)
+// A survey as it's being read.
+type Columns { positions: List<Point> = [], heights: List<Height> = [], ids: Ids = Ids {} }
+
+fn Columns.add(edit self, id: Str, position: Point, height: Height) {
+  @ids.joined.add(id)
+  @ids.ends.push(@ids.joined.size)
   @positions.push(position)
   @heights.push(height)
 }
 
+fn Survey.new(take columns: Columns) -> Survey {
+  Columns { positions, heights, ids } = take columns
+  stand = Stand(positions, heights)
+  Survey { positions, heights, ids, stand }
+}
+
+pub fn Survey.of(trees: [Tree]) -> Survey {
+  var columns = Columns {}
+  for tree in trees { columns.add(tree.id, tree.position, tree.height) }
+  Survey(columns)
+}
+
 pub fn Survey.size(self) -> Size { @positions.size }
 
-pub fn Survey.id(self, tree: Size) -> Str {
-  start = if tree == 0 { 0 } else { @id_ends[tree - 1] }
-  @all_ids[start..@id_ends[tree]]
-}
+pub fn Survey.id(self, tree: Size) -> Str { @ids.at(tree) }
 
 pub fn Survey.trees(self) -> List<Tree> {
   List.filled_by(@size(), at => Tree {
@@ -81,14 +96,14 @@ pub fn parse(text: Str) -> Survey {
   reader.rename_columns(name => name.trim().lower_ascii())
   if not csv.column_names<Row>().all(name => reader.names.has(name)) { fail BadHeader {} }
 
-  var survey = Survey {}, ids = Set<Text>()
+  var columns = Columns {}, ids = Set<Text>()
   while reader.next() {
     row = reader.decode<Row>(csv.RecordOptions { trim_cells: true })
     tree = row.tree() catch problem { fail BadTree { line: reader.line, problem } }
     if ids.has(tree.id) { fail BadTree { line: reader.line, problem: :repeated_id } }
     ids.add(tree.id)
-    survey.add(tree.id, tree.position, tree.height)
+    columns.add(tree.id, tree.position, tree.height)
   }
 
-  survey
+  Survey(columns)
 }

@@ -5,7 +5,6 @@ import ./geometry { Alignment, Distance, Point }
 import ./point_index { PointIndex }
 import ./survey { Survey }
 
-const rivals_per_tall_tree = 4
 const neighbors_per_corner = 5
 const max_probes = 300
 const witnesses_per_probe = 32
@@ -79,18 +78,12 @@ type Stand { trees: read Survey, index: PointIndex }
 
 fn Stand.new(trees: Survey) -> Stand { Stand { trees, index: PointIndex(trees.positions) } }
 
-// A tree is tall if none of its nearest neighbors is taller. Unlike a fixed height, that picks the
-// same trees whatever ground a survey covers, and even if all its heights are off.
-fn Stand.is_tall(self, tree: Size) -> Bool {
-  @index.nearest(@trees.positions[tree], rivals_per_tall_tree + 1)
-    .all(at => @trees.heights[at] <= @trees.heights[tree])
-}
-
 // Returns the triangles that each corner tree makes with two of the corner trees nearest to it.
 fn Stand.triangles(self, only_tall: Bool) -> List<Triangle> {
-  var corners = List<Point>()
-  for tree, position in @trees.positions {
-    if not only_tall or @is_tall(tree) { corners.push(position) }
+  corners = if only_tall {
+    @trees.stand.tall.map(tree => @trees.positions[tree])
+  } else {
+    @trees.positions
   }
 
   index = PointIndex(corners)

@@ -41,12 +41,3 @@ test "trees in fewer than three places make no triangle" {
   places = [(0.0, 0.0), (30.0, 0.0), (0.0, 0.0)][..each(0..=3)]
   expect proposals_for(places, [(0.0, 0.0), (30.0, 0.0), (0.0, 40.0)]).is_empty()
 }
-
-test "a tree is tall if it tops its neighbors, even on low ground" {
-  heights: List<survey.Height> = [10, 11, 15, 12, 10, 40, 41, 45, 42, 40]
-  trees = List.filled_by(10, at => Tree { ..tree_at((F64(at) * 10.0, 0.0)), height: heights[at] })
-  row = Survey.of(trees)
-  stand = Stand(row)
-  tall = List.filled_by(10, at => Size(at)).filter(tree => stand.is_tall(tree))
-  expect tall.map(tree => heights[tree]) == [15, 45]
-}
