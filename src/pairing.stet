@@ -1,0 +1,70 @@
+// Pairs trees just as the C scorer does, for the searches' many trials. Unlike a call of C, this
+// reuses the surveys' cells, can take a few trees at a time, and can run on every core.
+import ./cells { Bounds }
+import ./fit { Surveys }
+import ./geometry { Alignment, Point, distance_squared }
+
+pub const nobody: u32 = 0xffff_ffff
+
+// For each earlier tree, in its file's order, the slot of the later tree that it's paired with.
+pub type Pairing { pub readonly partners: List<u32> }
+
+pub fn Pairing.new(surveys: Surveys) -> Pairing {
+  Pairing { partners: List.filled(surveys.earlier.size(), nobody) }
+}
+
+pub fn Pairing.clear(edit self) { @partners.fill(nobody) }
+
+// Adds the later tree in `slot`, which may push others on to their next choices, and says whether
+// that made one more pair. The result is that of pairing closest first, whatever order the trees
+// are added in. Of two later trees that are equally close, the one with the lower rank wins.
+pub inline fn Pairing.add<K: Ordered>(
+  edit self,
+  surveys: Surveys,
+  alignment: Alignment,
+  slot: Size,
+  rank: fn(Size) -> K,
+) -> Bool {
+  (earlier, later) = (surveys.earlier.stand.cells, surveys.later.stand.cells)
+  var unplaced = slot
+  loop {
+    at = alignment.apply(later.points[unplaced])
+    var best = nobody, best_squared = surveys.max_distance * surveys.max_distance
+    earlier.each_near(Bounds.around(at, surveys.max_distance), near => {
+      squared = distance_squared(earlier.points[near], at)
+      if squared <= best_squared {
+        tree = earlier.indexes[near]
+        var wins = squared < best_squared or tree < best
+        if @partners[tree] != nobody and wins {
+          rival = Size(@partners[tree])
+          held = distance_squared(earlier.points[near], alignment.apply(later.points[rival]))
+          wins = squared < held or (squared == held and rank(unplaced) < rank(rival))
+        }
+
+        if wins { (best, best_squared) = (tree, squared) }
+      }
+    })
+
+    if best == nobody { return false }
+    displaced = replace(edit @partners[best], u32(unplaced))
+    if displaced == nobody { return true }
+    unplaced = Size(displaced)
+  }
+}
+
+// Adds a tree of the whole later survey, where a tie goes to the first in the file.
+pub inline fn Pairing.add_tree(
+  edit self,
+  surveys: Surveys,
+  alignment: Alignment,
+  slot: Size,
+) -> Bool {
+  @add(surveys, alignment, slot, other => surveys.later.stand.cells.indexes[other])
+}
+
+// Visits each pair's earlier index and later slot, in the earlier survey's order.
+pub inline fn Pairing.each_pair(self, visit: fn(Size, Size)) {
+  for tree, partner in @partners {
+    if partner != nobody { visit(tree, Size(partner)) }
+  }
+}
