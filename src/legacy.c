@@ -1,6 +1,7 @@
 // The C side of legacy.stet. Multiplies and adds aren't fused, so that they round as Stet's do.
 // files: legacy
 // cc: -O2 -ffp-contract=off -Ilegacy legacy/treealign.c -lm
+#include <math.h>
 #include <stdlib.h>
 #include "stet.h"
 #include "treealign.h"
@@ -42,6 +43,16 @@ static PairList legacy_pair_trees(PointList earlier, PointList later, double max
   }
   close_session(session);
   return pairs;
+}
+
+static PointList legacy_grid_directions(int64_t max_turn) {
+  PointList directions = {0};
+  for (int64_t half_degrees = -2 * max_turn; half_degrees <= 2 * max_turn; half_degrees++) {
+    double radians = half_degrees / 2.0 * acos(-1) / 180;
+    Point direction = {cos(radians), sin(radians)};
+    stet_push(&directions, direction);
+  }
+  return directions;
 }
 
 static Alignment legacy_search_grid(PointList earlier, PointList later, double max_distance, Grid grid) {

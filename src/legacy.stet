@@ -20,8 +20,12 @@ pub port Legacy {
     alignment: Alignment,
   ) readonly -> List<Pair>
 
+  // The cosine and sine of each turn that `search_grid` tries. Stet's own can differ in the last
+  // bit.
+  grid_directions(max_turn: GridDegrees) readonly -> List<Point>
+
   // Tries shifts a meter apart with turns half a degree apart, and returns the alignment that pairs
-  // the most trees.
+  // the most trees. Only tests call it, since grid.stet finds the same alignment far sooner.
   search_grid(earlier: [Point], later: [Point], max_distance: Distance, grid: Grid) readonly
     -> Alignment
 }

@@ -1,6 +1,8 @@
 // Finds the best fit from triangles, and sets it against the old grid search's.
 import ./fit { Fit, Surveys }
 import ./geometry { Alignment, distance_squared }
+import ./grid as old_grid
+import ./halo { Halo }
 import ./legacy { Grid, Legacy }
 import ./survey { Survey }
 import ./triangles { Proposal }
@@ -12,18 +14,9 @@ pub fn Contest.new(surveys: Surveys, grid: Grid) -> Contest {
   claim result.winner().matches_no_tree_twice()
   claim result.winner().matches_only_close_trees(surveys)
 
-  // The old search is given both whole surveys, and its alignment competes unchanged.
-  claim any Legacy.search_grid(earlier, later, distance, searched) returned alignment {
-    identical(earlier, surveys.earlier.positions[..])
-      and identical(later, surveys.later.positions[..])
-      and identical(distance, surveys.max_distance)
-      and searched == grid
-      and identical(result.grid.alignment, alignment)
-  }
-
-  old_alignment = Legacy.search_grid(
-    surveys.earlier.positions, surveys.later.positions, surveys.max_distance, grid,
-  )
+  halo = Halo(surveys.earlier.stand.cells, surveys.max_distance)
+  directions = Legacy.grid_directions(grid.max_turn)
+  old_alignment = old_grid.search(surveys, halo, directions, grid.max_shift)
   Contest { grid: surveys.score(old_alignment), triangles: best_from_triangles(surveys) }
 }
 

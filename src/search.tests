@@ -1,5 +1,5 @@
 import vectors { vec2 }
-import ./forest { Forest, Plan, Plot }
+import ./forest { Forest, Plan, Plot, any_forest }
 import ./survey { Meters, Tree }
 
 const small_grid = Grid { max_shift: 2, max_turn: 1 }
@@ -66,4 +66,10 @@ test "triangles win a tie, and heights choose among their fits" {
   contest = contest_between(earlier, turned)
   expect contest.grid.pairs.size == 4 and not contest.keeps_grid()
   expect contest.winner().pairs.all(pair => pair.earlier == pair.later)
+}
+
+test "the old search's alignment of both whole surveys competes unchanged" (seed: Int) {
+  forest = any_forest(seed, 80)
+  expect Contest(forest.surveys(), small_grid).grid.alignment
+    == Legacy.search_grid(forest.earlier.positions, forest.later.positions, 2.0, small_grid)
 }

@@ -1,0 +1,172 @@
+// Finds the alignment that the old grid search would, without scoring most of its grid. Quick
+// ceilings on each trial's pairs rule out all but a few, and those are scored in full.
+import parallel
+import vectors { vec2 }
+import ./fit { Surveys }
+import ./geometry { Alignment, Point, distance_squared }
+import ./halo { Corner, Halo, window_columns, window_rows }
+import ./legacy { GridMeters }
+import ./pairing { Pairing }
+import ./tally { Tally, batch_size }
+
+// `directions` has the cosine and sine of each turn, and `halo` is of the earlier survey.
+pub fn search(
+  surveys: Surveys,
+  halo: Halo,
+  directions: [Point],
+  max_shift: GridMeters,
+) -> Alignment {
+  turns = turns_about_center(surveys.later.positions, directions)
+  var best = Score.none_yet()
+  for south in -max_shift..=max_shift by window_rows {
+    for west in -max_shift..=max_shift by window_columns {
+      shifts = Shifts {
+        west,
+        south,
+        columns: min(window_columns, max_shift + 1 - west),
+        rows: min(window_rows, max_shift + 1 - south),
+      }
+
+      sheets =
+        parallel.filled_by(turns.size, turn => Sheet(surveys, halo, turns[turn], turn, shifts))
+      for at in sheets.sorted_indexes((a, b) => a.peak.ceiling > b.peak.ceiling) {
+        improve(edit best, surveys, sheets[at])
+      }
+    }
+  }
+
+  if best.pairs == 0 {
+    Alignment { cosine: 1.0, sine: 0.0, shift: vec2(0.0, 0.0) }
+  } else {
+    best.trial.alignment(turns[best.trial.turn])
+  }
+}
+
+// The arithmetic is the C module's, step for step, so that it rounds the same way.
+fn turns_about_center(points: [Point], directions: [Point]) -> List<Alignment> {
+  var center = vec2(0.0, 0.0)
+  for point in points {
+    center += vec2(point.x / F64(points.size), point.y / F64(points.size))
+  }
+
+  directions.map(direction => {
+    turn = Alignment { cosine: direction.x, sine: direction.y, shift: vec2(0.0, 0.0) }
+    Alignment { ..turn, shift: center - turn.apply(center) }
+  })
+}
+
+// A rectangle of shifts, in whole meters.
+pub data Shifts { west: Int, south: Int, columns: Size, rows: Size }
+
+// One alignment of the grid. Trials are ordered as the old search tries them.
+data Trial { turn: Size, north: Int, east: Int }
+
+Trial is Ordered
+
+fn Trial.alignment(self, turn: Alignment) -> Alignment {
+  Alignment { ..turn, shift: turn.shift + vec2(F64(@east), F64(@north)) }
+}
+
+// A trial that pairs at most `ceiling` trees.
+data Hope { trial: Trial, ceiling: Int }
+
+data Score { trial: Trial, pairs: Int, total_squared: F64 }
+
+fn Score.none_yet() -> Score {
+  Score { trial: Trial { turn: 0, north: 0, east: 0 }, pairs: 0, total_squared: 0.0 }
+}
+
+fn Score.new(surveys: Surveys, turn: Alignment, trial: Trial) -> Score {
+  alignment = trial.alignment(turn)
+  var pairing = Pairing(surveys), pairs = 0, total_squared = 0.0
+  for slot in 0..surveys.later.size() { pairs += Int(pairing.add_tree(surveys, alignment, slot)) }
+  pairing.each_pair((tree, slot) => {
+    partner = alignment.apply(surveys.later.stand.cells.points[slot])
+    total_squared += distance_squared(surveys.earlier.positions[tree], partner)
+  })
+
+  Score { trial, pairs, total_squared }
+}
+
+fn Score.beats(self, other: Score) -> Bool {
+  (-@pairs, @total_squared, @trial) < (-other.pairs, other.total_squared, other.trial)
+}
+
+// The fewest pairs with which a trial could beat this one.
+fn Score.bar(self) -> Int { max(@pairs, 1) }
+
+// One turn with a rectangle of shifts. Each ceiling is the number of later trees that the shift
+// lays on the halo.
+type Sheet {
+  turn: Alignment,
+  shifts: Shifts,
+  ceilings: [[u32; window_columns]; window_rows],
+  peak: Hope,
+}
+
+fn Sheet.new(surveys: Surveys, halo: Halo, turn: Alignment, number: Size, shifts: Shifts) -> Sheet {
+  first = Trial { turn: number, north: shifts.south, east: shifts.west }
+  ceilings = count_on_halo(halo, surveys.later.stand.cells.points, first.alignment(turn))
+  var sheet = Sheet { turn, shifts, ceilings, peak: Hope { trial: first, ceiling: 0 } }
+  var peak = sheet.peak
+  sheet.each_hope(hope => if hope.ceiling > peak.ceiling { peak = hope })
+  Sheet { ..sheet, peak }
+}
+
+inline fn Sheet.each_hope(self, visit: fn(Hope)) {
+  for row in 0..@shifts.rows {
+    for column in 0..@shifts.columns {
+      trial = Trial { ..@peak.trial, north: @shifts.south + row, east: @shifts.west + column }
+      visit(Hope { trial, ceiling: @ceilings[row][column] })
+    }
+  }
+}
+
+const trees_at_once = 256
+
+simd fn count_on_halo(
+  halo: Halo,
+  trees: [Point],
+  alignment: Alignment,
+) -> [[u32; window_columns]; window_rows] {
+  var tally = Tally.new<window_rows>(), batch = [[u32(0); window_rows]; batch_size]
+  var words = [u32(0); trees_at_once], columns = [u32(0); trees_at_once]
+  for some_trees in trees.chunks(trees_at_once) {
+    for at, tree in some_trees {
+      corner = halo.corner(alignment.apply(tree))
+      (words[at], columns[at]) = (corner.word, corner.column)
+    }
+
+    for first in 0..some_trees.size by batch_size {
+      for at in 0..batch_size {
+        batch[at] = halo.window(Corner { word: words[first + at], column: columns[first + at] })
+      }
+
+      for at in some_trees.size - first..batch_size { batch[at] = [0; window_rows] }
+      tally.add(batch)
+    }
+  }
+
+  tally.counts()
+}
+
+const scores_at_once = 4
+
+// Replaces `best` with the sheet's best trial, if that beats it.
+fn improve(edit best: Score, surveys: Surveys, sheet: Sheet) {
+  if sheet.peak.ceiling < best.bar() { return }
+  if best.pairs == 0 { best = Score(surveys, sheet.turn, sheet.peak.trial) }
+
+  var hopes = List<Hope>()
+  sheet.each_hope(hope => if hope.ceiling >= best.bar() and hope.trial != best.trial {
+    hopes.push(hope)
+  })
+
+  hopes.sort_by(hope => -hope.ceiling)
+  for some_hopes in hopes.chunks(scores_at_once) {
+    alive = some_hopes.filter(hope => hope.ceiling >= best.bar())
+    for score in parallel.map(alive, hope => Score(surveys, sheet.turn, hope.trial)) {
+      if score.beats(best) { best = score }
+    }
+  }
+}
