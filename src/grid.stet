@@ -2,6 +2,7 @@
 // ceilings on each trial's pairs rule out all but a few, and those are scored in full.
 import parallel
 import vectors { vec2 }
+import ./closeup { Closeup, Step, closeup_side }
 import ./fit { Surveys }
 import ./geometry { Alignment, Point, distance_squared }
 import ./halo { Corner, Halo, window_columns, window_rows }
@@ -56,7 +57,7 @@ fn turns_about_center(points: [Point], directions: [Point]) -> List<Alignment> {
 }
 
 // A rectangle of shifts, in whole meters.
-pub data Shifts { west: Int, south: Int, columns: Size, rows: Size }
+data Shifts { west: Int, south: Int, columns: Size, rows: Size }
 
 // One alignment of the grid. Trials are ordered as the old search tries them.
 data Trial { turn: Size, north: Int, east: Int }
@@ -150,8 +151,6 @@ simd fn count_on_halo(
   tally.counts()
 }
 
-const scores_at_once = 4
-
 // Replaces `best` with the sheet's best trial, if that beats it.
 fn improve(edit best: Score, surveys: Surveys, sheet: Sheet) {
   if sheet.peak.ceiling < best.bar() { return }
@@ -162,11 +161,53 @@ fn improve(edit best: Score, surveys: Surveys, sheet: Sheet) {
     hopes.push(hope)
   })
 
-  hopes.sort_by(hope => -hope.ceiling)
-  for some_hopes in hopes.chunks(scores_at_once) {
-    alive = some_hopes.filter(hope => hope.ceiling >= best.bar())
-    for score in parallel.map(alive, hope => Score(surveys, sheet.turn, hope.trial)) {
-      if score.beats(best) { best = score }
+  while not hopes.is_empty() {
+    corner = closeup_corner(hopes)
+    near = hopes.filter(hope => hope.trial.steps_from(corner) is not none)
+    lowered = lower_ceilings(surveys, sheet.turn, corner, near, best.bar())
+    for equals in lowered.sorted_by(hope => -hope.ceiling).chunks_by(hope => hope.ceiling) {
+      if equals[0].ceiling < best.bar() { break }
+      for score in parallel.map(equals, hope => Score(surveys, sheet.turn, hope.trial)) {
+        if score.beats(best) { best = score }
+      }
+    }
+
+    hopes.retain(hope => hope.ceiling >= best.bar() and hope.trial.steps_from(corner) is none)
+  }
+}
+
+// Returns the southwest corner of a closeup that has at least one of these, which are in order.
+fn closeup_corner(hopes: [Hope]) -> Trial {
+  var corner = hopes[0].trial
+  for hope in hopes {
+    if hope.trial.north < corner.north + closeup_side {
+      corner.east = min(corner.east, hope.trial.east)
     }
   }
+
+  corner
+}
+
+fn Trial.steps_from(self, corner: Trial) -> (Step, Step)? {
+  (try Step.of(@east - corner.east), try Step.of(@north - corner.north))
+}
+
+fn lower_ceilings(
+  surveys: Surveys,
+  turn: Alignment,
+  corner: Trial,
+  hopes: [Hope],
+  bar: Int,
+) -> List<Hope> {
+  steps = hopes.map(hope => hope.trial.steps_from(corner) else panic("it's in the closeup"))
+  var last_east: Step = 0, last_north: Step = 0
+  for (east, north) in steps {
+    (last_east, last_north) = (max(last_east, east), max(last_north, north))
+  }
+
+  closeup = Closeup(surveys, corner.alignment(turn), last_east, last_north)
+  parallel.filled_by(hopes.size, at => {
+    (trial, (east, north)) = (hopes[at].trial, steps[at])
+    Hope { trial, ceiling: closeup.ceiling(surveys, trial.alignment(turn), east, north, bar) }
+  })
 }

@@ -1,0 +1,38 @@
+import sim
+import ./forest { Forest, Plan, any_forest }
+
+const first = Alignment(0.01, vec2(-7.0, -9.0))
+const steps: List<(Step, Step)> = [(0, 0), (15, 15), (0, 15), (7, 9), (8, 7), (10, 6)]
+
+fn barely_out_of_range(surveys: Surveys, alignment: Alignment) -> Int {
+  surveys.later.positions.sum(tree => {
+    (at, earlier) = (alignment.apply(tree), surveys.earlier.stand.cells)
+    earlier.in_circle(at, surveys.max_distance + 0.000_2).size
+      - earlier.in_circle(at, surveys.max_distance).size
+  })
+}
+
+test "a ceiling is the scorer's count, plus at most the trees that are barely out of range" (
+  seed: Int,
+) {
+  forest = if seed % 4 == 0 { Forest(seed, Plan {}) } else { any_forest(seed, 120) }
+  surveys = Surveys { ..forest.surveys(), max_distance: sim.one_of([0.5, 2.0, 4.0, 11.0]) }
+  closeup = Closeup(surveys, first, 15, 15)
+  for (east, north) in steps {
+    alignment = Alignment { ..first, shift: first.shift + vec2(F64(east), F64(north)) }
+    excess =
+      closeup.ceiling(surveys, alignment, east, north, 0) - surveys.score(alignment).pairs.size
+    expect 0 <= excess <= barely_out_of_range(surveys, alignment)
+  }
+}
+
+test "a tree that's barely out of range may raise a ceiling" {
+  forest = Forest(2, Plan {})
+  closeup = Closeup(forest.surveys(), first, 15, 15)
+  for (east, north) in steps {
+    alignment = Alignment { ..first, shift: first.shift + vec2(F64(east), F64(north)) }
+    expect closeup.ceiling(forest.surveys(), alignment, east, north, 0)
+      == forest.surveys().score(alignment).pairs.size
+        + barely_out_of_range(forest.surveys(), alignment)
+  }
+}
