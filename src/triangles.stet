@@ -2,10 +2,10 @@
 import vectors { vec2 }
 import ./fit { Surveys }
 import ./geometry { Alignment, Distance, Point }
+import ./mesh { Mesh, Triangle }
 import ./point_index { PointIndex }
 import ./survey { Survey }
 
-const neighbors_per_corner = 5
 const max_probes = 300
 const witnesses_per_probe = 32
 const max_proposals = 8
@@ -36,13 +36,10 @@ fn Proposal.reversed(self) -> Proposal {
 
 fn match_triangles(from: Stand, onto: Stand, tolerance: Distance) -> List<Proposal> {
   only_tall = from.trees.size() >= small_survey
-  probes = from.triangles(only_tall)
-  catalog = Catalog(onto.triangles(only_tall))
-  probe_count = min(probes.size, max_probes)
+  catalog = Catalog(onto.mesh(only_tall).all())
 
   var proposals = List<Proposal>()
-  for number in 0..probe_count {
-    probe = probes[number * probes.size / probe_count]
+  for probe in from.mesh(only_tall).sample(max_probes) {
     anchor = probe.corners[0]
     witnesses = from.index.nearest(anchor, witnesses_per_probe).map(at => from.trees.positions[at])
     for alignment in catalog.alignments_for(probe, tolerance) {
@@ -78,50 +75,21 @@ type Stand { trees: read Survey, index: PointIndex }
 
 fn Stand.new(trees: Survey) -> Stand { Stand { trees, index: PointIndex(trees.positions) } }
 
-// Returns the triangles that each corner tree makes with two of the corner trees nearest to it.
-fn Stand.triangles(self, only_tall: Bool) -> List<Triangle> {
-  corners = if only_tall {
-    @trees.stand.tall.map(tree => @trees.positions[tree])
+fn Stand.mesh(self, only_tall: Bool) -> Mesh {
+  if only_tall {
+    Mesh(@trees.stand.tall.map(tree => @trees.positions[tree]))
   } else {
-    @trees.positions
+    Mesh(@trees.positions)
   }
-
-  index = PointIndex(corners)
-  var triples = Set<[Int; 3]>()
-  for first, corner in corners {
-    others = index.nearest(corner, neighbors_per_corner + 1).filter(at => corners[at] != corner)
-    for rank, second in others {
-      for third in others[..rank] {
-        var triple: [Int; 3] = [first, second, third]
-        triple.sort()
-        triples.add(triple)
-      }
-    }
-  }
-
-  triples.map(([a, b, c]) => Triangle(corners[a], corners[b], corners[c]))
 }
 
-// The corners go counterclockwise, so a triangle doesn't match its mirror image.
-type Triangle { corners: [Point; 3] }
-
-fn Triangle.new(a: Point, b: Point, c: Point) -> Triangle {
-  Triangle { corners: if (b - a).cross(c - a) >= 0.0 { [a, b, c] } else { [a, c, b] } }
-}
-
-fn Triangle.side(self, from: Int) -> F64 { (@corners[(from + 1) % 3] - @corners[from]).length() }
-
-fn Triangle.first_two_sides(self) -> Point { vec2(@side(0), @side(1)) }
-
-fn Triangle.starting_at(self, first: Int) -> Triangle {
-  Triangle { corners: [@corners[first], @corners[(first + 1) % 3], @corners[(first + 2) % 3]] }
-}
+fn first_two_sides(triangle: Triangle) -> Point { vec2(triangle.side(0), triangle.side(1)) }
 
 // Triangles, indexed by the lengths of their sides.
 type Catalog { triangles: List<Triangle>, by_sides: PointIndex }
 
 fn Catalog.new(take triangles: List<Triangle>) -> Catalog {
-  by_sides = PointIndex(triangles.map(triangle => triangle.first_two_sides()))
+  by_sides = PointIndex(triangles.map(first_two_sides))
   Catalog { triangles, by_sides }
 }
 
@@ -130,7 +98,7 @@ fn Catalog.alignments_for(self, probe: Triangle, tolerance: Distance) -> List<Al
   var alignments = List<Alignment>()
   for first in 0..3 {
     shape = probe.starting_at(first)
-    for at in @by_sides.in_circle(shape.first_two_sides(), tolerance) {
+    for at in @by_sides.in_circle(first_two_sides(shape), tolerance) {
       similar = @triangles[at]
       if (similar.side(2) - shape.side(2)).abs() > tolerance { continue }
       alignment = Alignment.between(shape.corners, similar.corners) else panic("it has corners")
