@@ -26,7 +26,7 @@ pub fn Alignment.radians(self) -> F64 { @sine.atan2(@cosine) }
 
 pub fn distance_squared(a: Point, b: Point) -> F64 { (a - b).length_squared() }
 
-pub fn center(points: [Point]) -> Point? {
+pub inline fn center(points: [Point]) -> Point? {
   if points.is_empty() { return none }
   vec2(points.sum(point => point.x), points.sum(point => point.y)).scale(1.0 / F64(points.size))
 }

@@ -30,6 +30,7 @@ const nobody: u32 = 0xffff_ffff
 // The triangles aren't stored. Each belongs to the first corner that makes it.
 pub type Mesh {
   pub readonly corners: List<Point>,
+  pub readonly nearby_order: List<u32>,  // the corners, with neighbors close together
   neighbors: List<Neighbors>,
   owned: List<u64>,  // for each corner, bit 8a + b stands for its neighbors of ranks a and b
 }
@@ -37,17 +38,17 @@ pub type Mesh {
 const corners_per_job = 1024
 
 pub fn Mesh.new(take corners: List<Point>) -> Mesh {
-  neighbors = find_neighbors(corners)
+  cells = Cells(corners)
+  neighbors = find_neighbors(corners, cells)
   var owned = List.filled(corners.size, u64(0))
   owned.parallel_chunks(
     corners_per_job,
     (start, edit part) => find_owned(neighbors, start, edit part),
   )
-  Mesh { corners, neighbors, owned }
+  Mesh { corners, nearby_order: cells.indexes, neighbors, owned }
 }
 
-fn find_neighbors(corners: [Point]) -> List<Neighbors> {
-  cells = Cells(corners)
+fn find_neighbors(corners: [Point], cells: Cells) -> List<Neighbors> {
   var by_slot = List.filled(corners.size, [nobody; 8])
   by_slot.parallel_chunks(corners_per_job, (start, edit part) => {
     each_nearest(cells, start, start + part.size, searched, (slot, nearest) => {

@@ -4,8 +4,9 @@ import ./geometry { Alignment, distance_squared }
 import ./grid as old_grid
 import ./halo { Halo }
 import ./legacy { Grid, Legacy }
+import ./probes { Proposal }
 import ./survey { Survey }
-import ./triangles { Proposal }
+import ./triangles
 
 // The fit that each search found.
 pub data Contest { grid: Fit, triangles: Fit? }
@@ -17,7 +18,7 @@ pub fn Contest.new(surveys: Surveys, grid: Grid) -> Contest {
   halo = Halo(surveys.earlier.stand.cells, surveys.max_distance)
   directions = Legacy.grid_directions(grid.max_turn)
   old_alignment = old_grid.search(surveys, halo, directions, grid.max_shift)
-  Contest { grid: surveys.score(old_alignment), triangles: best_from_triangles(surveys) }
+  Contest { grid: surveys.score(old_alignment), triangles: best_from_triangles(surveys, halo) }
 }
 
 pub fn Contest.keeps_grid(self) -> Bool {
@@ -40,8 +41,8 @@ pub fn Contest.winner(self) -> Fit {
 }
 
 // Heights settle a tie, as between the ways that a square plantation fits itself.
-fn best_from_triangles(surveys: Surveys) -> Fit? {
-  fits = triangles.propose(surveys).map(proposal => surveys.score(refine(surveys, proposal)))
+fn best_from_triangles(surveys: Surveys, halo: Halo) -> Fit? {
+  fits = triangles.propose(surveys, halo).map(proposal => surveys.score(refine(surveys, proposal)))
   fits.min_by(fit => (-fit.pairs.size, height_mismatch(surveys, fit)))
 }
 

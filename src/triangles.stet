@@ -2,54 +2,64 @@
 import vectors { vec2 }
 import ./fit { Surveys }
 import ./geometry { Alignment, Distance, Point }
+import ./halo { Halo }
 import ./mesh { Mesh, Triangle }
 import ./point_index { PointIndex }
+import ./probes { Probes, Proposal, Target }
 import ./survey { Survey }
 
 const max_probes = 300
-const witnesses_per_probe = 32
 const max_proposals = 8
 const alike_degrees: F64 = 5.0
 
 // A survey with fewer trees has too few tall ones, so any tree may be a corner.
 const small_survey = 150
 
-// The alignment is only accurate near `anchor`, a place on the later map. Its support is the number
-// of trees around there that it lays on a tree of the other survey.
-pub data Proposal { alignment: Alignment, anchor: Point, support: Int }
-
-// Returns the best supported proposals, best first.
-pub fn propose(surveys: Surveys) -> List<Proposal> {
-  (earlier, later) = (Stand(surveys.earlier), Stand(surveys.later))
+// Returns the best supported proposals, best first. `halo` is of the earlier survey.
+pub fn propose(surveys: Surveys, halo: Halo) -> List<Proposal> {
+  (earlier, later, tolerance) = (surveys.earlier, surveys.later, surveys.max_distance)
 
   // The probes come from the smaller survey, since more of it lies in the shared area.
-  if later.trees.size() <= earlier.trees.size() {
-    return match_triangles(later, earlier, surveys.max_distance)
+  if later.size() <= earlier.size() { return match_triangles(later, earlier, halo, tolerance) }
+
+  later_halo = Halo(later.stand.cells, tolerance)
+  match_triangles(earlier, later, later_halo, tolerance).map(reversed)
+}
+
+fn reversed(found: Proposal) -> Proposal {
+  Proposal {
+    ..found,
+    alignment: found.alignment.inverse(),
+    anchor: found.alignment.apply(found.anchor),
   }
-
-  match_triangles(earlier, later, surveys.max_distance).map(found => found.reversed())
 }
 
-fn Proposal.reversed(self) -> Proposal {
-  Proposal { ..self, alignment: @alignment.inverse(), anchor: @alignment.apply(@anchor) }
-}
+fn match_triangles(from: Survey, onto: Survey, halo: Halo, tolerance: Distance) -> List<Proposal> {
+  only_tall = from.size() >= small_survey
+  sample = mesh_of(from, only_tall).sample(max_probes)
+  if sample.is_empty() { return [] }
 
-fn match_triangles(from: Stand, onto: Stand, tolerance: Distance) -> List<Proposal> {
-  only_tall = from.trees.size() >= small_survey
-  catalog = Catalog(onto.mesh(only_tall).all())
+  probes = Probes(from, sample, tolerance)
+  target = Target { trees: onto.stand.cells, halo, mesh: mesh_of(onto, only_tall) }
 
-  var proposals = List<Proposal>()
-  for probe in from.mesh(only_tall).sample(max_probes) {
-    anchor = probe.corners[0]
-    witnesses = from.index.nearest(anchor, witnesses_per_probe).map(at => from.trees.positions[at])
-    for alignment in catalog.alignments_for(probe, tolerance) {
-      support = witnesses.count(tree => onto.index.has_point_near(alignment.apply(tree), tolerance))
-      if 2 * support >= witnesses.size { proposals.push(Proposal { alignment, anchor, support }) }
-    }
+  // Usually some proposal has every witness, and a wrong one can be dropped after a few misses.
+  var proposals = probes.proposals(target, min_strong(probes.witness_count))
+  best = proposals.map(proposal => proposal.support).max() else 0
+  if best < probes.witness_count {
+    proposals = probes.proposals(target, max(min_strong(best), probes.witness_count.ceil_div(2)))
   }
 
   strongest(proposals, tolerance)
 }
+
+fn mesh_of(survey: Survey, only_tall: Bool) -> Mesh {
+  Mesh(
+    if only_tall { survey.stand.tall.map(tree => survey.positions[tree]) } else { survey.positions }
+  )
+}
+
+// With less support than this, a proposal is weak.
+fn min_strong(best_support: Int) -> Int { (9 * best_support).ceil_div(10) }
 
 // Weak proposals are dropped even if there's room for them. Where surveys barely overlap, a wrong
 // alignment that stacks them can pair more trees by chance than the right one does.
@@ -57,54 +67,18 @@ fn strongest(take proposals: List<Proposal>, tolerance: Distance) -> List<Propos
   proposals.sort_by(proposal => (-proposal.support, proposal.alignment.radians().abs()))
   var kept = List<Proposal>()
   for proposal in proposals {
-    is_weak = 10 * proposal.support < 9 * proposals[0].support
+    is_weak = proposal.support < min_strong(proposals[0].support)
     if is_weak or kept.size == max_proposals { break }
-    if not kept.any(other => proposal.repeats(other.alignment, tolerance)) { kept.push(proposal) }
+    if not kept.any(other => repeats(proposal, other.alignment, tolerance)) { kept.push(proposal) }
   }
 
   kept
 }
 
-fn Proposal.repeats(self, other: Alignment, tolerance: Distance) -> Bool {
-  turns_alike = (@alignment.radians() - other.radians()).cos() > alike_degrees.to_radians().cos()
-  turns_alike and (@alignment.apply(@anchor) - other.apply(@anchor)).length() <= tolerance
-}
-
-// A survey's trees, indexed by position.
-type Stand { trees: read Survey, index: PointIndex }
-
-fn Stand.new(trees: Survey) -> Stand { Stand { trees, index: PointIndex(trees.positions) } }
-
-fn Stand.mesh(self, only_tall: Bool) -> Mesh {
-  if only_tall {
-    Mesh(@trees.stand.tall.map(tree => @trees.positions[tree]))
-  } else {
-    Mesh(@trees.positions)
-  }
-}
-
-fn first_two_sides(triangle: Triangle) -> Point { vec2(triangle.side(0), triangle.side(1)) }
-
-// Triangles, indexed by the lengths of their sides.
-type Catalog { triangles: List<Triangle>, by_sides: PointIndex }
-
-fn Catalog.new(take triangles: List<Triangle>) -> Catalog {
-  by_sides = PointIndex(triangles.map(first_two_sides))
-  Catalog { triangles, by_sides }
-}
-
-// Returns the alignments that lay `probe` on a triangle with nearly the same sides.
-fn Catalog.alignments_for(self, probe: Triangle, tolerance: Distance) -> List<Alignment> {
-  var alignments = List<Alignment>()
-  for first in 0..3 {
-    shape = probe.starting_at(first)
-    for at in @by_sides.in_circle(first_two_sides(shape), tolerance) {
-      similar = @triangles[at]
-      if (similar.side(2) - shape.side(2)).abs() > tolerance { continue }
-      alignment = Alignment.between(shape.corners, similar.corners) else panic("it has corners")
-      alignments.push(alignment)
-    }
-  }
-
-  alignments
+fn repeats(proposal: Proposal, other: Alignment, tolerance: Distance) -> Bool {
+  turns_alike =
+    (proposal.alignment.radians() - other.radians()).cos() > alike_degrees.to_radians().cos()
+  turns_alike
+    and (proposal.alignment.apply(proposal.anchor) - other.apply(proposal.anchor)).length()
+      <= tolerance
 }

@@ -1,8 +1,16 @@
-import ./forest { Forest, Plan, Plot }
+import sim
+import vectors { vec2 }
+import ./forest { Forest, Plan, Plot, any_forest, snapped }
+import ./mesh { plain_triangles }
+import ./point_index { PointIndex }
 import ./survey { Tree }
 
+pub fn proposals_of(surveys: Surveys) -> List<Proposal> {
+  propose(surveys, Halo(surveys.earlier.stand.cells, surveys.max_distance))
+}
+
 fn expect_right_proposals(forest: Forest) {
-  proposals = propose(forest.surveys())
+  proposals = proposals_of(forest.surveys())
   expect not proposals.is_empty()
   for proposal in proposals {
     expect forest.error_at(proposal.anchor, proposal.alignment) < 2.0
@@ -23,7 +31,7 @@ test "a small survey is found inside a large one, whichever came first" {
 
 fn proposals_for(earlier: [(F64, F64)], later: [(F64, F64)]) -> List<Proposal> {
   (first, second) = (Survey.of(earlier.map(tree_at)), Survey.of(later.map(tree_at)))
-  propose(Surveys { earlier: first, later: second, max_distance: 2.0 })
+  proposals_of(Surveys { earlier: first, later: second, max_distance: 2.0 })
 }
 
 fn tree_at(place: (F64, F64)) -> Tree {
@@ -40,4 +48,71 @@ test "a triangle matches itself, but not its mirror image or a larger copy" {
 test "trees in fewer than three places make no triangle" {
   places = [(0.0, 0.0), (30.0, 0.0), (0.0, 0.0)][..each(0..=3)]
   expect proposals_for(places, [(0.0, 0.0), (30.0, 0.0), (0.0, 40.0)]).is_empty()
+}
+
+fn plain_corners(survey: Survey, only_tall: Bool) -> List<Point> {
+  index = PointIndex(survey.positions)
+  survey.trees()
+    .filter(
+      tree => not only_tall
+        or index.nearest(tree.position, 5).all(at => survey.heights[at] <= tree.height)
+    )
+    .map(tree => tree.position)
+}
+
+fn plain_matches(from: Survey, onto: Survey, tolerance: Distance) -> List<Proposal> {
+  (from_index, onto_index) = (PointIndex(from.positions), PointIndex(onto.positions))
+  probes = plain_triangles(plain_corners(from, from.size() >= 150))
+  catalog = plain_triangles(plain_corners(onto, from.size() >= 150))
+  by_sides = PointIndex(catalog.map(triangle => vec2(triangle.side(0), triangle.side(1))))
+  probe_count = min(probes.size, 300)
+
+  var proposals = List<Proposal>()
+  for number in 0..probe_count {
+    probe = probes[number * probes.size / probe_count]
+    anchor = probe.corners[0]
+    witnesses = from_index.nearest(anchor, 32).map(at => from.positions[at])
+    for first in 0..3 {
+      shape = probe.starting_at(first)
+      for at in by_sides.in_circle(vec2(shape.side(0), shape.side(1)), tolerance) {
+        if (catalog[at].side(2) - shape.side(2)).abs() > tolerance { continue }
+        alignment =
+          Alignment.between(shape.corners, catalog[at].corners) else panic("it has corners")
+        support =
+          witnesses.count(tree => onto_index.has_point_near(alignment.apply(tree), tolerance))
+        if 2 * support >= witnesses.size { proposals.push(Proposal { alignment, anchor, support }) }
+      }
+    }
+  }
+
+  strongest(proposals, tolerance)
+}
+
+fn expect_plain_proposals(surveys: Surveys) {
+  (earlier, later, tolerance) = (surveys.earlier, surveys.later, surveys.max_distance)
+  expect proposals_of(surveys)
+    == if later.size() <= earlier.size() {
+      plain_matches(later, earlier, tolerance)
+    } else {
+      plain_matches(earlier, later, tolerance).map(reversed)
+    }
+}
+
+test "the proposals are the plain version's" (seed: Int) {
+  forest = any_forest(seed, sim.one_of([50, 50, 140]))
+  expect_plain_proposals(Surveys { ..forest.surveys(), max_distance: sim.one_of([0.4, 1.0, 2.0]) })
+}
+
+test "the proposals are the plain version's in a forest that's large enough for the sieve" {
+  plot = Plot { width: 400.0 }
+  forest = Forest(1, Plan { earlier: plot, later: plot })
+  (step, max_distance) = each((0.01, 2.0), (0.01, 0.5), (2.0, 2.0))
+  (earlier, later) = (snapped(forest.earlier, step), snapped(forest.later, step))
+  expect_plain_proposals(Surveys { earlier, later, max_distance })
+}
+
+test "the proposals are the plain version's in a plantation, where they tie" {
+  rows = Survey.of(List.filled_by(260, at => tree_at((F64(at % 20) * 10.0, F64(at / 20) * 11.0))))
+  patch = Survey.of(rows.trees()[..3] + rows.trees()[20..22])
+  expect_plain_proposals(Surveys { earlier: rows, later: patch, max_distance: 0.5 })
 }

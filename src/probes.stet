@@ -1,0 +1,239 @@
+// Lays a sample of one survey's triangles on each triangle of the other that has nearly the same
+// sides, and counts how many trees around the sample that lays on trees too.
+import parallel
+import vectors { vec2 }
+import sorted/numbers
+import ./cells { Bounds, Cells }
+import ./geometry { Alignment, Distance, Point, center, distance_squared }
+import ./halo { Corner, Halo }
+import ./mesh { Mesh, Triangle }
+import ./point_index { PointIndex }
+import ./sieve { Sides, Sieve }
+import ./survey { Survey }
+
+// The alignment is only accurate near `anchor`, a place on the later map. Its support is the number
+// of trees around there that it lays on a tree of the other survey.
+pub data Proposal { alignment: Alignment, anchor: Point, support: Int }
+
+// The survey that the probes are laid on.
+pub data Target { trees: read Cells, halo: read Halo, mesh: Mesh }
+
+const max_witnesses = 32
+
+// The trees that are nearest to a probe's anchor, in any order.
+type Witnesses { anchor: Point, xs: [F64; max_witnesses], ys: [F64; max_witnesses] }
+
+// A triangle, with its corners measured from its center as `Alignment.between` does.
+type Shape { triangle: Triangle, sides: Sides, center: Point, spokes: [Point; 3] }
+
+inline fn Shape.new(triangle: Triangle) -> Shape {
+  [a, b, c] = triangle.corners
+  middle = center(triangle.corners) else panic("it has corners")
+  sides = [triangle.side(0), triangle.side(1), triangle.side(2)]
+  Shape { triangle, sides, center: middle, spokes: [a - middle, b - middle, c - middle] }
+}
+
+// Each probe has three shapes in a row, which start at each of its corners.
+pub type Probes {
+  pub readonly witness_count: Size,
+  witnesses: List<Witnesses>,
+  shapes: List<Shape>,
+  tolerance: Distance,
+}
+
+pub fn Probes.new(from: Survey, sample: [Triangle], tolerance: Distance) -> Probes {
+  Probes {
+    witness_count: min(from.size(), max_witnesses),
+    witnesses: find_witnesses(from, sample.map(probe => probe.corners[0])),
+    shapes: List.filled_by(3 * sample.size, at => Shape(sample[at / 3].starting_at(at % 3))),
+    tolerance,
+  }
+}
+
+fn find_witnesses(from: Survey, anchors: [Point]) -> List<Witnesses> {
+  found = anchors.map(anchor => clear_witnesses(from.stand.cells, anchor))
+
+  // The k-d tree's order decides a tie.
+  index = PointIndex(if found.any(clear => clear is none) { from.positions[..] } else { [] })
+  List.filled_by(anchors.size, at => {
+    found[at] else Witnesses(
+      anchors[at],
+      index.nearest(anchors[at], max_witnesses).map(tree => from.positions[tree]),
+    )
+  })
+}
+
+// Returns none if the last witness ties with the next tree.
+fn clear_witnesses(trees: Cells, anchor: Point) -> Witnesses? {
+  if trees.points.size <= max_witnesses { return Witnesses(anchor, trees.points) }
+
+  var radius = 4.0 * trees.side(), near = trees.in_circle(anchor, radius)
+  while near.size <= max_witnesses {
+    radius *= 2.0
+    near = trees.in_circle(anchor, radius)
+  }
+
+  var squares = near.map(slot => distance_squared(trees.points[slot], anchor))
+  numbers.sort_floats(edit squares)
+  if squares[max_witnesses - 1] == squares[max_witnesses] { return none }
+  near.retain(slot => distance_squared(trees.points[slot], anchor) < squares[max_witnesses])
+  Witnesses(anchor, near.map(slot => trees.points[slot]))
+}
+
+fn Witnesses.new(anchor: Point, trees: [Point]) -> Witnesses {
+  var witnesses = Witnesses { anchor, xs: [0.0; max_witnesses], ys: [0.0; max_witnesses] }
+  for at, tree in trees { (witnesses.xs[at], witnesses.ys[at]) = (tree.x, tree.y) }
+  witnesses
+}
+
+type Match { shape: Size, proposal: Proposal }
+
+const corners_per_job = 256
+
+// Returns every proposal that has at least this support, in the order of the probes.
+pub fn Probes.proposals(self, target: Target, min_support: Int) -> List<Proposal> {
+  if target.mesh.corners.size < corners_per_job { return @proposals_by_shape(target, min_support) }
+
+  sieve = Sieve(@shapes.map(shape => shape.sides), @tolerance)
+  var matches = parallel
+    .map(target.mesh.nearby_order.chunks(corners_per_job).list(), corners => {
+      @matches_at(sieve, target, corners, min_support)
+    })
+    .flatten()
+
+  // The order of one shape's matches only matters if they'd tie as proposals.
+  matches.sort_by(found => found.rank())
+  for at in 1..matches.size {
+    if matches[at - 1].rank() == matches[at].rank() {
+      return @proposals_by_shape(target, min_support)
+    }
+  }
+
+  matches.map(found => found.proposal)
+}
+
+fn Match.rank(self) -> (Size, Int, F64) {
+  (@shape, @proposal.support, @proposal.alignment.radians().abs())
+}
+
+simd fn Probes.matches_at(
+  self,
+  sieve: Sieve,
+  target: Target,
+  corners: [u32],
+  min_support: Int,
+) -> List<Match> {
+  var matches = List<Match>()
+  for corner in corners {
+    target.mesh.each_at(corner, triangle => {
+      similar = Shape(triangle)
+      sieve.each_like(similar.sides, shape => {
+        if @proposal(shape, similar, target, min_support) is some(proposal) {
+          matches.push(Match { shape, proposal })
+        }
+      })
+    })
+  }
+
+  matches
+}
+
+// Looks each shape up in a k-d tree of the target's triangles, whose order decides a tie.
+fn Probes.proposals_by_shape(self, target: Target, min_support: Int) -> List<Proposal> {
+  catalog = target.mesh.all()
+  by_sides = PointIndex(catalog.map(triangle => vec2(triangle.side(0), triangle.side(1))))
+  parallel
+    .filled_by(@shapes.size, shape => {
+      sides = @shapes[shape].sides
+      by_sides.in_circle(vec2(sides[0], sides[1]), @tolerance)
+        .filter_map(at => @proposal(shape, Shape(catalog[at]), target, min_support))
+    })
+    .flatten()
+}
+
+inline fn Probes.proposal(
+  self,
+  number: Size,
+  similar: Shape,
+  target: Target,
+  min_support: Int,
+) -> Proposal? {
+  (shape, witnesses) = (@shapes[number], @witnesses[number / 3])
+  first_two = vec2(similar.sides[0] - shape.sides[0], similar.sides[1] - shape.sides[1])
+  is_similar = (first_two.length_squared() <= @tolerance * @tolerance)
+    & ((similar.sides[2] - shape.sides[2]).abs() <= @tolerance)
+  if not is_similar or @misses_halo(shape, similar, witnesses, target.halo, min_support) {
+    return none
+  }
+
+  @supported(shape.triangle, similar.triangle, witnesses, target.trees, min_support)
+}
+
+const witnesses_at_once = 8
+
+// Rules out most wrong alignments, with no trigonometry and no search.
+inline fn Probes.misses_halo(
+  self,
+  shape: Shape,
+  similar: Shape,
+  witnesses: Witnesses,
+  halo: Halo,
+  min_support: Int,
+) -> Bool {
+  var along = 0.0, across = 0.0
+  for corner in 0..3 {
+    along += shape.spokes[corner].dot(similar.spokes[corner])
+    across += shape.spokes[corner].cross(similar.spokes[corner])
+  }
+
+  // A triangle that's next to nothing across gives no reliable turn.
+  length = (along * along + across * across).sqrt()
+  if length < 1e-100 { return false }
+
+  turn = vec2(along, across).scale(1.0 / length)
+  var possible: Int = @witness_count
+  for group in 0..@witness_count / witnesses_at_once {
+    var words = [u32(0); witnesses_at_once], columns = [u32(0); witnesses_at_once]
+    first = group * witnesses_at_once
+    (xs, ys) = (
+      witnesses.xs[first..first + witnesses_at_once],
+      witnesses.ys[first..first + witnesses_at_once],
+    )
+    for lane in 0..witnesses_at_once {
+      corner = halo.corner((vec2(xs[lane], ys[lane]) - shape.center).rotate(turn) + similar.center)
+      (words[lane], columns[lane]) = (corner.word, corner.column)
+    }
+
+    for lane in 0..witnesses_at_once {
+      possible -= Int(not halo.has(Corner { word: words[lane], column: columns[lane] }))
+    }
+
+    if possible < min_support { return true }
+  }
+
+  false
+}
+
+fn Probes.supported(
+  self,
+  probe: Triangle,
+  similar: Triangle,
+  witnesses: Witnesses,
+  trees: Cells,
+  min_support: Int,
+) -> Proposal? {
+  alignment = Alignment.between(probe.corners, similar.corners) else panic("it has corners")
+  var support: Int = @witness_count
+  for witness in 0..@witness_count {
+    at = alignment.apply(vec2(witnesses.xs[witness], witnesses.ys[witness]))
+    var is_near = false
+    trees.each_near(Bounds.around(at, @tolerance), slot => {
+      is_near |= distance_squared(trees.points[slot], at) <= @tolerance * @tolerance
+    })
+
+    support -= Int(not is_near)
+    if support < min_support { return none }
+  }
+
+  Proposal { alignment, anchor: witnesses.anchor, support }
+}
