@@ -44,8 +44,13 @@ pub fn Alignment.between(from: [Point], to: [Point]) -> Alignment? {
     across += a.cross(b)
   }
 
-  turn = Alignment(across.atan2(along), Vec2.zero())
-  Alignment { ..turn, shift: to_center - turn.apply(from_center) }
+  Alignment.taking(from_center, to_center, across.atan2(along))
+}
+
+// Returns the alignment with this turn that takes one place to the other.
+pub fn Alignment.taking(from: Point, to: Point, radians: F64) -> Alignment {
+  turn = Alignment(radians, Vec2.zero())
+  Alignment { ..turn, shift: to - turn.apply(from) }
 }
 
 pub fn Alignment.inverse(self) -> Alignment {

@@ -77,7 +77,7 @@ fn Score.none_yet() -> Score {
   Score { trial: Trial { turn: 0, north: 0, east: 0 }, pairs: 0, total_squared: 0.0 }
 }
 
-fn Score.new(surveys: Surveys, turn: Alignment, trial: Trial) -> Score {
+simd fn Score.new(surveys: Surveys, turn: Alignment, trial: Trial) -> Score {
   alignment = trial.alignment(turn)
   var pairing = Pairing(surveys), pairs = 0, total_squared = 0.0
   for slot in 0..surveys.later.size() { pairs += Int(pairing.add_tree(surveys, alignment, slot)) }

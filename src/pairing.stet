@@ -1,5 +1,6 @@
 // Pairs trees just as the C scorer does, for the searches' many trials. Unlike a call of C, this
 // reuses the surveys' cells, can take a few trees at a time, and can run on every core.
+import masks
 import ./cells { Bounds }
 import ./fit { Surveys }
 import ./geometry { Alignment, Point, distance_squared }
@@ -7,10 +8,11 @@ import ./geometry { Alignment, Point, distance_squared }
 pub const nobody: u32 = 0xffff_ffff
 
 // For each earlier tree, in its file's order, the slot of the later tree that it's paired with.
-pub type Pairing { pub readonly partners: List<u32> }
+// The list is padded to whole blocks of 64.
+pub type Pairing { partners: List<u32> }
 
 pub fn Pairing.new(surveys: Surveys) -> Pairing {
-  Pairing { partners: List.filled(surveys.earlier.size(), nobody) }
+  Pairing { partners: List.filled(surveys.earlier.size().round_up(64), nobody) }
 }
 
 pub fn Pairing.clear(edit self) { @partners.fill(nobody) }
@@ -62,9 +64,18 @@ pub inline fn Pairing.add_tree(
   @add(surveys, alignment, slot, other => surveys.later.stand.cells.indexes[other])
 }
 
+// Adds a pair whose trees are known to be each other's closest. Add these first.
+pub inline fn Pairing.set(edit self, tree: u32, slot: u32) { @partners[tree] = slot }
+
 // Visits each pair's earlier index and later slot, in the earlier survey's order.
 pub inline fn Pairing.each_pair(self, visit: fn(Size, Size)) {
-  for tree, partner in @partners {
-    if partner != nobody { visit(tree, Size(partner)) }
+  for first in 0..@partners.size by 64 {
+    block = @partners[first..first + 64]
+    var paired = masks.bitmask_x64(lane => block[lane] != nobody)
+    while paired != 0 {
+      lane = masks.first_set_bit(paired)
+      visit(first + lane, Size(block[lane]))
+      paired = masks.clear_first_set_bit(paired)
+    }
   }
 }

@@ -1,6 +1,6 @@
 import vectors { vec2 }
 import ./forest { Forest, Plan, Plot, any_forest }
-import ./survey { Meters, Tree }
+import ./survey { Meters, Survey, Tree }
 
 const small_grid = Grid { max_shift: 2, max_turn: 1 }
 
