@@ -1,73 +1,83 @@
 // What became of each tree, given a fit.
 import ./coverage { Coverage }
 import ./fit { Fit, Surveys }
-import ./geometry { Distance, Point }
+import ./geometry { Alignment, Distance }
+import ./survey { Survey }
 import ./surround { Spot, is_among }
 
 // A tree is missing if the other survey covers its place but has no match for it. So a missing
 // earlier tree seems to have fallen, and a missing later one to have appeared.
 pub type Fate = matched | missing | outside
 
-// One survey's trees, in its own order, with their positions on the earlier survey's map.
+// One survey's trees, in its own order.
 pub data Side {
-  positions: List<Point>,
   fates: List<Fate>,
-  covered: Int,  // how many stand in the shared area, matched or not
+  matched_inside: Int?,  // how many matches stand in the shared area, if under half are matched
 }
 
 pub data Comparison { fit: Fit, earlier: Side, later: Side }
 
 // Every tree that's called missing stands inside a triangle of the other survey's trees.
-pub spec fn Side.is_missing_only_inside(self, other: [Spot]) -> Bool {
-  @fates.size == @positions.size and every tree in 0..@fates.size {
-    if @fates[tree] is :missing { is_among(Spot(@positions[tree]), other) }
+pub spec fn Side.is_missing_only_inside(self, own: [Spot], other: [Spot]) -> Bool {
+  @fates.size == own.size and every tree in 0..@fates.size {
+    if @fates[tree] is :missing { is_among(own[tree], other) }
   }
 }
 
-pub fn Comparison.new(surveys: Surveys, fit: Fit, reach: Distance) -> Comparison {
-  claim identical(result.fit, fit)
-  claim identical(result.earlier.positions, surveys.earlier.positions)
-  claim identical(
-    result.later.positions,
-    surveys.later.positions.map(tree => fit.alignment.apply(tree)),
-  )
+// A tree outside the shared area has neither fallen nor appeared.
+pub spec fn Comparison.changes_only_inside(self, surveys: Surveys) -> Bool {
+  earlier = surveys.earlier.positions.map(tree => Spot(tree))
+  later = surveys.later.positions.map(tree => Spot(@fit.alignment.apply(tree)))
+  @earlier.is_missing_only_inside(earlier, later) and @later.is_missing_only_inside(later, earlier)
+}
 
-  // A tree outside the shared area has neither fallen nor appeared.
-  claim result.earlier.is_missing_only_inside(result.later.positions.map(tree => Spot(tree)))
-  claim result.later.is_missing_only_inside(result.earlier.positions.map(tree => Spot(tree)))
+pub fn Comparison.new(surveys: Surveys, take fit: Fit, reach: Distance) -> Comparison {
+  claim identical(result.fit, fit)
+  tested claim result.changes_only_inside(surveys)
 
   // A tree is called matched exactly when it's in a pair.
-  claim every tree, fate in result.earlier.fates {
-    (fate is :matched) == fit.pairs.any(pair => pair.earlier == tree)
+  tested claim result.earlier.fates.size == surveys.earlier.size()
+    and every tree, fate in result.earlier.fates {
+      (fate is :matched) == fit.pairs.any(pair => pair.earlier == tree)
+    }
+
+  tested claim result.later.fates.size == surveys.later.size()
+    and every tree, fate in result.later.fates {
+      (fate is :matched) == fit.pairs.any(pair => pair.later == tree)
+    }
+
+  var earlier_matched = List.filled(surveys.earlier.size(), false)
+  var later_matched = List.filled(surveys.later.size(), false)
+  for pair in fit.pairs {
+    (earlier_matched[pair.earlier], later_matched[pair.later]) = (true, true)
   }
 
-  claim every tree, fate in result.later.fates {
-    (fate is :matched) == fit.pairs.any(pair => pair.later == tree)
-  }
-
-  earlier = surveys.earlier.positions
-  later = surveys.later.positions.map(tree => fit.alignment.apply(tree))
-  margin = surveys.max_distance
+  earlier = Coverage { survey: surveys.earlier, alignment: Alignment.unmoved(), reach }
+  later = Coverage { survey: surveys.later, alignment: fit.alignment, reach }
   Comparison {
+    earlier: judge(earlier, earlier_matched, later, surveys.max_distance),
+    later: judge(later, later_matched, earlier, surveys.max_distance),
     fit,
-    earlier: judge(earlier, fit.pairs.map(pair => pair.earlier), Coverage(later, reach), margin),
-    later: judge(later, fit.pairs.map(pair => pair.later), Coverage(earlier, reach), margin),
   }
 }
 
-fn judge(trees: [Point], paired: [Size], other: Coverage, margin: Distance) -> Side {
-  claim identical(result.positions[..], trees) and result.is_missing_only_inside(other.trees)
-  claim every tree, fate in result.fates { (fate is :matched) == paired.has(tree) }
-
-  matched = Set.of(paired)
-  var fates = List<Fate>(), covered = 0
-  for tree, position in trees {
-    is_covered = other.covers(position, margin)
-    if is_covered { covered += 1 }
-    fates.push(fate_of(matched.has(tree), is_covered))
+fn judge(own: Coverage, matched: [Bool], other: Coverage, margin: Distance) -> Side {
+  // The matched trees' places only matter to `is_mostly_matched`, and only if there are few.
+  has_few_matches = 2 * matched.count(is_matched => is_matched) < matched.size
+  var asked = List<Size>()
+  for tree, is_matched in matched {
+    if has_few_matches or not is_matched { asked.push(tree) }
   }
 
-  Side { positions: trees, fates, covered }
+  covered =
+    other.covers_each(asked.map(tree => own.alignment.apply(own.survey.positions[tree])), margin)
+  var fates = List.filled(matched.size, Fate.matched), matched_inside = 0
+  for at, tree in asked {
+    fates[tree] = fate_of(matched[tree], covered[at])
+    if matched[tree] and covered[at] { matched_inside += 1 }
+  }
+
+  Side { fates, matched_inside: if has_few_matches { matched_inside } else { none } }
 }
 
 table fate_of(is_matched: Bool, is_covered: Bool) -> Fate {
@@ -89,7 +99,6 @@ const min_matches_inside = 10
 
 // Half of the whole survey has to be matched, or else half of its part of the shared area.
 fn Side.is_mostly_matched(self) -> Bool {
-  if 2 * @count(:matched) >= @fates.size { return true }
-  matched_inside = @covered - @count(:missing)
-  matched_inside >= min_matches_inside and 2 * matched_inside >= @covered
+  matched_inside = @matched_inside else return true
+  matched_inside >= min_matches_inside and matched_inside >= @count(:missing)
 }

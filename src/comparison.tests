@@ -1,5 +1,4 @@
 import vectors { vec2 }
-import ./geometry { Alignment }
 import ./survey { Survey, Tree }
 
 const corners: List<(F64, F64)> = [(0.0, 0.0), (20.0, 0.0), (0.0, 20.0), (20.0, 20.0)]
@@ -35,7 +34,7 @@ fn overlapping(matched_inside: Size, missing: Size) -> Side {
   fates = List.filled(matched_inside + 5, Fate.matched)
     + List.filled(missing, Fate.missing)
     + List.filled(50, Fate.outside)
-  Side { positions: [], fates, covered: matched_inside + missing }
+  Side { fates, matched_inside }
 }
 
 test "matches along the edge don't make up for missing trees inside" {

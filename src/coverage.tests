@@ -1,5 +1,16 @@
+import sim
+import ./forest { any_forest }
+import ./survey { Tree }
+
+fn Survey.covers(self, place: Point, margin: Distance) -> Bool {
+  Coverage { survey: self, alignment: Alignment.unmoved(), reach: 30.0 }.covers_each(
+    [place],
+    margin,
+  )[0]
+}
+
 // A square of 200 m with a tree every 10 m, wherever it was mapped.
-fn plot(is_mapped: fn(Int, Int) -> Bool) -> Coverage {
+fn plot(is_mapped: fn(Int, Int) -> Bool) -> Survey {
   var trees = List<Point>()
   for x in 0..=200 by 10 {
     for y in 0..=200 by 10 {
@@ -7,7 +18,7 @@ fn plot(is_mapped: fn(Int, Int) -> Bool) -> Coverage {
     }
   }
 
-  Coverage(trees, 30.0)
+  Survey.of(trees.map(position => Tree { id: "", position, height: 30 }))
 }
 
 test "a place is covered up to the margin from the edge" {
@@ -31,4 +42,36 @@ test "a treefall gap is covered, and a wide hole isn't" {
 
 test "an empty survey covers nothing" {
   expect not plot((_, _) => false).covers(vec2(0.0, 0.0), 2.0)
+}
+
+fn plainly_covered(coverage: Coverage, places: [Point], margin: Distance) -> List<Bool> {
+  trees = coverage.survey.positions.map(tree => coverage.alignment.apply(tree))
+  index = PointIndex(trees)
+  steps = [vec2(0.0, 0.0), vec2(1.0, 1.0), vec2(1.0, -1.0), vec2(-1.0, 1.0), vec2(-1.0, -1.0)]
+  places.map(place => steps.all(step => {
+    point = place + step.scale(margin)
+    Spot(point).is_surrounded(index.in_circle(point, coverage.reach).map(at => Spot(trees[at])))
+  }))
+}
+
+test "a place is covered exactly when the plain version says so" (seed: Int) {
+  forest = any_forest(seed, 100)
+  alignment = sim.one_of([Alignment.unmoved(), Alignment.unmoved(), forest.truth])
+  coverage = Coverage {
+    survey: forest.later,
+    alignment,
+    reach: sim.one_of([30.0, 30.0, 12.0, 1e9]),
+  }
+
+  margin: Distance = sim.one_of([0.001, 2.0, 4.0])
+  expect coverage.covers_each(forest.earlier.positions, margin)
+    == plainly_covered(coverage, forest.earlier.positions, margin)
+}
+
+test "a place on the edge of a plantation is covered when the plain version says so" {
+  survey = plot((x, y) => x <= 60 and y <= 60)
+  coverage = Coverage { survey, alignment: Alignment.unmoved(), reach: 30.0 }
+  places =
+    List.filled_by(49, at => vec2(F64(at % 7), F64(at / 7)).scale(56.0 / 6.0) + vec2(2.0, 2.0))
+  expect coverage.covers_each(places, 2.0) == plainly_covered(coverage, places, 2.0)
 }

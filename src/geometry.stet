@@ -18,6 +18,8 @@ pub fn Alignment.new(radians: F64, shift: Point) -> Alignment {
   Alignment { cosine: radians.cos(), sine: radians.sin(), shift }
 }
 
+pub fn Alignment.unmoved() -> Alignment { Alignment { cosine: 1.0, sine: 0.0, shift: Vec2.zero() } }
+
 pub fn Alignment.apply(self, point: Point) -> Point {
   vec2(@cosine * point.x - @sine * point.y, @sine * point.x + @cosine * point.y) + @shift
 }

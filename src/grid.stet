@@ -36,11 +36,7 @@ pub fn search(
     }
   }
 
-  if best.pairs == 0 {
-    Alignment { cosine: 1.0, sine: 0.0, shift: vec2(0.0, 0.0) }
-  } else {
-    best.trial.alignment(turns[best.trial.turn])
-  }
+  if best.pairs == 0 { Alignment.unmoved() } else { best.trial.alignment(turns[best.trial.turn]) }
 }
 
 // The arithmetic is the C module's, step for step, so that it rounds the same way.

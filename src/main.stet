@@ -50,10 +50,7 @@ fn run(options: Options) {
       and reported.fit.matches_only_close_trees(compared)
   }
 
-  claim before report.trees_csv(_, reported) {
-    reported.earlier.is_missing_only_inside(reported.later.positions.map(tree => Spot(tree)))
-      and reported.later.is_missing_only_inside(reported.earlier.positions.map(tree => Spot(tree)))
-  }
+  claim before report.trees_csv(compared, reported) { reported.changes_only_inside(compared) }
 
   claim before report.trees_csv(_, reported) {
     last Contest.new returned held and identical(reported.fit, held.winner())

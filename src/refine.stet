@@ -38,7 +38,7 @@ type Settled {
 }
 
 fn Settled.nothing() -> Settled {
-  Settled { alignment: Alignment(0.0, vec2(0.0, 0.0)), leeway: -1.0, partners: [] }
+  Settled { alignment: Alignment.unmoved(), leeway: -1.0, partners: [] }
 }
 
 // This is more than the rounding of any position.

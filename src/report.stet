@@ -1,6 +1,6 @@
 // The table of trees and the summary that the command prints.
 import csv
-import ./comparison { Comparison, Side }
+import ./comparison { Comparison, Fate, Side }
 import ./fit { Surveys }
 import ./geometry { Alignment, Point }
 import ./legacy { Pair }
@@ -47,12 +47,15 @@ fn matched_row(surveys: Surveys, alignment: Alignment, pair: Pair) -> Row {
 fn rows(surveys: Surveys, comparison: Comparison) -> List<Row> {
   var all = comparison.fit.pairs.map(pair => matched_row(surveys, comparison.fit.alignment, pair))
   for index, tree in surveys.earlier.trees() {
-    row = unmatched_row(comparison.earlier, index, if_missing: :fallen) else continue
+    row = unmatched_row(comparison.earlier.fates[index], tree.position, if_missing: :fallen)
+      else continue
     all.push(Row { ..row, earlier_id: tree.id, earlier_height: tree.height })
   }
 
   for index, tree in surveys.later.trees() {
-    row = unmatched_row(comparison.later, index, if_missing: :appeared) else continue
+    position = comparison.fit.alignment.apply(tree.position)
+    row = unmatched_row(comparison.later.fates[index], position, if_missing: :appeared)
+      else continue
     all.push(Row { ..row, later_id: tree.id, later_height: tree.height })
   }
 
@@ -60,11 +63,11 @@ fn rows(surveys: Surveys, comparison: Comparison) -> List<Row> {
   all
 }
 
-fn unmatched_row(side: Side, index: Size, if_missing: Status) -> Row? {
-  match side.fates[index] {
+fn unmatched_row(fate: Fate, position: Point, if_missing: Status) -> Row? {
+  match fate {
     :matched => none
-    :missing => Row(if_missing, side.positions[index])
-    :outside => Row(:outside, side.positions[index])
+    :missing => Row(if_missing, position)
+    :outside => Row(:outside, position)
   }
 }
 

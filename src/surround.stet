@@ -40,15 +40,24 @@ pub spec fn is_among(spot: Spot, trees: [Spot]) -> Bool {
   }
 }
 
-// Looks for a triangle around this spot, among the trees whose indexes are in `nearby`.
-pub fn Spot.is_surrounded(self, trees: [Spot], nearby: [Size]) -> Bool {
+pub fn Spot.is_surrounded(self, trees: [Spot]) -> Bool {
   claim if result { is_among(self, trees) }
 
-  // Facing any one tree, the best other corners are the furthest round to the left and the right.
-  ahead = nearby.first_where(index => trees[index] != self) else return false
+  (ahead, left, right) = @widest_corners(trees) else return false
+  @is_in_triangle(trees[ahead], trees[left], trees[right])
+}
+
+// Unless this is true, `is_surrounded` gives the same answer for these trees in any order.
+pub fn Spot.may_be_on_edge(self, trees: [Spot]) -> Bool {
+  (ahead, left, right) = @widest_corners(trees) else return false
+  @is_between(trees[ahead], trees[left]) or @is_between(trees[left], trees[right])
+}
+
+// Facing any one tree, the best other corners are the furthest round to the left and the right.
+fn Spot.widest_corners(self, trees: [Spot]) -> (Size, Size, Size)? {
+  ahead: Size = try trees.find_where(tree => tree != self)
   var left = ahead, right = ahead
-  for index in nearby {
-    tree = trees[index]
+  for index, tree in trees {
     if @sweep(trees[ahead], tree) < 0 {
       if @sweep(tree, trees[right]) > 0 { right = index }
     } else if @sweep(trees[left], tree) > 0 or @is_between(trees[ahead], tree) {
@@ -56,7 +65,7 @@ pub fn Spot.is_surrounded(self, trees: [Spot], nearby: [Size]) -> Bool {
     }
   }
 
-  @is_in_triangle(trees[ahead], trees[left], trees[right])
+  (ahead, left, right)
 }
 
 // How far `tree` is past `spot` in a direction, in that direction's own units.

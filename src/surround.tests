@@ -3,7 +3,7 @@ type Crowded = Int where -2 <= it <= 2
 
 fn surround_origin(places: [(Crowded, Crowded)]) -> Bool {
   trees = places.map(((x, y)) => Spot { x, y })
-  Spot { x: 0, y: 0 }.is_surrounded(trees, List.filled_by(trees.size, index => Size(index)))
+  Spot { x: 0, y: 0 }.is_surrounded(trees)
 }
 
 test "trees in a cross surround its center, and trees in a line surround nothing" {
@@ -25,4 +25,19 @@ test "a spot is surrounded if there's a tree past it in every direction" (
 
   if is_inside { expect surround_origin(places) }
   if is_outside { expect not surround_origin(places) }
+}
+
+test "the trees' order only matters to a spot that may be on their edge" (
+  places: List<(Crowded, Crowded)>,
+) {
+  var trees = places.first_items(6).map(((x, y)) => Spot { x, y })
+  origin = Spot { x: 0, y: 0 }
+  if origin.may_be_on_edge(trees) { return }
+
+  answer = origin.is_surrounded(trees)
+  for _ in 0..trees.size {
+    trees.rotate_left(1)
+    expect origin.is_surrounded(trees) == answer
+      and origin.is_surrounded(trees.reversed()) == answer
+  }
 }
