@@ -44,15 +44,15 @@ fn read_survey(file: cli.File) -> Survey {
 
 fn run(options: Options) {
   // The rules hold for whatever is reported, at the distance that the user asked for.
-  claim before report.trees_csv(compared, reported) {
+  claim before report.print_trees(compared, reported) {
     identical(compared.max_distance, options.max_distance)
       and reported.fit.matches_no_tree_twice()
       and reported.fit.matches_only_close_trees(compared)
   }
 
-  claim before report.trees_csv(compared, reported) { reported.changes_only_inside(compared) }
+  claim before report.print_trees(compared, reported) { reported.changes_only_inside(compared) }
 
-  claim before report.trees_csv(_, reported) {
+  claim before report.print_trees(_, reported) {
     last Contest.new returned held and identical(reported.fit, held.winner())
   }
 
@@ -66,7 +66,7 @@ fn run(options: Options) {
     fail Failure { exit_code: no_alignment, message }
   }
 
-  io.with_stdout(add => add(report.trees_csv(surveys, comparison))) catch e {
+  io.with_stdout(_ => report.print_trees(surveys, comparison)) catch e {
     fail Failure { exit_code: lost_output, message: "the output is incomplete: {e}" }
   }
 

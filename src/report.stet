@@ -1,84 +1,103 @@
 // The table of trees and the summary that the command prints.
-import csv
+import parallel
 import ./comparison { Comparison, Fate, Side }
 import ./fit { Surveys }
 import ./geometry { Alignment, Point }
 import ./legacy { Pair }
 import ./search { Contest }
-import ./survey { Meters, Survey }
+import ./survey { Survey }
+import ./table_text { TableText, needs_no_quotes, rounded }
 
-type Status = matched | fallen | appeared | outside
+const header = "status,earlier_id,later_id,x,y,distance,earlier_height,later_height,height_change\n"
 
-data Row {
-  status: Status,
-  earlier_id: Text? = none,
-  later_id: Text? = none,
-  x: Meters,
-  y: Meters,
-  distance: Meters? = none,
-  earlier_height: Meters? = none,
-  later_height: Meters? = none,
-  height_change: Meters? = none,
+const rows_per_piece = 1024
+const pieces_per_round = 6
+
+// Prints the table in pieces. Each round of them is made while the last is being written.
+pub fn print_trees(surveys: Surveys, comparison: Comparison) {
+  Stdout.write(header)
+  table = Table(surveys, comparison)
+  pieces = comparison.fit.pairs.size.ceil_div(rows_per_piece) + 1
+  var ready = List<TableText>(), next = List<TableText>()
+  for first in 0..pieces by pieces_per_round {
+    next.grow_to(min(pieces_per_round, pieces - first), TableText())
+    next.truncate(pieces - first)
+    _ = parallel.both_complete(
+      () => for text in ready { Stdout.write(text.bytes()) },
+      () => next.parallel_each((at, edit text) => table.write_piece(first + at, edit text)),
+    )
+    swap(edit ready, edit next)
+  }
+
+  for text in ready { Stdout.write(text.bytes()) }
 }
 
-Row is csv.Csv
+type Table { surveys: Surveys, comparison: read Comparison, has_plain_ids: Bool }
 
-fn Row.new(status: Status, position: Point) -> Row {
-  Row { status, x: rounded(position.x), y: rounded(position.y) }
+fn Table.new(surveys: Surveys, comparison: Comparison) -> Table {
+  has_plain_ids =
+    needs_no_quotes(surveys.earlier.ids.joined) and needs_no_quotes(surveys.later.ids.joined)
+  Table { surveys, comparison, has_plain_ids }
 }
 
-fn rounded<D: Decimal>(number: F64) -> D {
-  D.from_float(number, :half_even) else panic("an aligned tree is never far from the surveys")
+// The last piece has all of the unmatched trees.
+simd fn Table.write_piece(self, number: Size, edit text: TableText) {
+  text.clear()
+  (pairs, first) = (@comparison.fit.pairs[..], number * rows_per_piece)
+  if first < pairs.size {
+    for pair in pairs[first..].first_items(rows_per_piece) { @add_matched(pair, edit text) }
+    return
+  }
+
+  @add_unmatched("fallen,", :earlier, :missing, edit text)
+  @add_unmatched("appeared,", :later, :missing, edit text)
+  @add_unmatched("outside,", :earlier, :outside, edit text)
+  @add_unmatched("outside,", :later, :outside, edit text)
 }
 
-fn matched_row(surveys: Surveys, alignment: Alignment, pair: Pair) -> Row {
-  (earlier, later) = (surveys.earlier.heights[pair.earlier], surveys.later.heights[pair.later])
-  Row {
-    ..Row(:matched, surveys.earlier.positions[pair.earlier]),
-    earlier_id: surveys.earlier.id(pair.earlier),
-    later_id: surveys.later.id(pair.later),
-    distance: rounded<Meters>(surveys.gap_squared(alignment, pair).sqrt()),
-    earlier_height: earlier,
-    later_height: later,
-    height_change: later - earlier,
+inline fn Table.add_matched(self, pair: Pair, edit text: TableText) {
+  (earlier, later) = (@surveys.earlier, @surveys.later)
+  (earlier_id, later_id) = (earlier.id(pair.earlier), later.id(pair.later))
+  text.make_room_for_row(earlier_id.size + later_id.size)
+  text.add("matched,")
+  @add_id(earlier_id, edit text)
+  @add_id(later_id, edit text)
+  text.add_meters(rounded(earlier.positions[pair.earlier].x), ',')
+  text.add_meters(rounded(earlier.positions[pair.earlier].y), ',')
+  text.add_meters(rounded(@surveys.gap_squared(@comparison.fit.alignment, pair).sqrt()), ',')
+  (before, after) = (earlier.heights[pair.earlier], later.heights[pair.later])
+  text.add_meters(before, ',')
+  text.add_meters(after, ',')
+  text.add_meters(after - before, '\n')
+}
+
+type Year = earlier | later
+
+fn Table.add_unmatched(self, status: Str, year: Year, wanted: Fate, edit text: TableText) {
+  (survey, side, alignment) = match year {
+    :earlier => (@surveys.earlier, @comparison.earlier, Alignment.unmoved())
+    :later => (@surveys.later, @comparison.later, @comparison.fit.alignment)
+  }
+
+  for tree, fate in side.fates {
+    if fate != wanted { continue }
+    position = alignment.apply(survey.positions[tree])
+    text.make_room_for_row(survey.id(tree).size)
+    text.add(status)
+    if year is :later { text.add(",") }
+    @add_id(survey.id(tree), edit text)
+    if year is :earlier { text.add(",") }
+    text.add_meters(rounded(position.x), ',')
+    text.add_meters(rounded(position.y), ',')
+    text.add(if year is :earlier { "," } else { ",," })
+    text.add_meters(survey.heights[tree], ',')
+    text.add(if year is :earlier { ",\n" } else { "\n" })
   }
 }
 
-fn rows(surveys: Surveys, comparison: Comparison) -> List<Row> {
-  var all = comparison.fit.pairs.map(pair => matched_row(surveys, comparison.fit.alignment, pair))
-  for index, tree in surveys.earlier.trees() {
-    row = unmatched_row(comparison.earlier.fates[index], tree.position, if_missing: :fallen)
-      else continue
-    all.push(Row { ..row, earlier_id: tree.id, earlier_height: tree.height })
-  }
-
-  for index, tree in surveys.later.trees() {
-    position = comparison.fit.alignment.apply(tree.position)
-    row = unmatched_row(comparison.later.fates[index], position, if_missing: :appeared)
-      else continue
-    all.push(Row { ..row, later_id: tree.id, later_height: tree.height })
-  }
-
-  all.sort_by_int(row => Int(row.status))
-  all
-}
-
-fn unmatched_row(fate: Fate, position: Point, if_missing: Status) -> Row? {
-  match fate {
-    :matched => none
-    :missing => Row(if_missing, position)
-    :outside => Row(:outside, position)
-  }
-}
-
-pub fn trees_csv(surveys: Surveys, comparison: Comparison) -> Text {
-  var writer = csv.Writer.for_programs(',', line_ending: :lf)
-  writer.write_header<Row>()
-  for row in rows(surveys, comparison) {
-    writer.write_record(row) catch _ { panic("a row fits its own header") }
-  }
-
-  writer.take_text()
+inline fn Table.add_id(self, id: Str, edit text: TableText) {
+  if @has_plain_ids or needs_no_quotes(id) { text.add(id) } else { text.add_any_text(id) }
+  text.add(",")
 }
 
 type Degrees = Decimal(3)
@@ -87,12 +106,13 @@ type Degrees = Decimal(3)
 // describes it as a turn about the later survey's center.
 fn movement(later: Survey, alignment: Alignment) -> Text {
   center = geometry.center(later.positions) else return "The later survey has no trees."
-  turn = rounded<Degrees>(alignment.radians().to_degrees())
+  turn =
+    Degrees.from_float(alignment.radians().to_degrees(), :half_even) else panic("a turn is small")
   shift = alignment.apply(center) - center
   "Turned the later survey {turn} degrees about {shown(center)}, and shifted it by {shown(shift)}."
 }
 
-fn shown(point: Point) -> Text { "({rounded<Meters>(point.x)}, {rounded<Meters>(point.y)})" }
+fn shown(point: Point) -> Text { "({rounded(point.x)}, {rounded(point.y)})" }
 
 fn totals(earlier: Side, later: Side) -> Text {
   outside = earlier.count(:outside) + later.count(:outside)
