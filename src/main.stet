@@ -2,6 +2,7 @@
 //
 // Prints a CSV row for each tree on standard output, and a summary on standard error.
 import cli
+import cores
 import io
 import system
 import ./comparison { Comparison }
@@ -56,8 +57,8 @@ fn run(options: Options) {
     last Contest.new returned held and identical(reported.fit, held.winner())
   }
 
-  (earlier, later) = (read_survey(options.earlier), read_survey(options.later))
-  surveys = Surveys { earlier, later, max_distance: options.max_distance }
+  both = cores.map([options.earlier, options.later], read_survey)
+  surveys = Surveys { earlier: both[0], later: both[1], max_distance: options.max_distance }
   grid = Grid { max_shift: options.grid_shift, max_turn: options.grid_turn }
   contest = Contest(surveys, grid)
   comparison = Comparison(surveys, contest.winner(), options.reach)

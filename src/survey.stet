@@ -1,5 +1,8 @@
 // One year's map of treetops, and the CSV that it's read from.
+part quick_csv
+
 import csv
+import parallel
 import vectors { vec2 }
 import ./geometry { Point, max_meters }
 import ./stand { Stand }
@@ -7,6 +10,14 @@ import ./stand { Stand }
 // Heights are kept to the centimeter, so a printed change is exactly what the printed heights give.
 pub type Meters = Decimal(2)
 pub type Height = Meters where 0 <= it <= 1_000_000_000
+
+// Rounds as `Meters.from_float` does, which is only needed for a number that's near a tie.
+pub inline fn to_centimeter(meters: F64) -> Meters? {
+  scaled = meters * 100.0
+  nearest = scaled.round_half_even()
+  is_clear = (scaled - nearest).abs() < 0.499_99 - 1e-15 * scaled.abs()
+  if is_clear { Meters.units(try nearest.to_int()) } else { Meters.from_float(meters, :half_even) }
+}
 
 pub data Tree { id: Text, position: Point, height: Height }
 
@@ -83,20 +94,28 @@ data Row { id: Text, x: F64, y: F64, height: F64 }
 
 Row is csv.Csv
 
+fn is_on_map(point: Point) -> Bool { point.x.abs() <= max_meters and point.y.abs() <= max_meters }
+
 fn Row.tree(self) -> Tree {
   if @id.is_blank() { fail Problem.blank_id }
-  if not (@x.abs() <= max_meters and @y.abs() <= max_meters) { fail Problem.bad_position }
+  if not is_on_map(vec2(@x, @y)) { fail Problem.bad_position }
   rounded = Meters.from_float(@height, :half_even) else fail Problem.bad_height
   height = Height.of(rounded) else fail Problem.bad_height
   Tree { id: @id, position: vec2(@x, @y), height }
 }
 
-pub fn parse(text: Str) -> Survey {
+// Returns a reader that's past the header.
+fn survey_reader(text: Str) -> csv.Reader {
   var reader = csv.named_reader(text, ',')
   reader.rename_columns(name => name.trim().lower_ascii())
   if not csv.column_names<Row>().all(name => reader.names.has(name)) { fail BadHeader {} }
+  reader
+}
 
-  var columns = Columns {}, ids = Set<Text>()
+pub fn parse(text: Str) -> Survey { Survey(read_quickly(text) else read_any(text)) }
+
+fn read_any(text: Str) -> Columns {
+  var reader = survey_reader(text), columns = Columns {}, ids = Set<Text>()
   while reader.next() {
     row = reader.decode<Row>(csv.RecordOptions { trim_cells: true })
     tree = row.tree() catch problem { fail BadTree { line: reader.line, problem } }
@@ -105,5 +124,5 @@ pub fn parse(text: Str) -> Survey {
     columns.add(tree.id, tree.position, tree.height)
   }
 
-  Survey(columns)
+  columns
 }

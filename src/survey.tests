@@ -1,3 +1,5 @@
+import sim
+
 test "columns are found by name, and others are ignored" {
   expect parse("Height, species, ID, X, Y\r\n41.256, Dinizia, a 1, 809500.125, -2e1\r\n").trees()
     == [Tree { id: "a 1", position: vec2(809_500.125, -20.0), height: 41.26 }]
@@ -28,4 +30,63 @@ test "a cell that isn't a number is refused" {
     expect parse_third_line("b,{cell},1,30") fails BadTree { line: 3, problem: :bad_position }
     expect parse_third_line("b,1,1,{cell}") fails BadTree { line: 3, problem: :bad_height }
   }
+}
+
+fn any_cell(column: Str) -> Text {
+  if Sim.below(12) == 0 {
+    return sim.one_of([
+      "",
+      " ",
+      " a",
+      "a\t",
+      `""`,
+      `"1"`,
+      `"a""b"`,
+      `a"b`,
+      "\"a\nb\"",
+      "\r",
+      "1.",
+      ".5",
+      "-",
+      "+1",
+      "1e2",
+      "-0.004",
+      "-1",
+      "1000000000.01",
+      "1234567890123456789012",
+      "a,b",
+      "7",
+    ])
+  }
+
+  if column is "id" | "note" {
+    return sim.one_of(["{Sim.below(99)}", "é {Sim.below(99)}", "\"a, {Sim.below(99)}\""])
+  }
+
+  sim.one_of([
+    "0",
+    "-0",
+    "007",
+    "41.2",
+    "2.675",
+    "0.125",
+    "9712000.07",
+    "1000000000",
+    "{Sim.below(99_999)}.{Sim.below(999_999_999)}",
+  ])
+}
+
+test "whatever is read quickly is read the same by the CSV library" (_seed: Int) {
+  names = sim.one_of([["id", "x", "y", "height"][..], ["height", "note", "y", "x", "id"][..]])
+  ending = sim.one_of(["\n", "\r\n", "\n\n"])
+  lines = List.filled_by(Sim.below(4), _ => names.map(any_cell).join(","))
+  text = names.join(",") + ending + lines.join(ending) + sim.one_of([ending, ""])
+  if read_quickly(text) is some(columns) { expect columns == read_any(text) }
+}
+
+test "a long survey is read quickly in pieces, unless an id repeats" {
+  lines = List.filled_by(9000, n => "\"tree {n}\",{809_000 + n}.25,-{n}.5,{n % 60}.125\r\n")
+  text = "\"ID\",x,y,height\r\n" + lines.join("")
+  expect read_quickly(text) == read_any(text)
+  expect parse(text + lines[17]) fails BadTree { line: 9002, problem: :repeated_id }
 }

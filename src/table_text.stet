@@ -1,17 +1,9 @@
 // Writes the cells of the table, into a buffer that's reused.
 import csv
-import ./survey { Meters }
+import ./survey { Meters, to_centimeter }
 
-// Rounds as `Meters.from_float` does, which is only needed for a number that's near a tie.
 pub inline fn rounded(meters: F64) -> Meters {
-  scaled = meters * 100.0
-  nearest = scaled.round_half_even()
-  if (scaled - nearest).abs() < 0.499_99 - 1e-15 * scaled.abs()
-      and nearest.to_int() is some(units) {
-    return Meters.units(units)
-  }
-
-  Meters.from_float(meters, :half_even) else panic("an aligned tree is never far from the surveys")
+  to_centimeter(meters) else panic("an aligned tree is never far from the surveys")
 }
 
 // Numbers are stored a word at a time, so the buffer is kept longer than its text.

@@ -1,0 +1,168 @@
+// Reads a survey that's written in the usual way, on every core. For anything else, such as spaces
+// around cells, an exponent or any mistake, it returns none, and the CSV library takes over.
+part of survey
+
+// What a column holds.
+type Role = id | x | y | height | other
+
+const bytes_per_piece = 128 * 1024
+
+fn read_quickly(text: Str) -> Columns? {
+  (header, body) = text.cut('\n')
+  names = column_names(header.trim_suffix("\r")) catch _ { return none }
+  roles = names.map(name => Role.from_name(name) else :other)
+
+  var pieces = List<Str>(), rest = try body
+  while not rest.is_empty() {
+    size = min(bytes_per_piece, rest.size)
+    end = min(size + rest.bytes[size..].find_or_end('\n') + 1, rest.size)
+    pieces.push(rest[..end])
+    rest = rest[end..]
+  }
+
+  var parts = List<Columns>()
+  for part in take parallel.map(pieces, piece => read_lines(piece, roles)) { parts.push(try part) }
+  columns = Columns.joining(parts)
+  if columns.ids.may_repeat() { none } else { columns }
+}
+
+fn column_names(header: Str) -> List<Text> { survey_reader(header).names }
+
+fn Columns.joining(parts: [Columns]) -> Columns {
+  var all = Columns {}
+  all.reserve(parts.sum(part => part.positions.size))
+  for part in parts {
+    offset = all.ids.joined.size
+    for end in part.ids.ends { all.ids.ends.push(offset + end) }
+    all.ids.joined.add(part.ids.joined)
+    all.positions.extend(part.positions)
+    all.heights.extend(part.heights)
+  }
+
+  all
+}
+
+fn Columns.reserve(edit self, trees: Size) {
+  @positions.reserve_exact(trees)
+  @heights.reserve_exact(trees)
+  @ids.ends.reserve_exact(trees)
+}
+
+simd fn read_lines(text: Str, roles: [Role]) -> Columns? {
+  var columns = Columns {}, scanner = Scanner { text }
+  columns.reserve(text.bytes.count(byte => byte == '\n') + 1)
+  while scanner.at < text.size {
+    if scanner.passes_line_end() { continue }
+
+    var id: Str = "", position = vec2(0.0, 0.0), height: Height = 0
+    for column, role in roles {
+      if column > 0 and not scanner.passes(',') { return none }
+      match role {
+        :id => id = try scanner.cell()
+        :x => position.x = (try scanner.number()).to_float()
+        :y => position.y = (try scanner.number()).to_float()
+        :height => height = try (try scanner.number()).to_height()
+        :other => _ = try scanner.cell()
+      }
+    }
+
+    if not scanner.passes_line_end() or not is_on_map(position) { return none }
+    if id.is_blank() or id[0] <= ' ' or id[id.size - 1] <= ' ' { return none }
+    columns.add(id, position, height)
+  }
+
+  columns
+}
+
+type Scanner { text: Str, at: Size = 0 }
+
+inline fn Scanner.passes(edit self, byte: u8) -> Bool {
+  if @text.get(@at) != byte { return false }
+  @at += 1
+  true
+}
+
+inline fn Scanner.passes_line_end(edit self) -> Bool {
+  if @passes('\n') or @at == @text.size { return true }
+  if not @text.bytes[@at..].starts_with("\r\n") { return false }
+  @at += 2
+  true
+}
+
+const unquoted_ends = ascii_set(",\"\r\n")
+const quoted_ends = ascii_set("\"\r\n")
+
+inline fn Scanner.cell(edit self) -> Str? {
+  is_quoted = @passes('"')
+  rest = @text[@at..]
+  size = if is_quoted {
+    rest.find_in_or_end(quoted_ends)
+  } else {
+    rest.find_in_or_end(unquoted_ends)
+  }
+
+  @at += size
+  if is_quoted and not @passes('"') { return none }
+  rest[..size]
+}
+
+// A number such as -12.50, as its digits and how many of them follow the point.
+type Number { is_negative: Bool, digits: Int, places: Size }
+
+const max_digits = 18
+
+inline fn Scanner.number(edit self) -> Number? {
+  is_negative = @passes('-')
+  var digits: u64 = 0
+  whole = @add_digits(edit digits)
+  has_point = @passes('.')
+  places = if has_point { @add_digits(edit digits) } else { 0 }
+  if whole == 0 or (has_point and places == 0) or whole + places > max_digits { return none }
+  Number { is_negative, digits: Int(digits), places }
+}
+
+// Returns how many there were. If that's too many for the number to hold, it's not used.
+inline fn Scanner.add_digits(edit self, edit number: u64) -> Size {
+  start = @at
+  while @text.get(@at) is some(byte) and byte.is_digit() {
+    number = number *% 10 +% u64(byte - '0')
+    @at += 1
+  }
+
+  @at - start
+}
+
+inline fn Number.to_float(self) -> F64 {
+  size = F64.from_decimal(@digits, -@places)
+  if @is_negative { -size } else { size }
+}
+
+inline fn Number.to_height(self) -> Height? {
+  if @places > 2 or @is_negative { return Height.of(try to_centimeter(@to_float())) }
+  Height.of(Meters.units(try @digits.checked_mul([100, 10, 1][@places])))
+}
+
+const max_probes = 64
+
+// It's true if an id repeats, and also if so many hashes collide that this would be slow.
+fn Ids.may_repeat(self) -> Bool {
+  bits = u64(2 * @ends.size + 1).bit_width()
+  var table = List.filled(1 << bits, u32(0))
+  for tree in 0..@ends.size {
+    id = @at(tree)
+    var hash = u64(id.size)
+    for word in id.bytes.chunks(8) {
+      hash = (hash.rotate_left(29) ^ word.load_le64_padded()) *% 0x9e37_79b9_7f4a_7c15
+    }
+
+    var entry = Int(hash >> (64 - bits)), probes = 0
+    while table[entry] != 0 {
+      if @at(table[entry] - 1) == id or probes == max_probes { return true }
+      (entry, probes) = ((entry + 1) & (table.size - 1), probes + 1)
+    }
+
+    table[entry] = u32(tree + 1)
+  }
+
+  false
+}
