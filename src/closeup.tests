@@ -1,4 +1,5 @@
 import sim
+import ./fit { scored }
 import ./forest { Forest, Plan, any_forest }
 
 const first = Alignment(0.01, vec2(-7.0, -9.0))
@@ -21,7 +22,7 @@ test "a ceiling is the scorer's count, plus at most the trees that are barely ou
   for (east, north) in steps {
     alignment = Alignment { ..first, shift: first.shift + vec2(F64(east), F64(north)) }
     excess =
-      closeup.ceiling(surveys, alignment, east, north, 0) - surveys.score(alignment).pairs.size
+      closeup.ceiling(surveys, alignment, east, north, 0) - scored(surveys, alignment).pairs.size
     expect 0 <= excess <= barely_out_of_range(surveys, alignment)
   }
 }
@@ -32,7 +33,7 @@ test "a tree that's barely out of range may raise a ceiling" {
   for (east, north) in steps {
     alignment = Alignment { ..first, shift: first.shift + vec2(F64(east), F64(north)) }
     expect closeup.ceiling(forest.surveys(), alignment, east, north, 0)
-      == forest.surveys().score(alignment).pairs.size
+      == scored(forest.surveys(), alignment).pairs.size
         + barely_out_of_range(forest.surveys(), alignment)
   }
 }

@@ -1,4 +1,5 @@
 import vectors { vec2 }
+import ./fit { scored }
 import ./survey { Survey, Tree }
 
 const corners: List<(F64, F64)> = [(0.0, 0.0), (20.0, 0.0), (0.0, 20.0), (20.0, 20.0)]
@@ -11,7 +12,7 @@ fn trees_at(places: [(F64, F64)], east: F64) -> Survey {
 fn compare(earlier: List<(F64, F64)>, later: List<(F64, F64)>) -> Comparison {
   (first, second) = (trees_at(corners + earlier, 0.0), trees_at(corners + later, 100.0))
   surveys = Surveys { earlier: first, later: second, max_distance: 2.0 }
-  Comparison(surveys, surveys.score(Alignment(0.0, vec2(-100.0, 0.0))), 30.0)
+  Comparison(surveys, scored(surveys, Alignment(0.0, vec2(-100.0, 0.0))), 30.0)
 }
 
 test "an unmatched tree is missing only well inside the other survey" {

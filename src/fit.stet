@@ -1,7 +1,7 @@
 // An alignment with the trees that it pairs. Nothing can be proved about the C that pairs them, so
 // its answer is checked here.
 import ./geometry { Alignment, Distance, distance_squared }
-import ./legacy { Legacy, Pair }
+import ./legacy { Legacy, Pair, Scorer }
 import ./survey { Survey }
 
 pub data Surveys { earlier: read Survey, later: read Survey, max_distance: Distance }
@@ -28,28 +28,28 @@ spec fn is_close(surveys: Surveys, alignment: Alignment, pair: Pair) -> Bool {
     <= surveys.max_distance * surveys.max_distance
 }
 
-pub fn Surveys.score(self, alignment: Alignment) -> Fit {
+pub fn Surveys.score(self, edit scorer: Scorer, alignment: Alignment) -> Fit {
   claim identical(result.alignment, alignment)
   claim last Legacy.pair_trees returned answer and answer == result.pairs
   claim result.matches_no_tree_twice()
   claim result.matches_only_close_trees(self)
 
-  pairs = Legacy.pair_trees(@earlier.positions, @later.positions, @max_distance, alignment)
+  pairs = Legacy.pair_trees(edit scorer, alignment)
   fit = Fit { alignment, pairs }
-  if fit.repeats_a_tree() { panic("the C scorer paired a tree twice") }
   for pair in fit.pairs {
     if not @can_pair(alignment, pair) { panic("the C scorer paired a distant or unknown tree") }
   }
 
+  if @repeats_a_tree(fit) { panic("the C scorer paired a tree twice") }
   fit
 }
 
 // Returns the square of the distance between a pair's treetops, once they're aligned.
-pub fn Surveys.gap_squared(self, alignment: Alignment, pair: Pair) -> F64 {
+pub inline fn Surveys.gap_squared(self, alignment: Alignment, pair: Pair) -> F64 {
   distance_squared(@earlier.positions[pair.earlier], alignment.apply(@later.positions[pair.later]))
 }
 
-fn Surveys.can_pair(self, alignment: Alignment, pair: Pair) -> Bool {
+inline fn Surveys.can_pair(self, alignment: Alignment, pair: Pair) -> Bool {
   claim result == is_close(self, alignment, pair)
 
   pair.earlier < @earlier.size()
@@ -57,22 +57,22 @@ fn Surveys.can_pair(self, alignment: Alignment, pair: Pair) -> Bool {
     and @gap_squared(alignment, pair) <= @max_distance * @max_distance
 }
 
-fn Fit.repeats_a_tree(self) -> Bool {
-  claim result == not @matches_no_tree_twice()
+fn Surveys.repeats_a_tree(self, fit: Fit) -> Bool {
+  claim result == not fit.matches_no_tree_twice()
 
-  var earlier_seen = Set<Size>(), later_seen = Set<Size>()
-  for at, pair in @pairs {
-    invariant every tree in earlier_seen {
-      any j in 0..at { @pairs[j].earlier == tree }
+  var earlier_seen = List.filled(@earlier.size(), false)
+  var later_seen = List.filled(@later.size(), false)
+  for at, pair in fit.pairs {
+    invariant every tree, is_seen in earlier_seen {
+      is_seen == any j in 0..at { fit.pairs[j].earlier == tree }
     }
 
-    invariant every tree in later_seen {
-      any j in 0..at { @pairs[j].later == tree }
+    invariant every tree, is_seen in later_seen {
+      is_seen == any j in 0..at { fit.pairs[j].later == tree }
     }
 
-    if earlier_seen.has(pair.earlier) or later_seen.has(pair.later) { return true }
-    earlier_seen.add(pair.earlier)
-    later_seen.add(pair.later)
+    if earlier_seen[pair.earlier] or later_seen[pair.later] { return true }
+    (earlier_seen[pair.earlier], later_seen[pair.later]) = (true, true)
   }
 
   false

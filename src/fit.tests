@@ -1,7 +1,13 @@
 import sim
 import tasks
 import vectors { vec2 }
+import ./legacy { open_scorer }
 import ./survey { Tree }
+
+pub fn scored(surveys: Surveys, alignment: Alignment) -> Fit {
+  var scorer = open_scorer(surveys.earlier.positions, surveys.later.positions, surveys.max_distance)
+  surveys.score(edit scorer, alignment)
+}
 
 const unmoved = Alignment(0.0, vec2(0.0, 0.0))
 
@@ -12,10 +18,12 @@ const trees = Survey.of([
 ])
 
 // Scores the trees against themselves, with these pairs in place of the C scorer's.
-fn accepts_answer(pairs: [(Size, Size)]) -> Bool {
+fn accepts_answer(pairs: [(u32, u32)]) -> Bool {
   Legacy.pair_trees.answer_next(pairs.map(((earlier, later)) => Pair { earlier, later }))
   surveys = Surveys { earlier: trees, later: trees, max_distance: 2.0 }
-  tasks.isolated(() => surveys.score(unmoved).pairs.size == pairs.size) catch tasks.StopReport(_) {
+  tasks.isolated(
+    () => scored(surveys, unmoved).pairs.size == pairs.size
+  ) catch tasks.StopReport(_) {
     false
   }
 }

@@ -1,14 +1,12 @@
 import sim
 import ./forest { Forest, Plan, Plot, any_forest }
-import ./legacy { Grid, Legacy }
+import ./legacy { Grid, Legacy, old_search }
 import ./survey { Survey, Tree }
 
 fn expect_old_alignment(surveys: Surveys, grid: Grid) {
   halo = Halo(surveys.earlier.stand.cells, surveys.max_distance)
   expect search(surveys, halo, Legacy.grid_directions(grid.max_turn), grid.max_shift)
-    == Legacy.search_grid(
-      surveys.earlier.positions, surveys.later.positions, surveys.max_distance, grid,
-    )
+    == old_search(surveys.earlier.positions, surveys.later.positions, surveys.max_distance, grid)
 }
 
 test "the search finds the old module's alignment" (seed: Int) {

@@ -6,42 +6,54 @@
 #include "stet.h"
 #include "treealign.h"
 
-// A scorer, with the copies of the points that it borrows.
-typedef struct { ta_point *earlier, *later; ta_scorer *scorer; } Session;
+// The module's scorer, with the points that it borrows: the earlier survey's, and then the later's.
+struct Scorer {
+  size_t earlier_count, later_count, added;
+  double max_distance;
+  ta_point *points;
+  ta_scorer *module;  // NULL until every point has been added
+};
 
-static ta_point *copy_points(PointList points) {
-  ta_point *copy = calloc(points.size + 1, sizeof *copy);
-  if (!copy) abort();
-  for (size_t i = 0; i < points.size; i++) copy[i] = (ta_point){points.data[i].x, points.data[i].y};
-  return copy;
-}
-
-static Session open_session(PointList earlier, PointList later, double max_distance) {
-  Session session = {.earlier = copy_points(earlier), .later = copy_points(later)};
-  session.scorer = ta_open(session.earlier, earlier.size, session.later, later.size, max_distance);
-  if (!session.scorer) abort();
-  return session;
-}
-
-static void close_session(Session session) {
-  ta_close(session.scorer);
-  free(session.earlier);
-  free(session.later);
-}
-
-static PairList legacy_pair_trees(PointList earlier, PointList later, double max_distance, Alignment alignment) {
-  Session session = open_session(earlier, later, max_distance);
-  ta_point shift = {alignment.shift.x, alignment.shift.y};
-  ta_score(session.scorer, (ta_alignment){alignment.cosine, alignment.sine, shift});
-
-  PairList pairs = {0};
-  for (size_t tree = 0; tree < earlier.size; tree++) {
-    size_t partner = ta_partner(session.scorer, tree);
-    if (partner == TA_NONE) continue;
-    Pair pair = {.earlier = tree, .later = partner};
-    stet_push(&pairs, pair);
+static void legacy_add_trees(Scorer *scorer, PointList positions) {
+  size_t total = scorer->earlier_count + scorer->later_count;
+  if (positions.size > total - scorer->added) abort();
+  for (size_t i = 0; i < positions.size; i++) {
+    scorer->points[scorer->added++] = (ta_point){positions.data[i].x, positions.data[i].y};
   }
-  close_session(session);
+  if (scorer->added < total || scorer->module) return;
+
+  scorer->module = ta_open(scorer->points, scorer->earlier_count,
+                           scorer->points + scorer->earlier_count, scorer->later_count,
+                           scorer->max_distance);
+  if (!scorer->module) abort();
+}
+
+static Scorer *legacy_new_scorer(uint32_t earlier_count, uint32_t later_count, double max_distance) {
+  Scorer *scorer = malloc(sizeof *scorer);
+  ta_point *points = calloc((size_t)earlier_count + later_count + 1, sizeof *points);
+  if (!scorer || !points) abort();
+  *scorer = (Scorer){earlier_count, later_count, 0, max_distance, points, NULL};
+  legacy_add_trees(scorer, (PointList){0});  // Two empty surveys are already complete.
+  return scorer;
+}
+
+static void legacy_free_Scorer(Scorer *scorer) {
+  if (scorer->module) ta_close(scorer->module);
+  free(scorer->points);
+  free(scorer);
+}
+
+static PairList legacy_pair_trees(Scorer *scorer, Alignment alignment) {
+  if (!scorer->module) abort();
+  ta_point shift = {alignment.shift.x, alignment.shift.y};
+  size_t count = ta_score(scorer->module, (ta_alignment){alignment.cosine, alignment.sine, shift});
+
+  PairList pairs = {stet_allocate(count * sizeof(Pair)), 0};
+  for (size_t tree = 0; tree < scorer->earlier_count && pairs.size < count; tree++) {
+    size_t partner = ta_partner(scorer->module, tree);
+    pairs.data[pairs.size] = (Pair){.earlier = tree, .later = partner};
+    pairs.size += partner != TA_NONE;
+  }
   return pairs;
 }
 
@@ -55,9 +67,8 @@ static PointList legacy_grid_directions(int64_t max_turn) {
   return directions;
 }
 
-static Alignment legacy_search_grid(PointList earlier, PointList later, double max_distance, Grid grid) {
-  Session session = open_session(earlier, later, max_distance);
-  ta_alignment best = ta_search_grid(session.scorer, grid.max_shift, grid.max_turn);
-  close_session(session);
+static Alignment legacy_search_grid(Scorer *scorer, Grid grid) {
+  if (!scorer->module) abort();
+  ta_alignment best = ta_search_grid(scorer->module, grid.max_shift, grid.max_turn);
   return (Alignment){best.cosine, best.sine, {best.shift.x, best.shift.y}};
 }

@@ -5,10 +5,35 @@ import ./geometry { distance_squared }
 
 const unmoved = Alignment(0.0, vec2(0.0, 0.0))
 
+pub fn open_scorer(earlier: [Point], later: [Point], max_distance: Distance) -> Scorer {
+  var scorer = Legacy.new_scorer(u32(earlier.size), u32(later.size), max_distance)
+  fill_scorer(edit scorer, earlier, later)
+  scorer
+}
+
+fn pairs_of(
+  earlier: [Point],
+  later: [Point],
+  max_distance: Distance,
+  alignment: Alignment,
+) -> List<Pair> {
+  var scorer = open_scorer(earlier, later, max_distance)
+  Legacy.pair_trees(edit scorer, alignment)
+}
+
+pub fn old_search(
+  earlier: [Point],
+  later: [Point],
+  max_distance: Distance,
+  grid: Grid,
+) -> Alignment {
+  var scorer = open_scorer(earlier, later, max_distance)
+  Legacy.search_grid(edit scorer, grid)
+}
+
 // Pairs trees that stand on one line, at most 2 m apart.
 fn pairs_on_line(earlier: [F64], later: [F64]) -> List<(Int, Int)> {
-  pairs =
-    Legacy.pair_trees(earlier.map(x => vec2(x, 0.0)), later.map(x => vec2(x, 0.0)), 2.0, unmoved)
+  pairs = pairs_of(earlier.map(x => vec2(x, 0.0)), later.map(x => vec2(x, 0.0)), 2.0, unmoved)
   pairs.map(pair => (Int(pair.earlier), Int(pair.later)))
 }
 
@@ -26,14 +51,14 @@ test "an empty survey has no pairs" {
 
 test "the later survey is turned and then shifted" {
   alignment = Alignment(pi / 2.0, vec2(100.0, 0.0))
-  expect Legacy.pair_trees([vec2(100.0, 10.0)], [vec2(10.0, 0.0)], 0.001, alignment).size == 1
+  expect pairs_of([vec2(100.0, 10.0)], [vec2(10.0, 0.0)], 0.001, alignment).size == 1
 }
 
 fn pair_plainly(earlier: [Point], later: [Point], max_distance: F64) -> List<Pair> {
   var in_range = List<Pair>(), pairs = List<Pair>()
   for i, a in earlier {
     for j, b in later {
-      if (a - b).length() <= max_distance { in_range.push(Pair { earlier: i, later: j }) }
+      if (a - b).length() <= max_distance { in_range.push(Pair { earlier: u32(i), later: u32(j) }) }
     }
   }
 
@@ -59,7 +84,7 @@ test "the scorer agrees with sorting every possible pair" (
   b: List<(Crowded, Crowded)>,
 ) {
   for max_distance in [0.5, 2.0, 5.0] {
-    expect Legacy.pair_trees(points(a), points(b), max_distance, unmoved)
+    expect pairs_of(points(a), points(b), max_distance, unmoved)
       == pair_plainly(points(a), points(b), max_distance)
   }
 }
@@ -69,12 +94,12 @@ test "the grid search finds an alignment at the very edge of its grid" {
   sign = each(-1.0, 1.0)
   truth = Alignment((2.0 * sign).to_radians(), vec2(3.0 * sign, -3.0 * sign))
   earlier = later.map(point => truth.apply(point))
-  found = Legacy.search_grid(earlier, later, 2.0, Grid { max_shift: 3, max_turn: 2 })
+  found = old_search(earlier, later, 2.0, Grid { max_shift: 3, max_turn: 2 })
   expect later.all(point => distance_squared(found.apply(point), truth.apply(point)) < 1e-12)
 }
 
 test "the grid search moves nothing if it can pair nothing" {
   grid = Grid { max_shift: 3, max_turn: 2 }
-  expect Legacy.search_grid([vec2(0.0, 0.0)], [vec2(50.0, 0.0)], 2.0, grid) == unmoved
-  expect Legacy.search_grid([], [], 2.0, grid) == unmoved
+  expect old_search([vec2(0.0, 0.0)], [vec2(50.0, 0.0)], 2.0, grid) == unmoved
+  expect old_search([], [], 2.0, grid) == unmoved
 }

@@ -1,3 +1,4 @@
+import ./fit { scored }
 import ./forest { any_forest }
 import ./legacy { Pair }
 
@@ -8,8 +9,8 @@ test "trees are paired as the C scorer pairs them" (seed: Int, distance: u8) {
   var pairing = Pairing(surveys), count = 0, pairs = List<Pair>()
   for slot in 0..surveys.later.size() { count += Int(pairing.add_tree(surveys, unmoved, slot)) }
   pairing.each_pair((earlier, slot) => {
-    pairs.push(Pair { earlier, later: Size(surveys.later.stand.cells.indexes[slot]) })
+    pairs.push(Pair { earlier: u32(earlier), later: surveys.later.stand.cells.indexes[slot] })
   })
 
-  expect pairs == surveys.score(unmoved).pairs and count == pairs.size
+  expect pairs == scored(surveys, unmoved).pairs and count == pairs.size
 }

@@ -1,12 +1,12 @@
 import sim
-import ./fit { Fit }
+import ./fit { Fit, scored }
 import ./forest { Forest, Plan, Plot, any_forest, snapped }
 import ./survey { Survey }
 import ./triangles { proposals_of }
 
 // The plain version has the C scorer pair every patch.
 fn plain_refit(surveys: Surveys, alignment: Alignment) -> Alignment {
-  pairs = surveys.score(alignment).pairs
+  pairs = scored(surveys, alignment).pairs
   from = pairs.map(pair => surveys.later.positions[pair.later])
   to = pairs.map(pair => surveys.earlier.positions[pair.earlier])
   Alignment.between(from, to) else alignment
@@ -32,7 +32,7 @@ fn height_mismatch(surveys: Surveys, fit: Fit) -> F64 {
 
 fn expect_plain_alignment(surveys: Surveys) {
   proposals = proposals_of(surveys)
-  fits = proposals.map(proposal => surveys.score(plain_refine(surveys, proposal)))
+  fits = proposals.map(proposal => scored(surveys, plain_refine(surveys, proposal)))
   expect best_alignment(surveys, proposals)
     == fits.min_by(fit => (-fit.pairs.size, height_mismatch(surveys, fit)))?.alignment
 }
@@ -58,12 +58,12 @@ test "the scorer makes every settled pair, for any alignment within the leeway" 
   (surveys, settled) = (forest.surveys(), Settled(forest.surveys(), forest.truth))
   direction = F64(degrees).to_radians()
   nudge = vec2(direction.cos(), direction.sin()).scale(settled.leeway)
-  pairs = surveys.score(Alignment { ..forest.truth, shift: forest.truth.shift + nudge }).pairs
+  pairs = scored(surveys, Alignment { ..forest.truth, shift: forest.truth.shift + nudge }).pairs
   partners = Map.of(pairs, pair => (pair.later, pair.earlier))
   expect 2 * settled.partners.count(tree => tree != nobody) > pairs.size
   for slot, tree in settled.partners {
     if tree != nobody {
-      expect partners.get(Size(forest.later.stand.cells.indexes[slot])) == Size(tree)
+      expect partners.get(forest.later.stand.cells.indexes[slot]) == tree
     }
   }
 }

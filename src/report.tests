@@ -1,6 +1,7 @@
 import csv
 import sim
 import system { FakeStdout }
+import ./fit { scored }
 import ./forest { Forest, Plan, Plot, any_forest }
 import ./survey { Meters, Tree }
 
@@ -81,7 +82,7 @@ fn plain_table(surveys: Surveys, comparison: Comparison) -> Text {
 
 fn expect_plain_table(earlier: Survey, later: Survey, alignment: Alignment) {
   surveys = Surveys { earlier, later, max_distance: 2.0 }
-  comparison = Comparison(surveys, surveys.score(alignment), 30.0)
+  comparison = Comparison(surveys, scored(surveys, alignment), 30.0)
   var printed = FakeStdout.new()
   with Stdout = edit printed { print_trees(surveys, comparison) }
   expect printed.out.utf8_lossy() == plain_table(surveys, comparison)

@@ -1,8 +1,10 @@
 // Finds the best fit from triangles, and sets it against the old grid search's.
+import parallel
 import ./fit { Fit, Surveys }
+import ./geometry { Alignment }
 import ./grid as old_grid
 import ./halo { Halo }
-import ./legacy { Grid, Legacy }
+import ./legacy { Grid, Legacy, Scorer }
 import ./refine
 import ./triangles
 
@@ -13,14 +15,28 @@ pub fn Contest.new(surveys: Surveys, grid: Grid) -> Contest {
   claim result.winner().matches_no_tree_twice()
   claim result.winner().matches_only_close_trees(surveys)
 
-  halo = Halo(surveys.earlier.stand.cells, surveys.max_distance)
+  (earlier, later) = (surveys.earlier, surveys.later)
   directions = Legacy.grid_directions(grid.max_turn)
-  old_alignment = old_grid.search(surveys, halo, directions, grid.max_shift)
-  new_alignment = refine.best_alignment(surveys, triangles.propose(surveys, halo))
-  Contest {
-    grid: surveys.score(old_alignment),
-    triangles: if new_alignment is some(found) { surveys.score(found) } else { none },
-  }
+  var scorer = Legacy.new_scorer(u32(earlier.size()), u32(later.size()), surveys.max_distance)
+
+  // The C code works in a process of its own, so each of its jobs runs beside one of the searches.
+  (_, (halo, proposed)) = parallel.both_complete(
+    () => legacy.fill_scorer(edit scorer, earlier.positions, later.positions),
+    () => {
+      drawn = Halo(earlier.stand.cells, surveys.max_distance)
+      found = refine.best_alignment(surveys, triangles.propose(surveys, drawn))
+      (drawn, found)
+    },
+  )
+  (challenger, old_alignment) = parallel.both_complete(
+    () => score_any(surveys, edit scorer, proposed),
+    () => old_grid.search(surveys, halo, directions, grid.max_shift),
+  )
+  Contest { grid: surveys.score(edit scorer, old_alignment), triangles: challenger }
+}
+
+fn score_any(surveys: Surveys, edit scorer: Scorer, alignment: Alignment?) -> Fit? {
+  surveys.score(edit scorer, try alignment)
 }
 
 pub fn Contest.keeps_grid(self) -> Bool {

@@ -1,5 +1,6 @@
 import vectors { vec2 }
 import ./forest { Forest, Plan, Plot, any_forest }
+import ./legacy { old_search }
 import ./survey { Meters, Survey, Tree }
 
 const small_grid = Grid { max_shift: 2, max_turn: 1 }
@@ -71,5 +72,5 @@ test "triangles win a tie, and heights choose among their fits" {
 test "the old search's alignment of both whole surveys competes unchanged" (seed: Int) {
   forest = any_forest(seed, 80)
   expect Contest(forest.surveys(), small_grid).grid.alignment
-    == Legacy.search_grid(forest.earlier.positions, forest.later.positions, 2.0, small_grid)
+    == old_search(forest.earlier.positions, forest.later.positions, 2.0, small_grid)
 }

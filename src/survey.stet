@@ -32,7 +32,7 @@ pub type Survey {
 // The ids share one text.
 pub type Ids { pub readonly joined: Text = "", ends: List<Size> = [] }
 
-pub fn Ids.at(self, tree: Size) -> Str {
+pub inline fn Ids.at(self, tree: Size) -> Str {
   start = if tree == 0 { 0 } else { @ends[tree - 1] }
   @joined[start..@ends[tree]]
 }
@@ -61,7 +61,7 @@ pub fn Survey.of(trees: [Tree]) -> Survey {
 
 pub fn Survey.size(self) -> Size { @positions.size }
 
-pub fn Survey.id(self, tree: Size) -> Str { @ids.at(tree) }
+pub inline fn Survey.id(self, tree: Size) -> Str { @ids.at(tree) }
 
 pub fn Survey.trees(self) -> List<Tree> {
   List.filled_by(@size(), at => Tree {
