@@ -4,8 +4,10 @@
 #include <stdint.h>
 #include <stdlib.h>
 
-/* The later tree that an earlier tree is paired with so far. */
-typedef struct { size_t later; double distance_squared; } partner;
+#define NO_TREE UINT32_MAX
+
+/* What's kept for an earlier tree: the next in its bucket, and its later partner so far. */
+typedef struct { uint32_t next, later; double distance_squared; } node;
 
 struct ta_scorer {
   const ta_point *earlier, *later;
@@ -15,13 +17,14 @@ struct ta_scorer {
   /* The earlier trees are hashed by the square cell that they stand in, and chained. */
   double cells_per_meter;
   size_t bucket_count; /* a power of two */
-  size_t *first_in_bucket, *next_in_bucket;
-
-  partner *partners; /* one for each earlier tree */
+  uint32_t *first_in_bucket;
+  node *nodes;
 };
 
 static int64_t cell_of(const ta_scorer *scorer, double coordinate) {
-  return (int64_t)floor(coordinate * scorer->cells_per_meter);
+  double cells = coordinate * scorer->cells_per_meter;
+  int64_t whole = (int64_t)cells;
+  return whole - (cells < whole);
 }
 
 static size_t bucket_of(const ta_scorer *scorer, int64_t column, int64_t row) {
@@ -31,8 +34,10 @@ static size_t bucket_of(const ta_scorer *scorer, int64_t column, int64_t row) {
 
 ta_scorer *ta_open(const ta_point *earlier, size_t earlier_count,
                    const ta_point *later, size_t later_count, double max_distance) {
+  if (earlier_count > NO_TREE || later_count > NO_TREE) return NULL;
+
   size_t bucket_count = 1;
-  while (bucket_count < 8 * earlier_count) bucket_count *= 2;
+  while (bucket_count < 2 * earlier_count) bucket_count *= 2;
 
   ta_scorer *scorer = malloc(sizeof *scorer);
   if (!scorer) return NULL;
@@ -40,23 +45,22 @@ ta_scorer *ta_open(const ta_point *earlier, size_t earlier_count,
     .earlier = earlier, .earlier_count = earlier_count,
     .later = later, .later_count = later_count,
     .max_distance = max_distance,
-    .cells_per_meter = 0.5 / max_distance,
+    .cells_per_meter = 1 / (2.1 * max_distance),
     .bucket_count = bucket_count,
-    .first_in_bucket = calloc(bucket_count, sizeof(size_t)),
+    .first_in_bucket = calloc(bucket_count, sizeof(uint32_t)),
     /* One spare item, since calloc may return NULL for none. */
-    .next_in_bucket = calloc(earlier_count + 1, sizeof(size_t)),
-    .partners = calloc(earlier_count + 1, sizeof(partner)),
+    .nodes = calloc(earlier_count + 1, sizeof(node)),
   };
-  if (!scorer->first_in_bucket || !scorer->next_in_bucket || !scorer->partners) {
+  if (!scorer->first_in_bucket || !scorer->nodes) {
     ta_close(scorer);
     return NULL;
   }
 
-  for (size_t bucket = 0; bucket < bucket_count; bucket++) scorer->first_in_bucket[bucket] = TA_NONE;
+  for (size_t bucket = 0; bucket < bucket_count; bucket++) scorer->first_in_bucket[bucket] = NO_TREE;
   for (size_t tree = 0; tree < earlier_count; tree++) {
     ta_point at = earlier[tree];
     size_t bucket = bucket_of(scorer, cell_of(scorer, at.x), cell_of(scorer, at.y));
-    scorer->next_in_bucket[tree] = scorer->first_in_bucket[bucket];
+    scorer->nodes[tree].next = scorer->first_in_bucket[bucket];
     scorer->first_in_bucket[bucket] = tree;
   }
   return scorer;
@@ -64,8 +68,7 @@ ta_scorer *ta_open(const ta_point *earlier, size_t earlier_count,
 
 void ta_close(ta_scorer *scorer) {
   free(scorer->first_in_bucket);
-  free(scorer->next_in_bucket);
-  free(scorer->partners);
+  free(scorer->nodes);
   free(scorer);
 }
 
@@ -74,65 +77,150 @@ static ta_point moved(ta_alignment by, ta_point point) {
                     by.sine * point.x + by.cosine * point.y + by.shift.y};
 }
 
+static double distance_squared(ta_point a, ta_point b) {
+  double dx = a.x - b.x, dy = a.y - b.y;
+  return dx * dx + dy * dy;
+}
+
 static int is_closer(double distance, size_t tree, double other_distance, size_t other_tree) {
-  return distance < other_distance || (distance == other_distance && tree < other_tree);
+  return (distance < other_distance) | ((distance == other_distance) & (tree < other_tree));
+}
+
+/* A cell is a little over twice the range wide, so four of them hold every tree in range. */
+static inline void find_buckets(const ta_scorer *scorer, ta_point at, size_t buckets[4]) {
+  double range = scorer->max_distance * 1.02; /* so that rounding can't hide a cell */
+  int64_t left = cell_of(scorer, at.x - range), bottom = cell_of(scorer, at.y - range);
+  buckets[0] = bucket_of(scorer, left, bottom);
+  buckets[1] = bucket_of(scorer, left + 1, bottom);
+  buckets[2] = bucket_of(scorer, left, bottom + 1);
+  buckets[3] = bucket_of(scorer, left + 1, bottom + 1);
 }
 
 /* Pairs a later tree with the closest earlier tree in range that has no closer partner. Returns
-   the later tree that this displaces, or TA_NONE. */
-static size_t place(ta_scorer *scorer, ta_alignment alignment, size_t later) {
+   the later tree that this displaces, or NO_TREE. */
+static uint32_t place(ta_scorer *scorer, ta_alignment alignment, uint32_t later) {
   ta_point at = moved(alignment, scorer->later[later]);
-  double range = scorer->max_distance * 1.001; /* so that rounding can't hide a cell */
-  int64_t left = cell_of(scorer, at.x - range), right = cell_of(scorer, at.x + range);
-  int64_t bottom = cell_of(scorer, at.y - range), top = cell_of(scorer, at.y + range);
+  size_t buckets[4];
+  find_buckets(scorer, at, buckets);
 
-  size_t best = TA_NONE;
+  uint32_t best = NO_TREE;
   double best_squared = scorer->max_distance * scorer->max_distance;
-  for (int64_t row = bottom; row <= top; row++) {
-    for (int64_t column = left; column <= right; column++) {
-      size_t tree = scorer->first_in_bucket[bucket_of(scorer, column, row)];
-      for (; tree != TA_NONE; tree = scorer->next_in_bucket[tree]) {
-        double dx = scorer->earlier[tree].x - at.x, dy = scorer->earlier[tree].y - at.y;
-        double squared = dx * dx + dy * dy;
-        if (!is_closer(squared, tree, best_squared, best)) continue;
-        partner rival = scorer->partners[tree];
-        if (!is_closer(squared, later, rival.distance_squared, rival.later)) continue;
-        best = tree;
-        best_squared = squared;
-      }
+  for (int k = 0; k < 4; k++) {
+    uint32_t tree = scorer->first_in_bucket[buckets[k]];
+    for (; tree != NO_TREE; tree = scorer->nodes[tree].next) {
+      double squared = distance_squared(scorer->earlier[tree], at);
+      if (!is_closer(squared, tree, best_squared, best)) continue;
+      node rival = scorer->nodes[tree];
+      if (!is_closer(squared, later, rival.distance_squared, rival.later)) continue;
+      best = tree;
+      best_squared = squared;
     }
   }
-  if (best == TA_NONE) return TA_NONE;
+  if (best == NO_TREE) return NO_TREE;
 
-  size_t displaced = scorer->partners[best].later;
-  scorer->partners[best] = (partner){later, best_squared};
+  uint32_t displaced = scorer->nodes[best].later;
+  scorer->nodes[best].later = later;
+  scorer->nodes[best].distance_squared = best_squared;
   return displaced;
+}
+
+#define BATCH 256
+
+typedef struct { uint32_t tree; double distance_squared; } choice;
+
+/* Finds the closest earlier tree in range of each of these later trees. It follows all of their
+   chains side by side, so that no branch depends on how long one is. */
+static void find_closest(const ta_scorer *scorer, ta_alignment alignment, const ta_point *later,
+                         size_t count, choice *closest) {
+  ta_point at[BATCH];
+  size_t buckets[4 * BATCH];
+  for (size_t i = 0; i < count; i++) {
+    at[i] = moved(alignment, later[i]);
+    closest[i] = (choice){NO_TREE, scorer->max_distance * scorer->max_distance};
+    find_buckets(scorer, at[i], &buckets[4 * i]);
+    __builtin_prefetch(&scorer->first_in_bucket[buckets[4 * i]]);
+    __builtin_prefetch(&scorer->first_in_bucket[buckets[4 * i + 2]]);
+  }
+
+  struct { uint32_t tree, seeker; } chains[4 * BATCH];
+  size_t live = 0;
+  for (size_t k = 0; k < 4 * count; k++) {
+    uint32_t tree = scorer->first_in_bucket[buckets[k]];
+    chains[live].tree = tree;
+    chains[live].seeker = k / 4;
+    live += tree != NO_TREE;
+  }
+
+  while (live > 0) {
+    for (size_t k = 0; k < live; k++) {
+      __builtin_prefetch(&scorer->earlier[chains[k].tree]);
+      __builtin_prefetch(&scorer->nodes[chains[k].tree]);
+    }
+    size_t still_live = 0;
+    for (size_t k = 0; k < live; k++) {
+      uint32_t tree = chains[k].tree, seeker = chains[k].seeker, next = scorer->nodes[tree].next;
+      double squared = distance_squared(scorer->earlier[tree], at[seeker]);
+      choice best = closest[seeker];
+      uint32_t if_closer = -is_closer(squared, tree, best.distance_squared, best.tree);
+      closest[seeker].tree = (tree & if_closer) | (best.tree & ~if_closer);
+      closest[seeker].distance_squared =
+        squared < best.distance_squared ? squared : best.distance_squared;
+      chains[still_live].tree = next;
+      chains[still_live].seeker = seeker;
+      still_live += next != NO_TREE;
+    }
+    live = still_live;
+  }
+}
+
+/* Places up to BATCH later trees. Most have no tree in range, or find the closest one free. */
+static void place_batch(ta_scorer *scorer, ta_alignment alignment, size_t first, size_t count) {
+  choice closest[BATCH];
+  find_closest(scorer, alignment, scorer->later + first, count, closest);
+
+  size_t seekers[BATCH], seeker_count = 0;
+  for (size_t i = 0; i < count; i++) {
+    seekers[seeker_count] = i;
+    seeker_count += closest[i].tree != NO_TREE;
+  }
+  for (size_t k = 0; k < seeker_count; k++) {
+    uint32_t unplaced = first + seekers[k];
+    node *wanted = &scorer->nodes[closest[seekers[k]].tree];
+    if (wanted->later == NO_TREE) {
+      wanted->later = unplaced;
+      wanted->distance_squared = closest[seekers[k]].distance_squared;
+    } else {
+      while (unplaced != NO_TREE) unplaced = place(scorer, alignment, unplaced);
+    }
+  }
 }
 
 size_t ta_score(ta_scorer *scorer, ta_alignment alignment) {
   for (size_t tree = 0; tree < scorer->earlier_count; tree++) {
-    scorer->partners[tree] = (partner){TA_NONE, INFINITY};
+    scorer->nodes[tree].later = NO_TREE;
+    scorer->nodes[tree].distance_squared = INFINITY;
   }
-  for (size_t tree = 0; tree < scorer->later_count; tree++) {
-    size_t unplaced = tree;
-    while (unplaced != TA_NONE) unplaced = place(scorer, alignment, unplaced);
+  for (size_t first = 0; first < scorer->later_count; first += BATCH) {
+    size_t left = scorer->later_count - first;
+    place_batch(scorer, alignment, first, left < BATCH ? left : BATCH);
   }
 
   size_t pairs = 0;
   for (size_t tree = 0; tree < scorer->earlier_count; tree++) {
-    pairs += scorer->partners[tree].later != TA_NONE;
+    pairs += scorer->nodes[tree].later != NO_TREE;
   }
   return pairs;
 }
 
 size_t ta_partner(const ta_scorer *scorer, size_t earlier) {
-  return scorer->partners[earlier].later;
+  uint32_t later = scorer->nodes[earlier].later;
+  return later == NO_TREE ? TA_NONE : later;
 }
 
 static double total_distance_squared(const ta_scorer *scorer) {
   double total = 0;
   for (size_t tree = 0; tree < scorer->earlier_count; tree++) {
-    if (scorer->partners[tree].later != TA_NONE) total += scorer->partners[tree].distance_squared;
+    if (scorer->nodes[tree].later != NO_TREE) total += scorer->nodes[tree].distance_squared;
   }
   return total;
 }

@@ -13,7 +13,8 @@ typedef struct { double cosine, sine; ta_point shift; } ta_alignment;
 
 typedef struct ta_scorer ta_scorer;
 
-/* Both arrays have to outlive the scorer. Returns NULL if memory runs out. */
+/* Both arrays have to outlive the scorer. Returns NULL if memory runs out, or if a count doesn't
+   fit in 32 bits. */
 ta_scorer *ta_open(const ta_point *earlier, size_t earlier_count,
                    const ta_point *later, size_t later_count, double max_distance);
 void ta_close(ta_scorer *scorer);

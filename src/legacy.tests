@@ -1,5 +1,6 @@
 // These tests call the real C code.
 import math { pi }
+import random
 import vectors { vec2 }
 import ./geometry { distance_squared }
 
@@ -87,6 +88,14 @@ test "the scorer agrees with sorting every possible pair" (
     expect pairs_of(points(a), points(b), max_distance, unmoved)
       == pair_plainly(points(a), points(b), max_distance)
   }
+}
+
+test "the scorer agrees with sorting every possible pair of several batches of trees" {
+  var rng = random.new(1)
+  origin = vec2(each(0.0, -1e9), each(0.0, 1e9))
+  trees = List.filled_by(1200, _ => origin + vec2(F64(rng.below(90)), F64(rng.below(90))))
+  expect pairs_of(trees[..600], trees[600..], 2.0, unmoved)
+    == pair_plainly(trees[..600], trees[600..], 2.0)
 }
 
 test "the grid search finds an alignment at the very edge of its grid" {
