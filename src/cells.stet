@@ -22,6 +22,10 @@ pub fn Bounds.around(center: Point, radius: F64) -> Bounds {
   Bounds { low: center - reach, high: center + reach }
 }
 
+pub fn Bounds.within(self, other: Bounds) -> Bounds {
+  Bounds { low: @low.max(other.low), high: @high.min(other.high) }
+}
+
 fn Bounds.of(points: [Point]) -> Bounds {
   var low = points.first() else vec2(0.0, 0.0), high = low
   for point in points {

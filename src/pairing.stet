@@ -17,6 +17,8 @@ pub fn Pairing.new(surveys: Surveys) -> Pairing {
 
 pub fn Pairing.clear(edit self) { @partners.fill(nobody) }
 
+pub fn Pairing.copy_from(edit self, other: Pairing) { @partners.copy_from(other.partners) }
+
 // Adds the later tree in `slot`, which may push others on to their next choices, and says whether
 // that made one more pair. The result is that of pairing closest first, whatever order the trees
 // are added in. Of two later trees that are equally close, the one with the lower rank wins.

@@ -7,159 +7,103 @@ import ./geometry { Alignment, Point, distance_squared }
 import ./pairing { Pairing, nobody }
 import ./patches { first_patch_size, outward, rank }
 import ./probes { Proposal }
-
-// Enough for an alignment that's good to a few centimeters.
-const rough_trees = 1024
+import ./settled { Settled }
 
 // Heights settle a tie, as between the ways that a square plantation fits itself.
 pub fn best_alignment(surveys: Surveys, proposals: [Proposal]) -> Alignment? {
   // Most proposals lead to nearly the same alignment, so they share the work of pairing by it.
   settled = Settled(surveys, rough_alignment(surveys, try proposals.first()))
-  results = parallel.map(proposals, proposal => {
-    var pairing = Pairing(surveys)
-    alignment = refine(edit pairing, surveys, settled, proposal, surveys.later.size())
-    pair_whole_survey(edit pairing, surveys, settled, alignment, 1)
-    Refined(alignment, pairing, surveys)
-  })
-
+  results = parallel.map(proposals, proposal => refine(surveys, settled, proposal))
   results.min_by(refined => (-refined.pairs, refined.height_mismatch))?.alignment
 }
 
-fn rough_alignment(surveys: Surveys, proposal: Proposal) -> Alignment {
-  var pairing = Pairing(surveys)
-  refine(edit pairing, surveys, Settled.nothing(), proposal, rough_trees)
-}
-
-// The pairs that every alignment near this one makes, in any patch that has their later tree.
-type Settled {
-  alignment: Alignment,
-  leeway: F64,
-  partners: List<u32>,  // for each later slot, the earlier tree's index, or `nobody`
-}
-
-fn Settled.nothing() -> Settled {
-  Settled { alignment: Alignment.unmoved(), leeway: -1.0, partners: [] }
-}
-
-// This is more than the rounding of any position.
-const slack = 0.000_1
-const trees_per_job = 4096
-
-// Two trees are each other's closest if they're less than half as far apart as either is from the
-// rest of its survey.
-fn Settled.new(surveys: Surveys, alignment: Alignment) -> Settled {
-  (earlier, later) = (surveys.earlier.stand, surveys.later.stand)
-  leeway = surveys.max_distance / 20.0
-  var partners = List.filled(surveys.later.size(), nobody)
-  partners.parallel_chunks(trees_per_job, (start, edit part) => {
-    for offset, edit partner in part {
-      at = alignment.apply(later.cells.points[start + offset])
-      range = min(surveys.max_distance, 0.5 * F64(later.clearances[start + offset]))
-      earlier.cells.each_near(Bounds.around(at, range), near => {
-        limit = min(range, 0.5 * F64(earlier.clearances[near])) - leeway - slack
-        is_settled = distance_squared(earlier.cells.points[near], at) < limit * limit.abs()
-        partner = min(partner, earlier.cells.indexes[near] | (u32(is_settled) -% 1))
-      })
-    }
-  })
-
-  Settled { alignment, leeway, partners }
-}
-
-// Says whether the pairs hold for `alignment`, inside `bounds`. Two alignments differ most at a
-// corner.
-fn Settled.holds_for(self, alignment: Alignment, bounds: Bounds) -> Bool {
-  (low, high) = (bounds.low, bounds.high)
-  [low, high, vec2(low.x, high.y), vec2(high.x, low.y)].all(corner => {
-    (alignment.apply(corner) - @alignment.apply(corner)).length() <= @leeway
-  })
-}
-
 // One triangle gives the turn to about a degree, so distant trees would be paired with strangers.
-// This refits to a patch around the anchor, and doubles the patch until it's the whole survey. It
-// only samples a patch that has more than `max_trees`.
-fn refine(
-  edit pairing: Pairing,
-  surveys: Surveys,
-  settled: Settled,
-  proposal: Proposal,
-  max_trees: Size,
-) -> Alignment {
+// This refits to a patch around the anchor, and doubles the patch until it's the whole survey.
+fn refine(surveys: Surveys, settled: Settled, proposal: Proposal) -> Refined {
   (later, anchor) = (surveys.later.stand.cells, proposal.anchor)
   order = outward(later, anchor)
+  var patch = Patch { surveys, settled, fixed: Pairing(surveys) }, pairing = Pairing(surveys)
   var alignment = proposal.alignment, size = first_patch_size
   while size < order.size {
     // No tree of the patch is farther out than the next one.
-    around = Bounds.around(anchor, (later.points[order[size]] - anchor).length())
-    bounds = Bounds {
-      low: around.low.max(later.bounds.low),
-      high: around.high.min(later.bounds.high),
+    bounds =
+      Bounds.around(anchor, (later.points[order[size]] - anchor).length()).within(later.bounds)
+    patch.grow_to(order[..size])
+    for slot in patch.start_pairing(edit pairing, alignment, bounds) {
+      _ = pairing.add(surveys, alignment, slot, other => rank(later, anchor, other))
     }
 
-    step = size.ceil_div(max_trees)
-    sample = Sample { count: size / step, step, bounds }
-    pair(
-      edit pairing,
-      surveys,
-      settled,
-      alignment,
-      sample,
-      at => order[at],
-      slot => rank(later, anchor, slot),
-    )
     alignment = refit(pairing, surveys) else alignment
     size *= 2
   }
 
-  pair_whole_survey(edit pairing, surveys, settled, alignment, order.size.ceil_div(max_trees))
-  refit(pairing, surveys) else alignment
+  patch.grow_to(order)
+  patch.pair_as_whole_survey(edit pairing, alignment)
+  alignment = refit(pairing, surveys) else alignment
+  patch.pair_as_whole_survey(edit pairing, alignment)
+  Refined(alignment, pairing, surveys)
 }
 
-// Every `step`th of some trees, which are all inside `bounds`.
-type Sample { count: Size, step: Size, bounds: Bounds }
-
-fn pair_whole_survey(
-  edit pairing: Pairing,
+// A growing set of later slots, split into those with a settled pair and those that could go
+// either way.
+type Patch {
   surveys: Surveys,
-  settled: Settled,
-  alignment: Alignment,
-  step: Size,
-) {
-  later = surveys.later.stand.cells
-  sample = Sample { count: later.points.size / step, step, bounds: later.bounds }
-  pair(
-    edit pairing,
-    surveys,
-    settled,
-    alignment,
-    sample,
-    at => u32(at),
-    slot => later.indexes[slot],
-  )
+  settled: read Settled,
+  slots: [u32] = [],
+  fixed: Pairing,
+  open: List<u32> = [],
 }
 
-inline fn pair<K: Ordered>(
-  edit pairing: Pairing,
-  surveys: Surveys,
-  settled: Settled,
-  alignment: Alignment,
-  sample: Sample,
-  slot_at: fn(Size) -> u32,
-  rank_of: fn(Size) -> K,
-) {
-  pairing.clear()
-  var unsettled = List<u32>()
-  if settled.holds_for(alignment, sample.bounds) {
-    for at in 0..sample.count {
-      slot = slot_at(at * sample.step)
-      tree = settled.partners[slot]
-      if tree == nobody { unsettled.push(slot) } else { pairing.set(tree, slot) }
+fn Patch.grow_to(edit self, slots: [u32]) {
+  from slots
+
+  for slot in slots[@slots.size..] {
+    match @settled.outcome(slot) {
+      :paired(tree) => @fixed.set(tree, slot)
+      :open => @open.push(slot)
+      :alone => {}
     }
-  } else {
-    unsettled = List.filled_by(sample.count, at => slot_at(at * sample.step))
   }
 
-  for slot in unsettled { _ = pairing.add(surveys, alignment, slot, rank_of) }
+  @slots = slots
+}
+
+// Starts with the settled pairs, if they hold, and returns the slots that have yet to be added.
+fn Patch.start_pairing(self, edit pairing: Pairing, alignment: Alignment, bounds: Bounds) -> [u32] {
+  from self
+
+  if not @settled.holds_for(alignment, bounds) {
+    pairing.clear()
+    return @slots
+  }
+
+  pairing.copy_from(@fixed)
+  @open
+}
+
+fn Patch.pair_as_whole_survey(self, edit pairing: Pairing, alignment: Alignment) {
+  for slot in @start_pairing(edit pairing, alignment, @surveys.later.stand.cells.bounds) {
+    _ = pairing.add_tree(@surveys, alignment, slot)
+  }
+}
+
+const rough_patch_sample = 128
+const rough_survey_sample = 1024
+
+// Refines on a sample of each patch, which is good to a few centimeters. Only speed depends on it.
+fn rough_alignment(surveys: Surveys, proposal: Proposal) -> Alignment {
+  order = outward(surveys.later.stand.cells, proposal.anchor)
+  var pairing = Pairing(surveys), alignment = proposal.alignment, size = first_patch_size
+  loop {
+    is_whole = size >= order.size
+    patch = order.first_items(size)
+    step = max(patch.size / (if is_whole { rough_survey_sample } else { rough_patch_sample }), 1)
+    pairing.clear()
+    for at in 0..patch.size / step { _ = pairing.add_tree(surveys, alignment, patch[at * step]) }
+    alignment = refit(pairing, surveys) else alignment
+    if is_whole { return alignment }
+    size *= 2
+  }
 }
 
 // Adds up the pairs just as `Alignment.between` would, without listing them.

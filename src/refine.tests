@@ -49,21 +49,3 @@ test "settled pairs don't change the best alignment of a large forest" {
   (earlier, later) = (snapped(forest.earlier, step), snapped(forest.later, step))
   expect_plain_alignment(Surveys { earlier, later, max_distance: 2.0 })
 }
-
-test "the scorer makes every settled pair, for any alignment within the leeway" (
-  seed: Int,
-  degrees: u16,
-) {
-  forest = Forest(seed, Plan {})
-  (surveys, settled) = (forest.surveys(), Settled(forest.surveys(), forest.truth))
-  direction = F64(degrees).to_radians()
-  nudge = vec2(direction.cos(), direction.sin()).scale(settled.leeway)
-  pairs = scored(surveys, Alignment { ..forest.truth, shift: forest.truth.shift + nudge }).pairs
-  partners = Map.of(pairs, pair => (pair.later, pair.earlier))
-  expect 2 * settled.partners.count(tree => tree != nobody) > pairs.size
-  for slot, tree in settled.partners {
-    if tree != nobody {
-      expect partners.get(forest.later.stand.cells.indexes[slot]) == tree
-    }
-  }
-}
