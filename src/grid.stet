@@ -75,9 +75,9 @@ fn Score.none_yet() -> Score {
 
 simd fn Score.new(surveys: Surveys, turn: Alignment, trial: Trial) -> Score {
   alignment = trial.alignment(turn)
-  var pairing = Pairing(surveys), pairs = 0, total_squared = 0.0
-  for slot in 0..surveys.later.size() { pairs += Int(pairing.add_tree(surveys, alignment, slot)) }
-  pairing.each_pair((tree, slot) => {
+  var pairs = 0, total_squared = 0.0
+  Pairing.of_all(surveys, alignment).each_pair((tree, slot) => {
+    pairs += 1
     partner = alignment.apply(surveys.later.stand.cells.points[slot])
     total_squared += distance_squared(surveys.earlier.positions[tree], partner)
   })
@@ -126,21 +126,25 @@ simd fn count_on_halo(
   trees: [Point],
   alignment: Alignment,
 ) -> [[u32; window_columns]; window_rows] {
-  var tally = Tally.new<window_rows>(), batch = [[u32(0); window_rows]; batch_size]
-  var words = [u32(0); trees_at_once], columns = [u32(0); trees_at_once]
+  var tally = Tally.new<window_rows>()
+  var words = List.filled(trees_at_once, u32(0)), columns = List.filled(trees_at_once, u32(0))
   for some_trees in trees.chunks(trees_at_once) {
     for at, tree in some_trees {
       corner = halo.corner(alignment.apply(tree))
       (words[at], columns[at]) = (corner.word, corner.column)
     }
 
-    for first in 0..some_trees.size by batch_size {
+    var first = 0
+    while first < some_trees.size {
+      var batch = [[u32(0); window_rows]; batch_size]
       for at in 0..batch_size {
-        batch[at] = halo.window(Corner { word: words[first + at], column: columns[first + at] })
+        if first + at < some_trees.size {
+          batch[at] = halo.window(Corner { word: words[first + at], column: columns[first + at] })
+        }
       }
 
-      for at in some_trees.size - first..batch_size { batch[at] = [0; window_rows] }
       tally.add(batch)
+      first += batch_size
     }
   }
 

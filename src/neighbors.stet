@@ -116,5 +116,7 @@ simd fn search(
     }
   })
 
-  found = keys
+  for rank in 0..ranks {
+    for lane in 0..lanes { found[rank][lane] = keys[rank][lane] }
+  }
 }

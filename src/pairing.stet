@@ -66,7 +66,45 @@ pub inline fn Pairing.add_tree(
   @add(surveys, alignment, slot, other => surveys.later.stand.cells.indexes[other])
 }
 
-// Adds a pair whose trees are known to be each other's closest. Add these first.
+const trees_per_job = 2048
+
+// Pairs the whole later survey. Each tree's first choice is found on all cores, and is usually
+// free.
+pub fn Pairing.of_all(surveys: Surveys, alignment: Alignment) -> Pairing {
+  var choices = List.filled(surveys.later.size(), nobody)
+  choices.parallel_chunks(trees_per_job, (start, edit part) => {
+    for offset, edit choice in part {
+      choice = closest(surveys, alignment.apply(surveys.later.stand.cells.points[start + offset]))
+    }
+  })
+
+  var pairing = Pairing(surveys)
+  for slot, choice in choices {
+    if choice == nobody { continue }
+    if pairing.partners[choice] == nobody {
+      pairing.set(choice, u32(slot))
+    } else {
+      _ = pairing.add_tree(surveys, alignment, slot)
+    }
+  }
+
+  pairing
+}
+
+inline fn closest(surveys: Surveys, at: Point) -> u32 {
+  earlier = surveys.earlier.stand.cells
+  var best = nobody, best_squared = surveys.max_distance * surveys.max_distance
+  earlier.each_near(Bounds.around(at, surveys.max_distance), near => {
+    (squared, tree) = (distance_squared(earlier.points[near], at), earlier.indexes[near])
+    wins = (squared < best_squared) | ((squared == best_squared) & (tree < best))
+    best ^= (best ^ tree) & (0 -% u32(wins))
+    best_squared = if squared < best_squared { squared } else { best_squared }
+  })
+
+  best
+}
+
+// Adds a pair whose earlier tree is free, and is the later tree's closest.
 pub inline fn Pairing.set(edit self, tree: u32, slot: u32) { @partners[tree] = slot }
 
 // Visits each pair's earlier index and later slot, in the earlier survey's order.

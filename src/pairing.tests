@@ -13,4 +13,5 @@ test "trees are paired as the C scorer pairs them" (seed: Int, distance: u8) {
   })
 
   expect pairs == scored(surveys, unmoved).pairs and count == pairs.size
+  expect Pairing.of_all(surveys, unmoved) == pairing
 }

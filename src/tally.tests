@@ -1,4 +1,8 @@
-test "a tally agrees with counting each bit" (batches: List<[[u32; 2]; batch_size]>) {
+test "a tally agrees with counting each bit" (
+  some_batches: List<[[u32; 2]; batch_size]>,
+  repeats: u8,
+) {
+  batches = some_batches.first_items(9).repeat(repeats % 10)
   var tally = Tally.new<2>()
   for batch in batches { tally.add(batch) }
   counts = tally.counts()
