@@ -11,6 +11,7 @@ import ./table_text { TableText, needs_no_quotes, rounded }
 const header = "status,earlier_id,later_id,x,y,distance,earlier_height,later_height,height_change\n"
 
 const rows_per_piece = 1024
+const rows_per_prefetch = 64
 const pieces_per_round = 6
 
 // Prints the table in pieces. Each round of them is made while the last is being written.
@@ -45,7 +46,13 @@ simd fn Table.write_piece(self, number: Size, edit text: TableText) {
   text.clear()
   (pairs, first) = (@comparison.fit.pairs[..], number * rows_per_piece)
   if first < pairs.size {
-    for pair in pairs[first..].first_items(rows_per_piece) { @add_matched(pair, edit text) }
+    for some_pairs in pairs[first..].first_items(rows_per_piece).chunks(rows_per_prefetch) {
+      // The later trees come in no order, so each would be a wait for memory.
+      for pair in some_pairs { @surveys.later.prefetch(pair.later) }
+      for pair in some_pairs { @surveys.later.prefetch_id(pair.later) }
+      for pair in some_pairs { @add_matched(pair, edit text) }
+    }
+
     return
   }
 

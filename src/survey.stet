@@ -63,6 +63,17 @@ pub fn Survey.size(self) -> Size { @positions.size }
 
 pub inline fn Survey.id(self, tree: Size) -> Str { @ids.at(tree) }
 
+pub inline fn Survey.prefetch(self, tree: Size) {
+  @positions.prefetch(tree)
+  @heights.prefetch(tree)
+  @ids.ends.prefetch(tree)
+}
+
+// This reads what `prefetch` fetches.
+pub inline fn Survey.prefetch_id(self, tree: Size) {
+  @ids.joined.bytes.prefetch(@ids.ends[tree] - 1)
+}
+
 pub fn Survey.trees(self) -> List<Tree> {
   List.filled_by(@size(), at => Tree {
     id: @id(at),
