@@ -9,7 +9,8 @@ import ./point_index { PointIndex }
 pub data Triangle { corners: [Point; 3] }
 
 pub inline fn Triangle.new(a: Point, b: Point, c: Point) -> Triangle {
-  Triangle { corners: if (b - a).cross(c - a) >= 0.0 { [a, b, c] } else { [a, c, b] } }
+  (others, second) = ([b, c], Int((b - a).cross(c - a) < 0.0))
+  Triangle { corners: [a, others[second], others[1 - second]] }
 }
 
 pub inline fn Triangle.side(self, from: Int) -> F64 {

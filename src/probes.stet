@@ -50,8 +50,14 @@ pub fn Probes.new(from: Survey, sample: [Triangle], tolerance: Distance) -> Prob
   }
 }
 
+const anchors_per_job = 32
+
 fn find_witnesses(from: Survey, anchors: [Point]) -> List<Witnesses> {
-  found = anchors.map(anchor => clear_witnesses(from.stand.cells, anchor))
+  found = parallel
+    .map(anchors.chunks(anchors_per_job).list(), part => {
+      part.map(anchor => clear_witnesses(from.stand.cells, anchor))
+    })
+    .flatten()
 
   // The k-d tree's order decides a tie.
   index = PointIndex(if found.any(clear => clear is none) { from.positions[..] } else { [] })
@@ -116,6 +122,12 @@ fn Match.rank(self) -> (Size, Int, F64) {
   (@shape, @proposal.support, @proposal.alignment.radians().abs())
 }
 
+const corners_at_once = 16
+
+// A probe's shape and a triangle of the target, by their places in their lists.
+type Candidate { shape: u32, similar: u32 }
+
+// Each test has a loop of its own, so that its work on one candidate can overlap the next's.
 simd fn Probes.matches_at(
   self,
   sieve: Sieve,
@@ -123,19 +135,47 @@ simd fn Probes.matches_at(
   corners: [u32],
   min_support: Int,
 ) -> List<Match> {
-  var matches = List<Match>()
-  for corner in corners {
-    target.mesh.each_at(corner, triangle => {
-      similar = Shape(triangle)
-      sieve.each_like(similar.sides, shape => {
-        if @proposal(shape, similar, target, min_support) is some(proposal) {
-          matches.push(Match { shape, proposal })
-        }
-      })
-    })
+  var matches = List<Match>(), similars = List<Shape>(), candidates = List<Candidate>()
+  for few_corners in corners.chunks(corners_at_once) {
+    similars.clear()
+    for corner in few_corners {
+      target.mesh.each_at(corner, triangle => similars.push(Shape(triangle)))
+    }
+
+    candidates.clear()
+    for at, similar in similars {
+      sieve.each_like(similar.sides, shape => candidates.push(Candidate {
+        shape: u32(shape),
+        similar: u32(at),
+      }))
+    }
+
+    keep(edit candidates, pair => @is_similar(@shapes[pair.shape], similars[pair.similar]))
+    keep(
+      edit candidates,
+      pair => not @misses_halo(pair.shape, similars[pair.similar], target.halo, min_support),
+    )
+    for pair in candidates {
+      if @supported(pair.shape, similars[pair.similar].triangle, target.trees, min_support)
+          is some(proposal) {
+        matches.push(Match { shape: pair.shape, proposal })
+      }
+    }
   }
 
   matches
+}
+
+// This is `retain`, without a branch to mispredict.
+inline fn keep(edit candidates: List<Candidate>, passes: fn(Candidate) -> Bool) {
+  var kept = 0
+  for at in 0..candidates.size {
+    candidate = candidates[at]
+    candidates[kept] = candidate
+    kept += Int(passes(candidate))
+  }
+
+  candidates.truncate(kept)
 }
 
 // Looks each shape up in a k-d tree of the target's triangles, whose order decides a tie.
@@ -145,28 +185,23 @@ fn Probes.proposals_by_shape(self, target: Target, min_support: Int) -> List<Pro
   parallel
     .filled_by(@shapes.size, shape => {
       sides = @shapes[shape].sides
-      by_sides.in_circle(vec2(sides[0], sides[1]), @tolerance)
-        .filter_map(at => @proposal(shape, Shape(catalog[at]), target, min_support))
+      by_sides.in_circle(vec2(sides[0], sides[1]), @tolerance).filter_map(at => {
+        similar = Shape(catalog[at])
+        if not @is_similar(@shapes[shape], similar)
+            or @misses_halo(shape, similar, target.halo, min_support) {
+          return none
+        }
+
+        @supported(shape, similar.triangle, target.trees, min_support)
+      })
     })
     .flatten()
 }
 
-inline fn Probes.proposal(
-  self,
-  number: Size,
-  similar: Shape,
-  target: Target,
-  min_support: Int,
-) -> Proposal? {
-  (shape, witnesses) = (@shapes[number], @witnesses[number / 3])
-  first_two = vec2(similar.sides[0] - shape.sides[0], similar.sides[1] - shape.sides[1])
-  is_similar = (first_two.length_squared() <= @tolerance * @tolerance)
-    & ((similar.sides[2] - shape.sides[2]).abs() <= @tolerance)
-  if not is_similar or @misses_halo(shape, similar, witnesses, target.halo, min_support) {
-    return none
-  }
-
-  @supported(shape.triangle, similar.triangle, witnesses, target.trees, min_support)
+inline fn Probes.is_similar(self, shape: Shape, other: Shape) -> Bool {
+  first_two = vec2(other.sides[0] - shape.sides[0], other.sides[1] - shape.sides[1])
+  (first_two.length_squared() <= @tolerance * @tolerance)
+    & ((other.sides[2] - shape.sides[2]).abs() <= @tolerance)
 }
 
 const witnesses_at_once = 8
@@ -174,12 +209,12 @@ const witnesses_at_once = 8
 // Rules out most wrong alignments, with no trigonometry and no search.
 inline fn Probes.misses_halo(
   self,
-  shape: Shape,
+  number: Size,
   similar: Shape,
-  witnesses: Witnesses,
   halo: Halo,
   min_support: Int,
 ) -> Bool {
+  (shape, witnesses) = (@shapes[number], @witnesses[number / 3])
   var along = 0.0, across = 0.0
   for corner in 0..3 {
     along += shape.spokes[corner].dot(similar.spokes[corner])
@@ -216,12 +251,12 @@ inline fn Probes.misses_halo(
 
 fn Probes.supported(
   self,
-  probe: Triangle,
+  number: Size,
   similar: Triangle,
-  witnesses: Witnesses,
   trees: Cells,
   min_support: Int,
 ) -> Proposal? {
+  (probe, witnesses) = (@shapes[number].triangle, @witnesses[number / 3])
   alignment = Alignment.between(probe.corners, similar.corners) else panic("it has corners")
   var support: Int = @witness_count
   for witness in 0..@witness_count {
