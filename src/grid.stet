@@ -10,33 +10,58 @@ import ./legacy { GridMeters }
 import ./pairing { Pairing }
 import ./tally { Tally, batch_size }
 
+// The turns may be tried in any order. Once all have been, `alignment` is the old search's.
+pub type GridSearch {
+  surveys: Surveys,
+  halo: read Halo,
+  turns: List<Alignment>,
+  max_shift: GridMeters,
+  best: Score,
+}
+
 // `directions` has the cosine and sine of each turn, and `halo` is of the earlier survey.
-pub fn search(
+pub fn GridSearch.new(
   surveys: Surveys,
   halo: Halo,
   directions: [Point],
   max_shift: GridMeters,
-) -> Alignment {
+) -> GridSearch {
   turns = turns_about_center(surveys.later.positions, directions)
-  var best = Score.none_yet()
-  for south in -max_shift..=max_shift by window_rows {
-    for west in -max_shift..=max_shift by window_columns {
+  GridSearch { surveys, halo, turns, max_shift, best: Score.none_yet() }
+}
+
+// Returns the turns' numbers, starting with the one that's most like this alignment's.
+pub fn GridSearch.turns_nearest(self, alignment: Alignment) -> List<Size> {
+  List.filled_by(@turns.size, turn => Size(turn)).sorted_by(turn => {
+    -(@turns[turn].cosine * alignment.cosine + @turns[turn].sine * alignment.sine)
+  })
+}
+
+pub fn GridSearch.try_turns(edit self, numbers: [Size]) {
+  for south in -@max_shift..=@max_shift by window_rows {
+    for west in -@max_shift..=@max_shift by window_columns {
       shifts = Shifts {
         west,
         south,
-        columns: min(window_columns, max_shift + 1 - west),
-        rows: min(window_rows, max_shift + 1 - south),
+        columns: min(window_columns, @max_shift + 1 - west),
+        rows: min(window_rows, @max_shift + 1 - south),
       }
 
-      sheets =
-        parallel.filled_by(turns.size, turn => Sheet(surveys, halo, turns[turn], turn, shifts))
+      sheets = parallel.map(numbers, turn => Sheet(@surveys, @halo, @turns[turn], turn, shifts))
       for at in sheets.sorted_indexes((a, b) => a.peak.ceiling > b.peak.ceiling) {
-        improve(edit best, surveys, sheets[at])
+        improve(edit @best, @surveys, sheets[at])
       }
     }
   }
+}
 
-  if best.pairs == 0 { Alignment.unmoved() } else { best.trial.alignment(turns[best.trial.turn]) }
+// The best alignment so far.
+pub fn GridSearch.alignment(self) -> Alignment {
+  if @best.pairs == 0 {
+    Alignment.unmoved()
+  } else {
+    @best.trial.alignment(@turns[@best.trial.turn])
+  }
 }
 
 // The arithmetic is the C module's, step for step, so that it rounds the same way.

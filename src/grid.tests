@@ -5,7 +5,11 @@ import ./survey { Survey, Tree }
 
 fn expect_old_alignment(surveys: Surveys, grid: Grid) {
   halo = Halo(surveys.earlier.stand.cells, surveys.max_distance)
-  expect search(surveys, halo, Legacy.grid_directions(grid.max_turn), grid.max_shift)
+  var search = GridSearch(surveys, halo, Legacy.grid_directions(grid.max_turn), grid.max_shift)
+  turns = search.turns_nearest(Alignment(0.01, vec2(0.0, 0.0)))
+  search.try_turns(turns[..1])
+  search.try_turns(turns[1..])
+  expect search.alignment()
     == old_search(surveys.earlier.positions, surveys.later.positions, surveys.max_distance, grid)
 }
 

@@ -2,7 +2,7 @@
 import parallel
 import ./fit { Fit, Surveys }
 import ./geometry { Alignment }
-import ./grid as old_grid
+import ./grid { GridSearch }
 import ./halo { Halo }
 import ./legacy { Grid, Legacy, Scorer }
 import ./refine
@@ -19,20 +19,34 @@ pub fn Contest.new(surveys: Surveys, grid: Grid) -> Contest {
   directions = Legacy.grid_directions(grid.max_turn)
   var scorer = Legacy.new_scorer(u32(earlier.size()), u32(later.size()), surveys.max_distance)
 
-  // The C code works in a process of its own, so each of its jobs runs beside one of the searches.
-  (_, (halo, proposed)) = parallel.both_complete(
+  // The C code works in a process of its own, so each of its jobs runs beside other work.
+  (_, (halo, proposals)) = parallel.both_complete(
     () => legacy.fill_scorer(edit scorer, earlier.positions, later.positions),
     () => {
       drawn = Halo(earlier.stand.cells, surveys.max_distance)
-      found = refine.best_alignment(surveys, triangles.propose(surveys, drawn))
+      found = triangles.propose(surveys, drawn)
       (drawn, found)
     },
   )
-  (challenger, old_alignment) = parallel.both_complete(
-    () => score_any(surveys, edit scorer, proposed),
-    () => old_grid.search(surveys, halo, directions, grid.max_shift),
+  refined = refine.best_alignment(surveys, proposals)
+
+  // The grid's best turn is nearly always the one that's nearest to the triangles'.
+  var search = GridSearch(surveys, halo, directions, grid.max_shift)
+  turns = search.turns_nearest(refined else Alignment.unmoved())
+  (challenger, _) = parallel.both_complete(
+    () => score_any(surveys, edit scorer, refined),
+    () => search.try_turns(turns[..1]),
   )
-  Contest { grid: surveys.score(edit scorer, old_alignment), triangles: challenger }
+
+  likely = search.alignment()
+  (likely_fit, _) = parallel.both_complete(
+    () => surveys.score(edit scorer, likely),
+    () => search.try_turns(turns[1..]),
+  )
+
+  found = search.alignment()
+  old_fit = if found == likely { likely_fit } else { surveys.score(edit scorer, found) }
+  Contest { grid: old_fit, triangles: challenger }
 }
 
 fn score_any(surveys: Surveys, edit scorer: Scorer, alignment: Alignment?) -> Fit? {
