@@ -12,7 +12,7 @@ import ./legacy { Grid, GridDegrees, GridMeters }
 import ./report
 import ./search { Contest }
 import ./surround { Spot }
-import ./survey { Survey }
+import ./survey { QuickReader, Survey }
 
 // Aligns two CSV maps of treetops (id, x, y and height, in meters), and lists the trees that match,
 // have fallen or have appeared.
@@ -33,7 +33,29 @@ const no_alignment: u8 = 1
 const bad_input: u8 = 2
 const lost_output: u8 = 3
 
+const bytes_per_piece = 64 * 1024
+
+// Returns none for anything but a plainly written survey in an ordinary file.
+fn read_quickly(path: Path) -> Survey? {
+  if (try io.stat(path)).kind is not :file { return none }
+  file = io.open(path)
+  file.fail_if_changed(() => {
+    size = file.size()
+    var reader = QuickReader(size)
+    var buffer = List.filled(min(size + 1, bytes_per_piece), u8(0))
+    var at = 0
+    loop {
+      filled = file.read_at(at, edit buffer)
+      at += try reader.add(buffer[..filled], is_last: filled < buffer.size)
+      if filled < buffer.size { return reader.finish() }
+    }
+  })
+}
+
 fn read_survey(file: cli.File) -> Survey {
+  // Whatever goes wrong here is met again below, and reported.
+  if take (read_quickly(file.path()) catch _ { none }) is some(quick) { return quick }
+
   text = io.read_text(file.path()) catch e {
     fail Failure { exit_code: bad_input, message: "{e.unquoted()}" }
   }

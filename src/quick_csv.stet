@@ -1,46 +1,45 @@
-// Reads a survey that's written in the usual way, on every core. For anything else, such as spaces
-// around cells, an exponent or any mistake, it returns none, and the CSV library takes over.
+// Reads a survey that's written in the usual way, a piece at a time. It gives up on anything else,
+// such as spaces around cells, an exponent or any mistake, and leaves that to the CSV library.
 part of survey
 
 // What a column holds.
 type Role = id | x | y | height | other
 
-const bytes_per_piece = 128 * 1024
+const shortest_line = "a,0,0,0\n"
 
-fn read_quickly(text: Str) -> Columns? {
-  (header, body) = text.cut('\n')
-  names = column_names(header.trim_suffix("\r")) catch _ { return none }
-  roles = names.map(name => Role.from_name(name) else :other)
+pub type QuickReader { file_size: Size, roles: List<Role> = [], columns: Columns = Columns {} }
 
-  var pieces = List<Str>(), rest = try body
-  while not rest.is_empty() {
-    size = min(bytes_per_piece, rest.size)
-    end = min(size + rest.bytes[size..].find_or_end('\n') + 1, rest.size)
-    pieces.push(rest[..end])
-    rest = rest[end..]
+pub fn QuickReader.new(file_size: Size) -> QuickReader { QuickReader { file_size } }
+
+// Reads the piece's whole lines, or all of the file's last piece, and returns how many bytes that
+// was. Once it has returned none, the reader is of no more use.
+pub fn QuickReader.add(edit self, piece: [u8], is_last: Bool) -> Size? {
+  size: Size = if is_last { piece.size } else { (try piece.find_last('\n')) + 1 }
+  var lines = try piece[..size].utf8()
+  if @roles.is_empty() {
+    (header, body) = lines.cut('\n')
+    names = column_names(header.trim_suffix("\r")) catch _ { return none }
+    @roles = names.map(name => Role.from_name(name) else :other)
+    lines = try body
+
+    // A little is added to the estimate, since growing the lists would copy them.
+    estimate = piece.count(byte => byte == '\n') * (@file_size / size + 1) * 9 / 8
+    @columns.reserve(min(estimate, @file_size / shortest_line.size))
   }
 
-  var parts = List<Columns>()
-  for part in take parallel.map(pieces, piece => read_lines(piece, roles)) { parts.push(try part) }
-  columns = Columns.joining(parts)
-  if columns.ids.may_repeat() { none } else { columns }
+  if read_lines(lines, @roles, edit @columns) { size } else { none }
+}
+
+pub fn QuickReader.finish(take self) -> Survey? {
+  columns = take @columns
+  (may_repeat, stand) = parallel.both_complete(
+    () => columns.ids.may_repeat(),
+    () => Stand(columns.positions, columns.heights),
+  )
+  if may_repeat { none } else { Survey(columns, stand) }
 }
 
 fn column_names(header: Str) -> List<Text> { survey_reader(header).names }
-
-fn Columns.joining(parts: [Columns]) -> Columns {
-  var all = Columns {}
-  all.reserve(parts.sum(part => part.positions.size))
-  for part in parts {
-    offset = all.ids.joined.size
-    for end in part.ids.ends { all.ids.ends.push(offset + end) }
-    all.ids.joined.add(part.ids.joined)
-    all.positions.extend(part.positions)
-    all.heights.extend(part.heights)
-  }
-
-  all
-}
 
 fn Columns.reserve(edit self, trees: Size) {
   @positions.reserve_exact(trees)
@@ -48,33 +47,36 @@ fn Columns.reserve(edit self, trees: Size) {
   @ids.ends.reserve_exact(trees)
 }
 
-simd fn read_lines(text: Str, roles: [Role]) -> Columns? {
-  var columns = Columns {}, scanner = Scanner { text }
-  columns.reserve(text.bytes.count(byte => byte == '\n') + 1)
+simd fn read_lines(text: Str, roles: [Role], edit columns: Columns) -> Bool {
+  var scanner = Scanner { text }
   while scanner.at < text.size {
     if scanner.passes_line_end() { continue }
-
-    var id: Str = "", position = vec2(0.0, 0.0), height: Height = 0
-    for column, role in roles {
-      if column > 0 and not scanner.passes(',') { return none }
-      match role {
-        :id => id = try scanner.cell()
-        :x => position.x = (try scanner.number()).to_float()
-        :y => position.y = (try scanner.number()).to_float()
-        :height => height = try (try scanner.number()).to_height()
-        :other => _ = try scanner.cell()
-      }
-    }
-
-    if not scanner.passes_line_end() or not is_on_map(position) { return none }
-    if id.is_blank() or id[0] <= ' ' or id[id.size - 1] <= ' ' { return none }
+    (id, position, height) = scanner.row(roles) else return false
     columns.add(id, position, height)
   }
 
-  columns
+  true
 }
 
 type Scanner { text: Str, at: Size = 0 }
+
+inline fn Scanner.row(edit self, roles: [Role]) -> (Str, Point, Height)? {
+  var id: Str = "", position = vec2(0.0, 0.0), height: Height = 0
+  for column, role in roles {
+    if column > 0 and not @passes(',') { return none }
+    match role {
+      :id => id = try @cell()
+      :x => position.x = (try @number()).to_float()
+      :y => position.y = (try @number()).to_float()
+      :height => height = try (try @number()).to_height()
+      :other => _ = try @cell()
+    }
+  }
+
+  if not @passes_line_end() or not is_on_map(position) { return none }
+  if id.is_blank() or id[0] <= ' ' or id[id.size - 1] <= ' ' { return none }
+  (id, position, height)
+}
 
 inline fn Scanner.passes(edit self, byte: u8) -> Bool {
   if @text.get(@at) != byte { return false }

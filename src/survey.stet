@@ -47,16 +47,20 @@ fn Columns.add(edit self, id: Str, position: Point, height: Height) {
   @heights.push(height)
 }
 
-fn Survey.new(take columns: Columns) -> Survey {
+fn Columns.into_survey(take self) -> Survey {
+  stand = Stand(@positions, @heights)
+  Survey(self, stand)
+}
+
+fn Survey.new(take columns: Columns, take stand: Stand) -> Survey {
   Columns { positions, heights, ids } = take columns
-  stand = Stand(positions, heights)
   Survey { positions, heights, ids, stand }
 }
 
 pub fn Survey.of(trees: [Tree]) -> Survey {
   var columns = Columns {}
   for tree in trees { columns.add(tree.id, tree.position, tree.height) }
-  Survey(columns)
+  columns.into_survey()
 }
 
 pub fn Survey.size(self) -> Size { @positions.size }
@@ -123,9 +127,7 @@ fn survey_reader(text: Str) -> csv.Reader {
   reader
 }
 
-pub fn parse(text: Str) -> Survey { Survey(read_quickly(text) else read_any(text)) }
-
-fn read_any(text: Str) -> Columns {
+pub fn parse(text: Str) -> Survey {
   var reader = survey_reader(text), columns = Columns {}, ids = Set<Text>()
   while reader.next() {
     row = reader.decode<Row>(csv.RecordOptions { trim_cells: true })
@@ -135,5 +137,5 @@ fn read_any(text: Str) -> Columns {
     columns.add(tree.id, tree.position, tree.height)
   }
 
-  columns
+  columns.into_survey()
 }

@@ -32,6 +32,15 @@ test "a cell that isn't a number is refused" {
   }
 }
 
+fn read_quickly(text: Str, piece_size: Size = 64) -> Survey? {
+  var reader = QuickReader(text.size), at = 0
+  loop {
+    piece = text.bytes[at..].first_items(piece_size)
+    at += try reader.add(piece, is_last: piece.size < piece_size)
+    if piece.size < piece_size { return reader.finish() }
+  }
+}
+
 fn any_cell(column: Str) -> Text {
   if Sim.below(12) == 0 {
     return sim.one_of([
@@ -81,12 +90,12 @@ test "whatever is read quickly is read the same by the CSV library" (_seed: Int)
   ending = sim.one_of(["\n", "\r\n", "\n\n"])
   lines = List.filled_by(Sim.below(4), _ => names.map(any_cell).join(","))
   text = names.join(",") + ending + lines.join(ending) + sim.one_of([ending, ""])
-  if read_quickly(text) is some(columns) { expect columns == read_any(text) }
+  if read_quickly(text) is some(survey) { expect survey == parse(text) }
 }
 
 test "a long survey is read quickly in pieces, unless an id repeats" {
-  lines = List.filled_by(9000, n => "\"tree {n}\",{809_000 + n}.25,-{n}.5,{n % 60}.125\r\n")
+  lines = List.filled_by(900, n => "\"tree {n}\",{809_000 + n}.25,-{n}.5,{n % 60}.125\r\n")
   text = "\"ID\",x,y,height\r\n" + lines.join("")
-  expect read_quickly(text) == read_any(text)
-  expect parse(text + lines[17]) fails BadTree { line: 9002, problem: :repeated_id }
+  expect read_quickly(text, each(64, 4096)) == parse(text)
+  expect read_quickly(text + lines[17]) is none
 }

@@ -5,7 +5,7 @@ const digits = 32
 
 // `planes[d]` holds binary digit d of every count. The carries out of the first three wait in
 // `eights`, until there's a batch of those too.
-pub type Tally<n> {
+pub unique type Tally<n> {
   planes: [[u32; n]; digits] = [[0; n]; digits],
   eights: [[u32; n]; batch_size] = [[0; n]; batch_size],
   batches: Size = 0,
