@@ -16,7 +16,7 @@ import ./survey { Survey }
 pub data Proposal { alignment: Alignment, anchor: Point, support: Int }
 
 // The survey that the probes are laid on.
-pub data Target { trees: read Cells, halo: read Halo, mesh: Mesh }
+pub data Target { trees: read Cells, halo: read Halo, mesh: read Mesh }
 
 const max_witnesses = 32
 
@@ -98,6 +98,7 @@ const corners_per_job = 256
 
 // Returns every proposal that has at least this support, in the order of the probes.
 pub fn Probes.proposals(self, target: Target, min_support: Int) -> List<Proposal> {
+  if @shapes.is_empty() { return [] }
   if target.mesh.corners.size < corners_per_job { return @proposals_by_shape(target, min_support) }
 
   sieve = Sieve(@shapes.map(shape => shape.sides), @tolerance)

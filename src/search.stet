@@ -6,7 +6,7 @@ import ./grid { GridSearch }
 import ./halo { Halo }
 import ./legacy { Grid, Legacy, Scorer }
 import ./refine
-import ./triangles
+import ./triangles { Triangles }
 
 // The fit that each search found.
 pub data Contest { grid: Fit, triangles: Fit? }
@@ -20,15 +20,14 @@ pub fn Contest.new(surveys: Surveys, grid: Grid) -> Contest {
   var scorer = Legacy.new_scorer(u32(earlier.size()), u32(later.size()), surveys.max_distance)
 
   // The C code works in a process of its own, so each of its jobs runs beside other work.
-  (_, (halo, proposals)) = parallel.both_complete(
+  (_, (halo, triangles)) = parallel.both_complete(
     () => legacy.fill_scorer(edit scorer, earlier.positions, later.positions),
-    () => {
-      drawn = Halo(earlier.stand.cells, surveys.max_distance)
-      found = triangles.propose(surveys, drawn)
-      (drawn, found)
-    },
+    () => parallel.both_complete(
+      () => Halo(earlier.stand.cells, surveys.max_distance),
+      () => Triangles(surveys),
+    ),
   )
-  refined = refine.best_alignment(surveys, proposals)
+  refined = refine.best_alignment(surveys, triangles.propose(surveys, halo))
 
   // The grid's best turn is nearly always the one that's nearest to the triangles'.
   var search = GridSearch(surveys, halo, directions, grid.max_shift)

@@ -1,4 +1,5 @@
 // Proposes alignments by finding the same triangles of tall trees in both surveys.
+import parallel
 import vectors { vec2 }
 import ./fit { Surveys }
 import ./geometry { Alignment, Distance, Point }
@@ -15,15 +16,38 @@ const alike_degrees: F64 = 5.0
 // A survey with fewer trees has too few tall ones, so any tree may be a corner.
 const small_survey = 150
 
-// Returns the best supported proposals, best first. `halo` is of the earlier survey.
-pub fn propose(surveys: Surveys, halo: Halo) -> List<Proposal> {
+// A sample of one survey's triangles, and all of the other's. The sample comes from the smaller
+// survey, since more of it lies in the shared area.
+pub type Triangles { probes: Probes, others: Mesh, later_halo: Halo? }
+
+pub fn Triangles.new(surveys: Surveys) -> Triangles {
   (earlier, later, tolerance) = (surveys.earlier, surveys.later, surveys.max_distance)
+  probes_earlier = earlier.size() < later.size()
+  from = if probes_earlier { earlier } else { later }
+  onto = if probes_earlier { later } else { earlier }
+  only_tall = from.size() >= small_survey
+  (probes, (others, later_halo)) = parallel.both_complete(
+    () => Probes(from, mesh_of(from, only_tall).sample(max_probes), tolerance),
+    () => parallel.both_complete(
+      () => mesh_of(onto, only_tall),
+      () => if probes_earlier { some(Halo(later.stand.cells, tolerance)) } else { none },
+    ),
+  )
+  Triangles { probes, others, later_halo }
+}
 
-  // The probes come from the smaller survey, since more of it lies in the shared area.
-  if later.size() <= earlier.size() { return match_triangles(later, earlier, halo, tolerance) }
+// Returns the best supported proposals, best first. `halo` is of the earlier survey.
+pub fn Triangles.propose(take self, surveys: Surveys, halo: Halo) -> List<Proposal> {
+  if @later_halo is some(later_halo) {
+    target = Target { trees: surveys.later.stand.cells, halo: later_halo, mesh: @others }
+    return match_triangles(@probes, target, surveys.max_distance).map(reversed)
+  }
 
-  later_halo = Halo(later.stand.cells, tolerance)
-  match_triangles(earlier, later, later_halo, tolerance).map(reversed)
+  match_triangles(
+    @probes,
+    Target { trees: surveys.earlier.stand.cells, halo, mesh: @others },
+    surveys.max_distance,
+  )
 }
 
 fn reversed(found: Proposal) -> Proposal {
@@ -34,14 +58,7 @@ fn reversed(found: Proposal) -> Proposal {
   }
 }
 
-fn match_triangles(from: Survey, onto: Survey, halo: Halo, tolerance: Distance) -> List<Proposal> {
-  only_tall = from.size() >= small_survey
-  sample = mesh_of(from, only_tall).sample(max_probes)
-  if sample.is_empty() { return [] }
-
-  probes = Probes(from, sample, tolerance)
-  target = Target { trees: onto.stand.cells, halo, mesh: mesh_of(onto, only_tall) }
-
+fn match_triangles(probes: Probes, target: Target, tolerance: Distance) -> List<Proposal> {
   // Usually some proposal has every witness, and a wrong one can be dropped after a few misses.
   var proposals = probes.proposals(target, min_strong(probes.witness_count))
   best = proposals.map(proposal => proposal.support).max() else 0

@@ -6,7 +6,7 @@ import ./point_index { PointIndex }
 import ./survey { Tree }
 
 pub fn proposals_of(surveys: Surveys) -> List<Proposal> {
-  propose(surveys, Halo(surveys.earlier.stand.cells, surveys.max_distance))
+  Triangles(surveys).propose(surveys, Halo(surveys.earlier.stand.cells, surveys.max_distance))
 }
 
 fn expect_right_proposals(forest: Forest) {
