@@ -32,7 +32,7 @@ pub fn Halo.new(trees: Cells, range: Distance) -> Halo {
   }
 
   (rows, strips) = (whole(last.y) + window_rows + 1, whole(last.x) / window_columns + 2)
-  room = 1 << u64(max_words_per_tree * trees.points.size + 1024).bit_width()
+  room = 1 << min(u64(max_words_per_tree * trees.points.size + 1024).bit_width(), 32)
 
   // A stride of the golden ratio keeps neighboring strips far apart as they wrap.
   (size, stride) = if rows * strips <= room {
@@ -92,7 +92,7 @@ simd fn Halo.draw(edit self, trees: [Point], range: F32) {
 }
 
 // Takes the chord of a circle around (`x`, 0) that's `gap` from its center, and lengthens each end
-// by `extra`. Returns a bit for each whole number from 0 to 31 on it, or perhaps just beyond it.
+// by `extra`. Returns a bit for each whole number from 0 to 31 on it, leaving out its far end.
 pub inline fn chord(x: F32, gap: F32, radius: F32, extra: F32) -> u32 {
   squared = radius * radius - gap * gap
   half = squared.abs().sqrt() + extra

@@ -30,7 +30,6 @@ awk 'BEGIN {
   }
 }'
 
-# The full grid takes about a minute at this size.
-"$PROGRAM" earlier.csv later.csv --grid-shift 1 --grid-turn 1 > changes.csv
+"$PROGRAM" earlier.csv later.csv > changes.csv
 tail -n +2 changes.csv | cut -d, -f1-3 | sort > actual
 sort expected | cmp - actual

@@ -11,3 +11,5 @@ compare() {
 }
 
 compare 1.3 "1557820067 3265090"
+compare -1.75 "3049040604 3265065"  # This is halfway between two of the grid's turns.
+compare 2 "2496601885 3265085"      # This is one of them.
