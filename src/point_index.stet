@@ -1,4 +1,5 @@
-// Finds the points that are near a place, with a k-d tree.
+// Finds the points that are near a place, with a k-d tree. Cells are quicker, but the order in
+// which this meets points is what breaks ties, so changing that order changes answers.
 import ./geometry { Point, distance_squared }
 
 type Entry { point: Point, index: Size }
@@ -57,18 +58,6 @@ fn add_in_circle(entries: [Entry], axis: Axis, center: Point, radius: F64, edit 
   if halves.distance_to_far <= radius {
     add_in_circle(halves.far, axis.next, center, radius, edit found)
   }
-}
-
-// This stops at the first point that it finds, so it's quicker than `in_circle`.
-pub fn PointIndex.has_point_near(self, center: Point, radius: F64) -> Bool {
-  any_in_circle(@entries, :x, center, radius)
-}
-
-fn any_in_circle(entries: [Entry], axis: Axis, center: Point, radius: F64) -> Bool {
-  halves = split(entries, axis, center) else return false
-  distance_squared(halves.middle.point, center) <= radius * radius
-    or any_in_circle(halves.near, axis.next, center, radius)
-    or (halves.distance_to_far <= radius and any_in_circle(halves.far, axis.next, center, radius))
 }
 
 // The closest points so far, in order, each as its squared distance and its index.

@@ -18,7 +18,6 @@ test "searches agree with looking at every point" (
 
   everything = List.filled_by(points.size, i => Size(i))
   expect index.in_circle(center, F64(n)).sorted() == everything.filter(i => distances[i] <= F64(n))
-  expect index.has_point_near(center, F64(n)) == distances.any(distance => distance <= F64(n))
 
   nearest = index.nearest(center, n)
   expect nearest.map(i => distances[i]) == distances.sorted_by(distance => distance).first_items(n)

@@ -78,8 +78,9 @@ fn plain_matches(from: Survey, onto: Survey, tolerance: Distance) -> List<Propos
         if (catalog[at].side(2) - shape.side(2)).abs() > tolerance { continue }
         alignment =
           Alignment.between(shape.corners, catalog[at].corners) else panic("it has corners")
-        support =
-          witnesses.count(tree => onto_index.has_point_near(alignment.apply(tree), tolerance))
+        support = witnesses.count(
+          tree => not onto_index.in_circle(alignment.apply(tree), tolerance).is_empty()
+        )
         if 2 * support >= witnesses.size { proposals.push(Proposal { alignment, anchor, support }) }
       }
     }
