@@ -129,8 +129,8 @@ type Sheet {
 fn Sheet.new(surveys: Surveys, halo: Halo, turn: Alignment, number: Size, shifts: Shifts) -> Sheet {
   first = Trial { turn: number, north: shifts.south, east: shifts.west }
   ceilings = count_on_halo(halo, surveys.later.stand.cells.points, first.alignment(turn))
-  var sheet = Sheet { turn, shifts, ceilings, peak: Hope { trial: first, ceiling: 0 } }
-  var peak = sheet.peak
+  var peak = Hope { trial: first, ceiling: 0 }
+  sheet = Sheet { turn, shifts, ceilings, peak }
   sheet.each_hope(hope => if hope.ceiling > peak.ceiling { peak = hope })
   Sheet { ..sheet, peak }
 }

@@ -11,7 +11,6 @@ import ./geometry { Distance }
 import ./legacy { Grid, GridDegrees, GridMeters }
 import ./report
 import ./search { Contest }
-import ./surround { Spot }
 import ./survey { QuickReader, Survey }
 
 // Aligns two CSV maps of treetops (id, x, y and height, in meters), and lists the trees that match,
@@ -73,7 +72,9 @@ fn run(options: Options) {
       and reported.fit.matches_only_close_trees(compared)
   }
 
-  claim before report.print_trees(compared, reported) { reported.changes_only_inside(compared) }
+  tested claim before report.print_trees(compared, reported) {
+    reported.changes_only_inside(compared)
+  }
 
   claim before report.print_trees(_, reported) {
     last Contest.new returned held and identical(reported.fit, held.winner())
@@ -89,6 +90,7 @@ fn run(options: Options) {
     fail Failure { exit_code: no_alignment, message }
   }
 
+  // This fails if anything that was printed inside it was lost.
   io.with_stdout(_ => report.print_trees(surveys, comparison)) catch e {
     fail Failure { exit_code: lost_output, message: "the output is incomplete: {e}" }
   }

@@ -3,8 +3,8 @@ import parallel
 import vectors { vec2 }
 import ./cells { Bounds }
 import ./fit { Surveys }
-import ./geometry { Alignment, Point, distance_squared }
-import ./pairing { Pairing, nobody }
+import ./geometry { Alignment, Point }
+import ./pairing { Pairing }
 import ./patches { first_patch_size, outward, rank }
 import ./probes { Proposal }
 import ./settled { Settled }

@@ -1,6 +1,7 @@
 import sim
 import ./fit { Fit, scored }
 import ./forest { Forest, Plan, Plot, any_forest, snapped }
+import ./geometry { distance_squared }
 import ./survey { Survey }
 import ./triangles { proposals_of }
 
