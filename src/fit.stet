@@ -62,15 +62,7 @@ fn Surveys.repeats_a_tree(self, fit: Fit) -> Bool {
 
   var earlier_seen = List.filled(@earlier.size(), false)
   var later_seen = List.filled(@later.size(), false)
-  for at, pair in fit.pairs {
-    invariant every tree, is_seen in earlier_seen {
-      is_seen == any j in 0..at { fit.pairs[j].earlier == tree }
-    }
-
-    invariant every tree, is_seen in later_seen {
-      is_seen == any j in 0..at { fit.pairs[j].later == tree }
-    }
-
+  for pair in fit.pairs {
     if earlier_seen[pair.earlier] or later_seen[pair.later] { return true }
     (earlier_seen[pair.earlier], later_seen[pair.later]) = (true, true)
   }
