@@ -76,6 +76,11 @@ fn run(options: Options) {
     reported.changes_only_inside(compared)
   }
 
+  // Tests can't check the claim above. This one ties it to Comparison.new's, which they do check.
+  claim before report.print_trees(compared, reported) {
+    last Comparison.new(compared, _, _) returned made and identical(reported, made)
+  }
+
   claim before report.print_trees(_, reported) {
     last Contest.new returned held and identical(reported.fit, held.winner())
   }
