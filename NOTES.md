@@ -1,8 +1,7 @@
 # Notes
 
 ## Open questions
-- **Where is the station's own C module?** None was given, so legacy/ has one that's written from SPEC.md's description.
-- **Should the slow search still run?** SPEC.md says that triangles replace it, and also that its alignment is kept whenever it matches more trees. Only running it can tell, so it always runs, and takes about nine tenths of the time. `--grid-shift` and `--grid-turn` shrink it.
+- **Where is the station's own C module?** None was given, so legacy/ has one that's written from SPEC.md's description, and since tuned. If the station's own pairs trees by another rule or tries another grid, src/pairing.stet and src/grid.stet have to follow it. Their tests compare them with whatever is in legacy/.
 - **Do surveys come with outlines?** A list of treetops has none, so a survey's area is inferred from its trees, as README.md describes. Ground that wasn't mapped but has trees within `--reach` around it, such as a small cloud or the inner corner of an L, can't be told from a treefall gap, and counts as surveyed.
 
 ## Rules that must always hold
@@ -18,7 +17,7 @@
 - The grid's steps are a meter and half a degree, and it turns about the later survey's center.
 - If both searches match equally many trees, the triangles' fit is used. Among their own fits, a tie goes to the one whose heights agree best.
 - A fit has to match half of one survey's trees, or else half of one survey's trees in the shared area and at least ten there. Otherwise the surveys don't line up, and no table is printed.
-- A survey may have no trees. Every tree of the other is then outside.
+- A survey may have no trees. Every tree of the other is then outside. Trees are numbered in 32 bits, so it may have about four billion.
 - Columns are found by name, in any order or case, and others are ignored. Ids can't be blank or repeat within a survey. Heights can't be negative, and no number can be over 1,000,000,000 m.
 - Heights are rounded to the centimeter as they're read, and a change is the later less the earlier. No offset between the surveys' heights is removed.
 - Rows are grouped as matched, fallen, appeared and outside. Each group is in the earlier file's order, and then the later's.

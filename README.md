@@ -2,7 +2,7 @@
 
 Aligns two maps of treetops, and lists the trees that match, how their heights changed, and the trees that seem to have fallen or appeared.
 
-Alignments are proposed from triangles of tall trees that have nearly the same sides in both maps. The best are refined and scored by the old C module in legacy/. That module's grid search runs too, and its alignment is kept if it matches more trees.
+Alignments are proposed from triangles of tall trees that have nearly the same sides in both maps. The best are refined, and the winner is scored by the old C module in legacy/. So is the alignment that the module's grid search would find, and that one is kept if it matches more trees.
 
 ## Running it
 
@@ -35,15 +35,26 @@ An unmatched tree is `fallen` or `appeared` only if the other survey covers its 
 
 It exits with 1 if the surveys don't line up, with 2 for a bad file or option, and with 3 if the output can't be written.
 
-5,000 trees take 2 seconds and 100,000 take 70, mostly in the old search. With `--grid-shift 0 --grid-turn 0` they take 0.2 and 6 seconds. The triangles aren't limited by those options.
+## Speed
+
+Two surveys of 50,000 trees take 25 to 35 ms on four cores, or about 70 ms on one. They need 16 MB, and a few more for the C code's process. Surveys that the grid can't line up take several times as long. `test/surveys.awk` writes a pair to time.
+
+The answers are those of the plain methods, to the last bit:
+- **The grid search** (src/grid.stet) scores only the few trials that could win. A bitmap of the ground near each tree gives a ceiling on the matches of hundreds of shifts at once, and a closer look lowers the ceilings that are left.
+- **Trials and refinements** are paired by src/pairing.stet, which follows the C scorer's rule on every core. The C scorer makes the two fits that are compared and reported.
+- **Neighbors** come from a table of cells. Where two are equally near and it matters, a k-d tree decides.
+- **A plainly written file** is read in pieces. Anything else goes to the CSV library.
+
+src/main.counts is the compiler's profile. After a large change, take it again with `stet build --profile`.
 
 ## What's proved, checked and tested
 
-**Proved,** of the comparison that's handed to the report:
-- A tree that's fallen or appeared stands in a triangle of the other survey's aligned trees, to the millimeter. So it's never past all of them in any direction.
-- The old search is run on both whole surveys, and its alignment is kept, unchanged, whenever the scorer pairs more trees with it.
-- Each tree gets one status, and it's matched exactly when it's in a pair.
+**Proved,** of the comparison that's handed to the report: it uses the grid's fit, unchanged, whenever that has more pairs than the triangles' fit. That the grid's fit has the old search's alignment is only tested, against the C module's own search.
 
 **Checked on every call** of the C scorer: no tree is matched twice, or beyond the allowed distance. A wrong answer stops the program. It's proved that the check is right, and that no reported fit skips it.
 
-**Only tested:** that bays, holes and the margin at the edge are left out of the shared area; that a missing tree inside it is reported; that the triangles find the right alignment; that unrelated surveys are refused; the C code; and reading and printing.
+**Claimed, but only tested:**
+- A tree that's fallen or appeared stands in a triangle of the other survey's aligned trees, to the millimeter. It's proved that a place in such a triangle is never past all of them in any direction.
+- Each tree gets one status, and it's matched exactly when it's in a pair.
+
+**Only tested:** that each fast method gives the answers of its plain version, which is in the tests; that bays, holes and the margin at the edge are left out of the shared area; that a missing tree inside it is reported; that the triangles find the right alignment; that unrelated surveys are refused; the C code; and reading and printing.
