@@ -36,19 +36,26 @@ pub fn Comparison.new(surveys: Surveys, take fit: Fit, reach: Distance) -> Compa
   tested claim result.changes_only_inside(surveys)
 
   // A tree is called matched exactly when it's in a pair.
-  tested claim result.earlier.fates.size == surveys.earlier.size()
+  claim result.earlier.fates.size == surveys.earlier.size()
     and every tree, fate in result.earlier.fates {
       (fate is :matched) == fit.pairs.any(pair => pair.earlier == tree)
     }
 
-  tested claim result.later.fates.size == surveys.later.size()
-    and every tree, fate in result.later.fates {
-      (fate is :matched) == fit.pairs.any(pair => pair.later == tree)
-    }
+  claim result.later.fates.size == surveys.later.size() and every tree, fate in result.later.fates {
+    (fate is :matched) == fit.pairs.any(pair => pair.later == tree)
+  }
 
   var earlier_matched = List.filled(surveys.earlier.size(), false)
   var later_matched = List.filled(surveys.later.size(), false)
-  for pair in fit.pairs {
+  for at, pair in fit.pairs {
+    invariant every tree, is_matched in earlier_matched {
+      is_matched == fit.pairs[..at].any(done => done.earlier == tree)
+    }
+
+    invariant every tree, is_matched in later_matched {
+      is_matched == fit.pairs[..at].any(done => done.later == tree)
+    }
+
     (earlier_matched[pair.earlier], later_matched[pair.later]) = (true, true)
   }
 
@@ -62,10 +69,15 @@ pub fn Comparison.new(surveys: Surveys, take fit: Fit, reach: Distance) -> Compa
 }
 
 fn judge(own: Coverage, matched: [Bool], other: Coverage, margin: Distance) -> Side {
+  claim result.fates.size == matched.size
+  claim every tree, fate in result.fates { (fate is :matched) == matched[tree] }
+
   // The matched trees' places only matter to `is_mostly_matched`, and only if there are few.
   has_few_matches = 2 * matched.count(is_matched => is_matched) < matched.size
   var asked = List<Size>()
   for tree, is_matched in matched {
+    invariant every done in 0..tree { matched[done] or asked.has(done) }
+
     if has_few_matches or not is_matched { asked.push(tree) }
   }
 
@@ -73,6 +85,10 @@ fn judge(own: Coverage, matched: [Bool], other: Coverage, margin: Distance) -> S
     other.covers_each(asked.map(tree => own.alignment.apply(own.survey.positions[tree])), margin)
   var fates = List.filled(matched.size, Fate.matched), matched_inside = 0
   for at, tree in asked {
+    invariant every index, fate in fates {
+      (fate is :matched) == (matched[index] or not asked[..at].has(index))
+    }
+
     fates[tree] = fate_of(matched[tree], covered[at])
     if matched[tree] and covered[at] { matched_inside += 1 }
   }
