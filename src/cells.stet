@@ -89,7 +89,16 @@ fn Layout.counts(self, points: [Point]) -> List<u32> {
 // In an even forest, a tree's cell holds two trees on average, counting itself.
 const max_crowding = 4
 
+// Each slot has the given point that its index names.
+pub spec fn Cells.is_made_from(self, points: [Point]) -> Bool {
+  @points.size == @indexes.size and every slot, index in @indexes {
+    index < points.size and identical(@points[slot], points[index])
+  }
+}
+
 pub fn Cells.new(points: [Point]) -> Cells {
+  claim result.is_made_from(points)
+
   bounds = Bounds.of(points)
   extent = bounds.high - bounds.low
   count = F64(max(points.size, 1))

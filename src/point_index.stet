@@ -7,6 +7,14 @@ type Entry { point: Point, index: Size }
 // The tree is implicit: a slice's middle entry splits the rest, by x and by y in turn.
 pub type PointIndex { entries: List<Entry> }
 
+spec fn are_from(entries: [Entry], points: [Point]) -> Bool {
+  every entry in entries {
+    entry.index < points.size and identical(entry.point, points[entry.index])
+  }
+}
+
+pub spec fn PointIndex.is_made_from(self, points: [Point]) -> Bool { are_from(@entries, points) }
+
 table Axis | next: Axis {
   x        | :y
   y        | :x
@@ -17,12 +25,16 @@ fn Axis.coordinate(self, point: Point) -> F64 {
 }
 
 pub fn PointIndex.new(points: [Point]) -> PointIndex {
+  claim result.is_made_from(points)
+
   var entries = List.filled_by(points.size, index => Entry { point: points[index], index })
   arrange(edit entries, :x)
   PointIndex { entries }
 }
 
 fn arrange(edit entries: [Entry], axis: Axis) {
+  claim is_permutation(entries, old entries)
+
   if entries.size <= 1 { return }
   entries.sort_by(entry => axis.coordinate(entry.point))
   middle = entries.size / 2
@@ -43,12 +55,26 @@ fn split(entries: [Entry], axis: Axis, center: Point) -> Split? {
 
 // Returns the indexes of the points that are at most `radius` from `center`.
 pub fn PointIndex.in_circle(self, center: Point, radius: F64) -> List<Size> {
+  claim every points: List<Point> {
+    if @is_made_from(points) {
+      every index in result {
+        index < points.size and distance_squared(points[index], center) <= radius * radius
+      }
+    }
+  }
+
   var found = List<Size>()
   add_in_circle(@entries, :x, center, radius, edit found)
   found
 }
 
 fn add_in_circle(entries: [Entry], axis: Axis, center: Point, radius: F64, edit found: List<Size>) {
+  claim every index in found {
+    (old found).has(index) or any entry in entries {
+      entry.index == index and distance_squared(entry.point, center) <= radius * radius
+    }
+  }
+
   halves = split(entries, axis, center) else return
   if distance_squared(halves.middle.point, center) <= radius * radius {
     found.push(halves.middle.index)

@@ -20,6 +20,8 @@ const trees_compared = rivals_per_tall_tree + 1
 const trees_per_job = 2048
 
 pub fn Stand.new(positions: [Point], heights: [Height]) -> Stand {
+  claim result.cells.is_made_from(positions)
+
   cells = Cells(positions)
   var clearances = List.filled(positions.size, F32(0))
   var verdicts = List.filled(positions.size, Verdict.short)

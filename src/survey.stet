@@ -28,6 +28,7 @@ pub type Survey {
   pub readonly ids: Ids,
   pub readonly stand: Stand,
 }
+  claim @stand.cells.is_made_from(@positions)
 
 // The ids share one text.
 pub type Ids { pub readonly joined: Text = "", ends: List<Size> = [] }
@@ -53,6 +54,8 @@ fn Columns.into_survey(take self) -> Survey {
 }
 
 fn Survey.new(take columns: Columns, take stand: Stand) -> Survey {
+  proved require stand.cells.is_made_from(columns.positions)
+
   Columns { positions, heights, ids } = take columns
   Survey { positions, heights, ids, stand }
 }
