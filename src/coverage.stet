@@ -1,6 +1,5 @@
 // The ground that a survey is known to have seen. A survey has no outline, so this is wherever its
 // own trees are close by on all sides. Unlike a convex hull, that leaves out bays and wide holes.
-import parallel
 import vectors { vec2 }
 import ./cells { Bounds }
 import ./geometry { Alignment, Distance, Point, distance_squared }
@@ -12,8 +11,56 @@ import ./survey { Survey }
 // count toward surrounding it.
 pub data Coverage { survey: read Survey, alignment: Alignment, reach: Distance }
 
+// The point stands in a triangle of the survey's aligned trees, each within reach of it.
+pub spec fn Coverage.surrounds(self, point: Point) -> Bool {
+  opaque
+
+  spot = Spot.nearest(point) else return false
+  any a: Spot {
+    any b: Spot {
+      any c: Spot {
+        @has_tree_near(point, a)
+          and @has_tree_near(point, b)
+          and @has_tree_near(point, c)
+          and spot.is_in_triangle(a, b, c)
+      }
+    }
+  }
+}
+
+spec fn Coverage.has_tree(self, tree: Point) -> Bool {
+  any position in @survey.positions { identical(@alignment.apply(position), tree) }
+}
+
+spec fn Coverage.has_tree_near(self, point: Point, spot: Spot) -> Bool {
+  any position in @survey.positions {
+    tree = @alignment.apply(position)
+    distance_squared(tree, point) <= @reach * @reach and Spot.nearest(tree) == spot
+  }
+}
+
+// The survey surrounds the place, and each corner of the square that's `margin` from it each way.
+pub spec fn Coverage.covers(self, place: Point, margin: Distance) -> Bool {
+  @surrounds(place)
+    and @surrounds(place + vec2(margin, margin))
+    and @surrounds(place + vec2(margin, -margin))
+    and @surrounds(place + vec2(-margin, margin))
+    and @surrounds(place + vec2(-margin, -margin))
+}
+
 pub spec fn Coverage.spots(self) -> List<Spot> {
-  @survey.positions.map(tree => Spot(@alignment.apply(tree)))
+  @survey.positions.filter_map(tree => Spot.nearest(@alignment.apply(tree)))
+}
+
+// By `nothing_past_the_edge_is_among`, a covered place is then never past all of the survey's
+// trees.
+pub proof fn covered_place_is_among_the_trees(coverage: Coverage, place: Point, margin: Distance) {
+  require coverage.covers(place, margin)
+  claim Spot.nearest(place) is some(spot) and is_among(spot, coverage.spots())
+
+  prove every tree: Spot {
+    if coverage.has_tree_near(place, tree) { coverage.spots().has(tree) }
+  }
 }
 
 const places_per_job = 128
@@ -21,15 +68,18 @@ const places_per_job = 128
 // Says for each place whether the survey would have mapped a treetop there, even if it had seemed
 // to be up to `margin` away.
 pub fn Coverage.covers_each(self, places: [Point], margin: Distance) -> List<Bool> {
-  tested claim result.size == places.size and every at, place in places {
-    if result[at] { is_among(Spot(place), @spots()) }
+  claim result.size == places.size and every at, place in places {
+    if result[at] { @covers(place, margin) }
   }
 
-  verdicts = parallel
-    .map(places.chunks(places_per_job).list(), part => {
-      part.map(place => @clear_verdict(place, margin))
-    })
-    .flatten()
+  var verdicts = List.filled<Bool?>(places.size, none)
+  verdicts.parallel_chunks(places_per_job, (start, edit part) => {
+    for offset, edit verdict in part { verdict = @clear_verdict(places[start + offset], margin) }
+  })
+
+  prove every at, verdict in verdicts {
+    if verdict == true { @covers(places[at], margin) }
+  }
 
   // On the very edge of the nearby trees, the k-d tree's order decides.
   trees = if verdicts.any(verdict => verdict is none) {
@@ -40,10 +90,30 @@ pub fn Coverage.covers_each(self, places: [Point], margin: Distance) -> List<Boo
 
   index = PointIndex(trees)
   List.filled_by(places.size, at => {
-    verdicts[at] else with_margin(places[at], margin).all(point => {
-      Spot(point).is_surrounded(index.in_circle(point, @reach).map(tree => Spot(trees[tree])))
-    })
+    verdicts[at] else @edge_verdict(places[at], margin, trees, index)
   })
+}
+
+fn Coverage.edge_verdict(
+  self,
+  place: Point,
+  margin: Distance,
+  trees: [Point],
+  index: PointIndex,
+) -> Bool {
+  proved require index.is_made_from(trees) and every tree in trees { @has_tree(tree) }
+  claim if result { @covers(place, margin) }
+
+  with_margin(place, margin).all(point => {
+    @is_surrounded_by(point, index.in_circle(point, @reach).map(tree => Spot(trees[tree])))
+  })
+}
+
+fn Coverage.is_surrounded_by(self, point: Point, nearby: [Spot]) -> Bool {
+  proved require every spot in nearby { @has_tree_near(point, spot) }
+  claim if result { @surrounds(point) }
+
+  Spot(point).is_surrounded(nearby)
 }
 
 fn with_margin(place: Point, margin: Distance) -> [Point; 5] {
@@ -58,18 +128,30 @@ fn with_margin(place: Point, margin: Distance) -> [Point; 5] {
 
 // Returns none if the answer could depend on the order of the trees.
 fn Coverage.clear_verdict(self, place: Point, margin: Distance) -> Bool? {
-  if @has_tree_past_each_corner(place, margin) { return true }
+  claim if result == true { @covers(place, margin) }
+
+  if @trees_past_corners(place, margin) is some(corners)
+      and with_margin(place, margin).all(point => @is_between(point, corners)) {
+    return true
+  }
 
   var is_clear = true, nearby = List<Spot>()
-  for point in with_margin(place, margin) {
+  points = with_margin(place, margin)
+  for at, point in points {
+    invariant if is_clear {
+      every done in points[..at] { @surrounds(done) }
+    }
+
     nearby.clear()
     @each_near(point, @reach, tree => {
+      invariant every spot in nearby { @has_tree_near(point, spot) }
+
       if distance_squared(tree, point) <= @reach * @reach { nearby.push(Spot(tree)) }
     })
 
     if Spot(point).may_be_on_edge(nearby) {
       is_clear = false
-    } else if not Spot(point).is_surrounded(nearby) {
+    } else if not @is_surrounded_by(point, nearby) {
       return false
     }
   }
@@ -81,20 +163,42 @@ fn Coverage.clear_verdict(self, place: Point, margin: Distance) -> Bool? {
 const slack = 0.002
 
 // In the midst of a forest, the same four trees usually surround the place and all of its margin.
-fn Coverage.has_tree_past_each_corner(self, place: Point, margin: Distance) -> Bool {
-  radius = min(@reach - 1.5 * margin - slack, 4.0 * @survey.stand.cells.side() + 2.0 * margin)
-  if radius <= margin { return false }
+// This returns them counterclockwise.
+fn Coverage.trees_past_corners(self, place: Point, margin: Distance) -> [Point; 4]? {
+  claim if result is some(trees) {
+    every tree in trees { @has_tree(tree) }
+  }
 
-  var corners = 0
+  radius = min(@reach - 1.5 * margin - slack, 4.0 * @survey.stand.cells.side() + 2.0 * margin)
+  if radius <= margin { return none }
+
+  var corners: [Point?; 4] = [none; 4]
   @each_near(place, radius, tree => {
+    invariant every corner in corners {
+      if corner is some(found) { @has_tree(found) }
+    }
+
     offset = tree - place
     is_past = (offset.x.abs() > margin + slack)
       & (offset.y.abs() > margin + slack)
       & (offset.length_squared() <= radius * radius)
-    corners |= Int(is_past) << (2 * Int(offset.x > 0.0) + Int(offset.y > 0.0))
+    if is_past {
+      corners[2 * Int(offset.x > 0.0) + Int(offset.y > 0.0)] = tree
+    }
   })
 
-  corners == 0b1111
+  [south_west, north_west, south_east, north_east] = corners
+  [try south_west, try south_east, try north_east, try north_west]
+}
+
+// Says exactly whether these trees, which go counterclockwise, surround the point within reach.
+fn Coverage.is_between(self, point: Point, trees: [Point; 4]) -> Bool {
+  proved require every tree in trees { @has_tree(tree) }
+  claim if result { @surrounds(point) }
+
+  if not trees.all(tree => distance_squared(tree, point) <= @reach * @reach) { return false }
+  (spot, a, b, c, d) = (Spot(point), Spot(trees[0]), Spot(trees[1]), Spot(trees[2]), Spot(trees[3]))
+  spot.is_in_triangle(a, b, c) or spot.is_in_triangle(a, c, d)
 }
 
 // Visits every aligned tree that's within `radius` of the place, and some others.
@@ -103,6 +207,9 @@ inline fn Coverage.each_near(self, place: Point, radius: F64, visit: fn(Point)) 
   error = 1e-8 * (place.abs() + @alignment.shift.abs()).dot(vec2(1.0, 1.0)) + slack
   cells = @survey.stand.cells
   cells.each_near(Bounds.around(@alignment.inverse().apply(place), radius + error), slot => {
-    visit(@alignment.apply(cells.points[slot]))
+    tree = @alignment.apply(cells.points[slot])
+    prove identical(cells.points[slot], @survey.positions[cells.indexes[slot]])
+    prove @has_tree(tree)
+    visit(tree)
   })
 }

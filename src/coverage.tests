@@ -1,5 +1,5 @@
 import sim
-import ./forest { any_forest }
+import ./forest { Forest, Plan, Plot, any_forest }
 import ./survey { Tree }
 
 fn Survey.covers(self, place: Point, margin: Distance) -> Bool {
@@ -74,4 +74,20 @@ test "a place on the edge of a plantation is covered when the plain version says
   places =
     List.filled_by(49, at => vec2(F64(at % 7), F64(at / 7)).scale(56.0 / 6.0) + vec2(2.0, 2.0))
   expect coverage.covers_each(places, 2.0) == plainly_covered(coverage, places, 2.0)
+}
+
+test "the places of several jobs get their own answers" {
+  forest = Forest(1, Plan { later: Plot { west: 60.0, south: 30.0 } })
+  coverage = Coverage { survey: forest.later, alignment: forest.truth, reach: 30.0 }
+  places = forest.earlier.positions
+  expect places.size > 2 * places_per_job
+  expect coverage.covers_each(places, 2.0) == plainly_covered(coverage, places, 2.0)
+}
+
+test "four trees settle a place in the midst of a forest" {
+  survey = plot((_, _) => true)
+  coverage = Coverage { survey, alignment: Alignment.unmoved(), reach: 30.0 }
+  place = vec2(95.0, 103.0)
+  corners = coverage.trees_past_corners(place, 2.0) else panic("there are trees all around")
+  expect with_margin(place, 2.0).all(point => coverage.is_between(point, corners))
 }

@@ -11,10 +11,14 @@ fn millimeters(meters: F64) -> Millimeters? {
   Millimeters.of(try (meters * 1000.0).round().to_int())
 }
 
+pub fn Spot.nearest(point: Point) -> Spot? {
+  Spot { x: try millimeters(point.x), y: try millimeters(point.y) }
+}
+
 pub fn Spot.new(point: Point) -> Spot {
-  (some(x), some(y)) = (millimeters(point.x), millimeters(point.y))
-    else panic("an aligned tree is never far from the surveys")
-  Spot { x, y }
+  claim Spot.nearest(point) == result
+
+  Spot.nearest(point) else panic("an aligned tree is never far from the surveys")
 }
 
 // Seen from this spot, it's positive if `to` is less than half a turn to the left of `from`.
@@ -27,7 +31,7 @@ fn Spot.is_between(self, a: Spot, b: Spot) -> Bool {
 }
 
 // The corners go counterclockwise. A side counts as inside, and a flat triangle holds nothing.
-fn Spot.is_in_triangle(self, a: Spot, b: Spot, c: Spot) -> Bool {
+pub fn Spot.is_in_triangle(self, a: Spot, b: Spot, c: Spot) -> Bool {
   (ab, bc, ca) = (@sweep(a, b), @sweep(b, c), @sweep(c, a))
   ab >= 0 and bc >= 0 and ca >= 0 and ab + bc + ca > 0
 }
