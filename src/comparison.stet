@@ -2,8 +2,6 @@
 import ./coverage { Coverage }
 import ./fit { Fit, Surveys }
 import ./geometry { Alignment, Distance }
-import ./survey { Survey }
-import ./surround { Spot, is_among }
 
 // A tree is missing if the other survey covers its place but has no match for it. So a missing
 // earlier tree seems to have fallen, and a missing later one to have appeared.
@@ -17,23 +15,29 @@ pub data Side {
 
 pub data Comparison { fit: Fit, earlier: Side, later: Side }
 
-// Every tree that's called missing stands inside a triangle of the other survey's trees.
-pub spec fn Side.is_missing_only_inside(self, own: [Spot], other: [Spot]) -> Bool {
-  @fates.size == own.size and every tree in 0..@fates.size {
-    if @fates[tree] is :missing { is_among(own[tree], other) }
+// Every tree that's called missing stands in a place that the other survey covers.
+spec fn Side.is_missing_only_inside(
+  self,
+  own: Coverage,
+  other: Coverage,
+  margin: Distance,
+) -> Bool {
+  @fates.size == own.survey.size() and every tree, position in own.survey.positions {
+    if @fates[tree] is :missing { other.covers(own.alignment.apply(position), margin) }
   }
 }
 
 // A tree outside the shared area has neither fallen nor appeared.
-pub spec fn Comparison.changes_only_inside(self, surveys: Surveys) -> Bool {
-  earlier = surveys.earlier.positions.map(tree => Spot(tree))
-  later = surveys.later.positions.map(tree => Spot(@fit.alignment.apply(tree)))
-  @earlier.is_missing_only_inside(earlier, later) and @later.is_missing_only_inside(later, earlier)
+pub spec fn Comparison.changes_only_inside(self, surveys: Surveys, reach: Distance) -> Bool {
+  earlier = Coverage { survey: surveys.earlier, alignment: Alignment.unmoved(), reach }
+  later = Coverage { survey: surveys.later, alignment: @fit.alignment, reach }
+  @earlier.is_missing_only_inside(earlier, later, surveys.max_distance)
+    and @later.is_missing_only_inside(later, earlier, surveys.max_distance)
 }
 
 pub fn Comparison.new(surveys: Surveys, take fit: Fit, reach: Distance) -> Comparison {
   claim identical(result.fit, fit)
-  tested claim result.changes_only_inside(surveys)
+  claim result.changes_only_inside(surveys, reach)
 
   // A tree is called matched exactly when it's in a pair.
   claim result.earlier.fates.size == surveys.earlier.size()
@@ -69,8 +73,10 @@ pub fn Comparison.new(surveys: Surveys, take fit: Fit, reach: Distance) -> Compa
 }
 
 fn judge(own: Coverage, matched: [Bool], other: Coverage, margin: Distance) -> Side {
+  require matched.size == own.survey.size()
   claim result.fates.size == matched.size
   claim every tree, fate in result.fates { (fate is :matched) == matched[tree] }
+  claim result.is_missing_only_inside(own, other, margin)
 
   // The matched trees' places only matter to `is_mostly_matched`, and only if there are few.
   has_few_matches = 2 * matched.count(is_matched => is_matched) < matched.size
@@ -87,6 +93,10 @@ fn judge(own: Coverage, matched: [Bool], other: Coverage, margin: Distance) -> S
   for at, tree in asked {
     invariant every index, fate in fates {
       (fate is :matched) == (matched[index] or not asked[..at].has(index))
+    }
+
+    invariant every index, position in own.survey.positions {
+      if fates[index] is :missing { other.covers(own.alignment.apply(position), margin) }
     }
 
     fates[tree] = fate_of(matched[tree], covered[at])

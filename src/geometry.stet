@@ -24,6 +24,11 @@ pub fn Alignment.apply(self, point: Point) -> Point {
   vec2(@cosine * point.x - @sine * point.y, @sine * point.x + @cosine * point.y) + @shift
 }
 
+pub proof fn unmoved_moves_nothing(point: Point) {
+  require point.x.abs() <= max_meters, point.y.abs() <= max_meters
+  claim Alignment.unmoved().apply(point) == point
+}
+
 pub fn Alignment.radians(self) -> F64 { @sine.atan2(@cosine) }
 
 pub fn distance_squared(a: Point, b: Point) -> F64 { (a - b).length_squared() }

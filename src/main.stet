@@ -72,11 +72,10 @@ fn run(options: Options) {
       and reported.fit.matches_only_close_trees(compared)
   }
 
-  tested claim before report.print_trees(compared, reported) {
-    reported.changes_only_inside(compared)
+  claim before report.print_trees(compared, reported) {
+    reported.changes_only_inside(compared, options.reach)
   }
 
-  // Tests can't check the claim above. This one ties it to Comparison.new's, which they do check.
   claim before report.print_trees(compared, reported) {
     last Comparison.new(compared, _, _) returned made and identical(reported, made)
   }
