@@ -52,6 +52,16 @@ fn read_quickly(path: Path) -> Survey? {
 }
 
 fn read_survey(file: cli.File) -> Survey {
+  // The survey is what one of the two readers made of this file, and no other is opened.
+  claim before io.open(path) { path == file.path() }
+  claim before io.read_text(path, _) { path == file.path() }
+  claim if succeeds {
+    (last read_quickly returned some(found) and identical(result, found))
+      or (last io.read_text returned contents
+        and last survey.parse(contents) returned parsed
+        and identical(result, parsed))
+  }
+
   // Whatever goes wrong here is met again below, and reported.
   if take (read_quickly(file.path()) catch _ { none }) is some(quick) { return quick }
 
@@ -64,24 +74,45 @@ fn read_survey(file: cli.File) -> Survey {
   }
 }
 
+spec fn was_read(file: cli.File, wanted: Survey) -> Bool {
+  any read_survey(given) returned found { identical(given, file) and identical(found, wanted) }
+}
+
 fn run(options: Options) {
-  // The rules hold for whatever is reported, at the distance that the user asked for.
+  // The surveys are those of the two files, in their order.
+  claim before report.print_trees(compared, _) {
+    was_read(options.earlier, compared.earlier) and was_read(options.later, compared.later)
+  }
+
+  // The rules hold for whatever is reported, at the distance and the reach that the user asked for.
   claim before report.print_trees(compared, reported) {
     identical(compared.max_distance, options.max_distance)
       and reported.fit.matches_no_tree_twice()
       and reported.fit.matches_only_close_trees(compared)
+      and reported.changes_only_inside(compared, options.reach)
   }
 
   claim before report.print_trees(compared, reported) {
-    reported.changes_only_inside(compared, options.reach)
+    last Comparison.new(compared, _, reach) returned made
+      and identical(reach, options.reach)
+      and identical(reported, made)
   }
 
+  // The fit is the winner of a contest on those surveys, with the grid that the user asked for.
   claim before report.print_trees(compared, reported) {
-    last Comparison.new(compared, _, _) returned made and identical(reported, made)
+    last Contest.new(compared, searched) returned held
+      and searched.max_shift == options.grid_shift
+      and searched.max_turn == options.grid_turn
+      and identical(reported.fit, held.winner())
   }
 
-  claim before report.print_trees(_, reported) {
-    last Contest.new returned held and identical(reported.fit, held.winner())
+  // The table is printed once, and only if the surveys line up. The summary is of the same fit.
+  claim before report.print_trees(_, reported) { reported.is_convincing() }
+  claim if succeeds { report.print_trees.calls.size == 1 }
+  claim before report.summary(compared, described, reported) {
+    report.print_trees(compared, reported) returned _
+      and last Contest.new returned held
+      and identical(described, held)
   }
 
   both = cores.map([options.earlier, options.later], read_survey)
@@ -103,6 +134,10 @@ fn run(options: Options) {
 }
 
 fn main() -> u8 {
+  claim before run(given) {
+    any cli.read<Options>(_, _, _, _, _) returned parsed { identical(given, parsed) }
+  }
+
   options = cli.read<Options>("sametrees") catch e { return cli.report(e) }
   run(options) catch failure {
     return io.report(failure.exit_code, "sametrees: {system.unquoted_line(failure.message)}")
