@@ -21,12 +21,20 @@ pub data Plan {
   later: Plot = Plot {},
   degrees: F64 = 1.3,
   shift: Point = vec2(2.4, -1.7),
+  wander: F64 = 0.5,
+}
+
+// A plot whose later survey is turned about its center, as the grid's trials are, and then shifted.
+pub fn Plan.about_center(width: F64, degrees: F64, shift: Point) -> Plan {
+  (plot, center) = (Plot { width }, vec2(width, width).scale(0.5))
+  truth = Alignment.taking(center - shift, center, degrees.to_radians())
+  Plan { earlier: plot, later: plot, degrees, shift: truth.shift }
 }
 
 pub data Forest { earlier: Survey, later: Survey, truth: Alignment }
 
 // There are 100 trees to a hectare. One in 25 falls, one in 25 is new, and the others' tops move by
-// up to half a meter each way and grow by up to a meter.
+// up to `wander` each way and grow by up to a meter.
 pub fn Forest.new(seed: Int, plan: Plan) -> Forest {
   var rng = random.new(seed), earlier = List<Tree>(), later = List<Tree>()
   truth = Alignment(plan.degrees.to_radians(), plan.shift)
@@ -37,7 +45,7 @@ pub fn Forest.new(seed: Int, plan: Plan) -> Forest {
     tree = Tree { id: "{number}", position, height: Meters.units(rng.between(2000, 5000)) }
     if plan.earlier.has(position) and number % 25 != 0 { earlier.push(tree) }
 
-    seen_at = position + vec2(rng.float() - 0.5, rng.float() - 0.5)
+    seen_at = position + vec2(rng.float() - 0.5, rng.float() - 0.5).scale(2.0 * plan.wander)
     if plan.later.has(seen_at) and number % 25 != 1 {
       height = tree.height + Meters.units(rng.below(100))
       later.push(Tree { id: tree.id, position: truth.inverse().apply(seen_at), height })
@@ -55,6 +63,13 @@ pub fn Forest.surveys(self) -> Surveys {
 // Returns how many meters from its true place the alignment puts a point of the later map.
 pub fn Forest.error_at(self, point: Point, alignment: Alignment) -> F64 {
   (alignment.apply(point) - @truth.apply(point)).length()
+}
+
+// A forest whose later survey has exactly this many trees, for code that splits its work by count.
+pub fn forest_of_size(count: Size, plan: Plan = Plan {}) -> Forest {
+  plot = Plot { width: (106.0 * F64(count)).sqrt() }
+  forest = Forest(count, Plan { ..plan, earlier: plot, later: plot })
+  Forest { ..forest, later: Survey.of(forest.later.trees()[..count]) }
 }
 
 // Rounds the positions to multiples of `step`, so that distances tie and trees may coincide.

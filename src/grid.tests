@@ -1,6 +1,6 @@
 import sim
-import ./forest { Forest, Plan, Plot, any_forest }
-import ./legacy { Grid, Legacy, old_search }
+import ./forest { Forest, Plan, Plot, any_forest, forest_of_size, snapped }
+import ./legacy { Grid, Legacy, old_search, open_scorer }
 import ./survey { Survey, Tree }
 
 fn expect_old_alignment(surveys: Surveys, grid: Grid) {
@@ -53,4 +53,53 @@ test "every turn is the old module's, to the last bit" {
 
   surveys = Surveys { earlier: centered[0], later: centered[1], max_distance: 2.0 }
   expect_old_alignment(surveys, Grid { max_shift: 1, max_turn: 180 })
+}
+
+const default_grid = Grid { max_shift: 10, max_turn: 5 }
+
+// The grid, the pairing and the closeup split their work at 256, 2,048 and 4,096 trees.
+test "the default grid's alignment is the old module's, past each size at which work is split" {
+  set_time_limit(120s)
+  count = each(257, 2049, 4097, 8193)
+  plan = Plan.about_center((106.0 * F64(count)).sqrt(), 1.25, vec2(2.5, -3.5))
+  expect_old_alignment(forest_of_size(count, plan).surveys(), default_grid)
+}
+
+test "the old module's alignment is found at each corner of the default grid" {
+  plan = Plan.about_center(150.0, each(-5.0, 5.0), vec2(each(-10.0, 10.0), each(-10.0, 10.0)))
+  expect_old_alignment(Forest(1, plan).surveys(), default_grid)
+}
+
+test "the old module's alignment is found on each side of a seam between sheets" {
+  max_shift = 20
+  (east, north) = (window_columns - max_shift - each(0, 1), window_rows - max_shift - each(0, 1))
+  plan = Plan.about_center(170.0, 0.5, vec2(F64(east), F64(north)))
+  expect_old_alignment(Forest(1, plan).surveys(), Grid { max_shift, max_turn: 1 })
+}
+
+// Many trials are then within a few pairs of the best, so a ceiling that's a little low shows.
+test "the default grid's alignment is the old module's for large, unrelated surveys" {
+  set_time_limit(120s)
+  (first, second) = (forest_of_size(4200), forest_of_size(4300))
+  expect_old_alignment(Surveys { ..first.surveys(), later: second.later }, default_grid)
+}
+
+test "the default grid's alignment is the old module's for any plot" (seed: Int) {
+  set_time_limit(120s)
+  expect_old_alignment(any_forest(seed, 220).surveys(), default_grid)
+}
+
+// The tests above only notice a low ceiling on the winning trial.
+test "each ceiling of a sheet counts the trees on the halo, and is at least the C scorer's pairs" {
+  forest = forest_of_size(trees_at_once + each(-1, 0, 1, 16 * trees_at_once + 3))
+  (surveys, turn) = (forest.surveys(), forest.truth)
+  halo = Halo(forest.earlier.stand.cells, surveys.max_distance)
+  shifts = Shifts { west: -10, south: -10, columns: window_columns, rows: window_rows }
+  var scorer = open_scorer(forest.earlier.positions, forest.later.positions, surveys.max_distance)
+  Sheet(surveys, halo, turn, 0, shifts).each_hope(hope => {
+    alignment = hope.trial.alignment(turn)
+    expect hope.ceiling >= Legacy.pair_trees(edit scorer, alignment).size
+    expect hope.ceiling
+      == forest.later.positions.count(tree => halo.has(halo.corner(alignment.apply(tree))))
+  })
 }
