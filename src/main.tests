@@ -1,7 +1,10 @@
 // These tests run the real main, with the real C code, on a simulated machine.
 import csv
+import vectors { vec2 }
 import server/scenarios { CommandResult, run_command, start_command, write_file }
+import ./fit { Fit, scored }
 import ./forest { Forest, Plan, Plot }
+import ./legacy { old_search }
 
 const survey_2025: [u8] = embed "../example/2025.csv"
 const survey_2026: [u8] = embed "../example/2026.csv"
@@ -35,13 +38,15 @@ test "an empty survey shares no area with another" with scenarios {
   })
 }
 
-fn compare_trees(earlier: Survey, later: Survey) -> CommandResult {
+const small_grid = "--grid-shift 2 --grid-turn 1"
+
+fn compare_trees(earlier: Survey, later: Survey, options: Str = small_grid) -> CommandResult {
   for (name, trees) in [("earlier.csv", earlier.trees()), ("later.csv", later.trees())] {
     lines = trees.map(tree => "{tree.id},{tree.position.x},{tree.position.y},{tree.height}\n")
     write_file(name, "id,x,y,height\n" + lines.join(""))
   }
 
-  run_command("earlier.csv later.csv --grid-shift 2 --grid-turn 1")
+  run_command("earlier.csv later.csv {options}")
 }
 
 data Printed { status: Text, earlier_id: Text?, later_id: Text?, x: F64, y: F64 }
@@ -62,6 +67,68 @@ test "every tree is printed once, and changes only inside the shared area" with 
       if row.status is "fallen" | "appeared" { expect depth > 0.0 }
       if row.status == "outside" { expect depth < 20.0 }
     }
+  })
+}
+
+// What the old module finds by itself.
+fn old_fit(forest: Forest, grid: Grid) -> Fit {
+  scored(forest.surveys(), old_search(forest.earlier.positions, forest.later.positions, 2.0, grid))
+}
+
+fn printed_pairs(outcome: CommandResult) -> List<(Text, Text)> {
+  rows = csv.decode<Printed>(outcome.stdout, ',')
+  rows.filter_map(row => (try row.earlier_id, try row.later_id))
+}
+
+// The grid wins on about one such plot in 15. With the last two seeds, it's by a single tree.
+test "the old module's pairs are printed when it matches more trees of 50 hectares" with scenarios {
+  set_time_limit(120s)
+  plan = Plan { ..Plan.about_center(707.0, 1.0, vec2(2.0, -3.0)), wander: 0.7 }
+  (seed, lead) = each((8, 2), (9, 1), (23, 1))
+  forest = Forest(seed, plan)
+  pairs = old_fit(forest, Grid { max_shift: 10, max_turn: 5 }).pairs
+  with_example(() => {
+    outcome = compare_trees(forest.earlier, forest.later, options: "")
+    counts = "triangles matched {pairs.size - lead}, and the grid {pairs.size}"
+    expect outcome.exit_code == 0
+    expect outcome.stderr.starts_with(
+      "Kept the grid search's fit: {counts}.\nTurned the later survey 1.000 degrees"
+    )
+
+    expect outcome.stderr.contains("shifted it by (2.00, -3.00).\n{pairs.size} matched, ")
+    expect printed_pairs(outcome)
+      == pairs.map(pair => (copy forest.earlier.id(pair.earlier), copy forest.later.id(pair.later)))
+  })
+}
+
+test "the grid looks as far as its two options say" with scenarios {
+  forest = Forest(1, Plan.about_center(200.0, 3.0, vec2(6.0, 0.0)))
+  grid = Grid { max_shift: each(3, 6), max_turn: each(1, 3) }
+  with_example(() => {
+    options = "--grid-shift {grid.max_shift} --grid-turn {grid.max_turn}"
+    outcome = compare_trees(forest.earlier, forest.later, options)
+    expect outcome.stderr.contains("and the grid {old_fit(forest, grid).pairs.size}.\n")
+  })
+}
+
+test "the default grid reaches 10 meters and 5 degrees, and no further" with scenarios {
+  (degrees, east) = each((5.0, 10.0), (6.0, 10.0), (5.0, 12.0))
+  forest = Forest(1, Plan.about_center(200.0, degrees, vec2(east, 0.0)))
+  pairs = old_fit(forest, Grid { max_shift: 10, max_turn: 5 }).pairs
+  with_example(() => {
+    outcome = compare_trees(forest.earlier, forest.later, options: "")
+    expect outcome.stderr.contains("and the grid {pairs.size}.\n")
+  })
+}
+
+test "a tree that fell 3 m from the edge is outside a shorter reach or a wider margin"
+    with scenarios {
+  (options, status) =
+    each(("", "fallen"), ("--reach 15", "outside"), ("--max-distance 4", "outside"))
+  with_example(() => {
+    write_file("more.csv", concat([survey_2025, "a8,15,5,30\n"]))
+    outcome = run_command("more.csv 2026.csv {options}")
+    expect outcome.stdout.lines().has("{status},a8,,15.00,5.00,,30.00,,")
   })
 }
 
