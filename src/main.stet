@@ -74,6 +74,15 @@ fn read_survey(file: cli.File) -> Survey {
   }
 }
 
+// Fails if anything that has been printed was lost.
+fn flush_output() {
+  claim Stdout.write never called
+
+  io.with_stdout(_ => {}) catch e {
+    fail Failure { exit_code: lost_output, message: "the output is incomplete: {e}" }
+  }
+}
+
 spec fn was_read(file: cli.File, wanted: Survey) -> Bool {
   any read_survey(given) returned found { identical(given, file) and identical(found, wanted) }
 }
@@ -109,6 +118,7 @@ fn run(options: Options) {
   // The table is printed once, and only if the surveys line up. The summary is of the same fit.
   claim before report.print_trees(_, reported) { reported.is_convincing() }
   claim if succeeds { report.print_trees.calls.size == 1 }
+  claim never uses Stdout except [report.print_trees, flush_output]
   claim before report.summary(compared, described, reported) {
     report.print_trees(compared, reported) returned _
       and last Contest.new returned held
@@ -125,11 +135,8 @@ fn run(options: Options) {
     fail Failure { exit_code: no_alignment, message }
   }
 
-  // This fails if anything that was printed inside it was lost.
-  io.with_stdout(_ => report.print_trees(surveys, comparison)) catch e {
-    fail Failure { exit_code: lost_output, message: "the output is incomplete: {e}" }
-  }
-
+  _ = report.print_trees(surveys, comparison)
+  flush_output()
   io.print_error(report.summary(surveys, contest, comparison))
 }
 

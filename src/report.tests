@@ -6,9 +6,7 @@ import ./forest { Forest, Plan, Plot, any_forest }
 import ./survey { Meters, Tree }
 
 // The plain version makes a record for each row, and has the library write it.
-type Status = matched | fallen | appeared | outside
-
-data Row {
+data Record {
   status: Status,
   earlier_id: Text? = none,
   later_id: Text? = none,
@@ -20,20 +18,20 @@ data Row {
   height_change: Meters? = none,
 }
 
-Row is csv.Csv
+Record is csv.Csv
 
-fn Row.new(status: Status, position: Point) -> Row {
-  Row { status, x: plainly_rounded(position.x), y: plainly_rounded(position.y) }
+fn Record.new(status: Status, position: Point) -> Record {
+  Record { status, x: plainly_rounded(position.x), y: plainly_rounded(position.y) }
 }
 
 fn plainly_rounded(number: F64) -> Meters {
   Meters.from_float(number, :half_even) else panic("an aligned tree is never far from the surveys")
 }
 
-fn matched_row(surveys: Surveys, alignment: Alignment, pair: Pair) -> Row {
+fn matched_row(surveys: Surveys, alignment: Alignment, pair: Pair) -> Record {
   (earlier, later) = (surveys.earlier.heights[pair.earlier], surveys.later.heights[pair.later])
-  Row {
-    ..Row(:matched, surveys.earlier.positions[pair.earlier]),
+  Record {
+    ..Record(:matched, surveys.earlier.positions[pair.earlier]),
     earlier_id: surveys.earlier.id(pair.earlier),
     later_id: surveys.later.id(pair.later),
     distance: plainly_rounded(surveys.gap_squared(alignment, pair).sqrt()),
@@ -43,36 +41,36 @@ fn matched_row(surveys: Surveys, alignment: Alignment, pair: Pair) -> Row {
   }
 }
 
-fn rows(surveys: Surveys, comparison: Comparison) -> List<Row> {
+fn rows(surveys: Surveys, comparison: Comparison) -> List<Record> {
   var all = comparison.fit.pairs.map(pair => matched_row(surveys, comparison.fit.alignment, pair))
   for index, tree in surveys.earlier.trees() {
     row = unmatched_row(comparison.earlier.fates[index], tree.position, if_missing: :fallen)
       else continue
-    all.push(Row { ..row, earlier_id: tree.id, earlier_height: tree.height })
+    all.push(Record { ..row, earlier_id: tree.id, earlier_height: tree.height })
   }
 
   for index, tree in surveys.later.trees() {
     position = comparison.fit.alignment.apply(tree.position)
     row = unmatched_row(comparison.later.fates[index], position, if_missing: :appeared)
       else continue
-    all.push(Row { ..row, later_id: tree.id, later_height: tree.height })
+    all.push(Record { ..row, later_id: tree.id, later_height: tree.height })
   }
 
   all.sort_by_int(row => Int(row.status))
   all
 }
 
-fn unmatched_row(fate: Fate, position: Point, if_missing: Status) -> Row? {
+fn unmatched_row(fate: Fate, position: Point, if_missing: Status) -> Record? {
   match fate {
     :matched => none
-    :missing => Row(if_missing, position)
-    :outside => Row(:outside, position)
+    :missing => Record(if_missing, position)
+    :outside => Record(:outside, position)
   }
 }
 
 fn plain_table(surveys: Surveys, comparison: Comparison) -> Text {
   var writer = csv.Writer.for_programs(',', line_ending: :lf)
-  writer.write_header<Row>()
+  writer.write_header<Record>()
   for row in rows(surveys, comparison) {
     writer.write_record(row) catch _ { panic("a row fits its own header") }
   }
@@ -84,7 +82,7 @@ fn expect_plain_table(earlier: Survey, later: Survey, alignment: Alignment) {
   surveys = Surveys { earlier, later, max_distance: 2.0 }
   comparison = Comparison(surveys, scored(surveys, alignment), 30.0)
   var printed = FakeStdout.new()
-  with Stdout = edit printed { print_trees(surveys, comparison) }
+  with Stdout = edit printed { _ = print_trees(surveys, comparison) }
   expect printed.out.utf8_lossy() == plain_table(surveys, comparison)
 }
 

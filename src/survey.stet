@@ -28,18 +28,27 @@ pub type Survey {
   pub readonly ids: Ids,
   pub readonly stand: Stand,
 }
+  claim @heights.size == @positions.size
   claim @stand.cells.is_made_from(@positions)
 
 // The ids share one text.
 pub type Ids { pub readonly joined: Text = "", ends: List<Size> = [] }
 
+pub spec fn Ids.bytes_of(self, tree: Int) -> [u8] {
+  (start, end) = (@ends.get(tree - 1) else 0, @ends.get(tree) else 0)
+  if start <= end <= @joined.size { @joined.bytes[start..end] } else { [] }
+}
+
 pub inline fn Ids.at(self, tree: Size) -> Str {
+  claim result == @bytes_of(tree)
+
   start = if tree == 0 { 0 } else { @ends[tree - 1] }
   @joined[start..@ends[tree]]
 }
 
 // A survey as it's being read.
 type Columns { positions: List<Point> = [], heights: List<Height> = [], ids: Ids = Ids {} }
+  claim @heights.size == @positions.size
 
 fn Columns.add(edit self, id: Str, position: Point, height: Height) {
   @ids.joined.add(id)
@@ -67,6 +76,8 @@ pub fn Survey.of(trees: [Tree]) -> Survey {
 }
 
 pub fn Survey.size(self) -> Size { @positions.size }
+
+pub spec fn Survey.has(self, tree: Int) -> Bool { 0 <= tree < @size() }
 
 pub inline fn Survey.id(self, tree: Size) -> Str { @ids.at(tree) }
 

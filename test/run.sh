@@ -5,3 +5,12 @@ set -eu
 example=$(dirname "$0")/../example
 "$PROGRAM" "$example/2025.csv" "$example/2026.csv" > changes.csv
 diff "$example/changes.csv" changes.csv
+
+# A full disk is reported, with no summary that would pass for success.
+if [ -w /dev/full ]; then
+  code=0
+  "$PROGRAM" "$example/2025.csv" "$example/2026.csv" > /dev/full 2> errors || code=$?
+  [ "$code" = 3 ]
+  grep -q "the output is incomplete" errors
+  [ "$(grep -c matched errors)" = 0 ]
+fi
