@@ -35,19 +35,22 @@ pub spec fn Comparison.changes_only_inside(self, surveys: Surveys, reach: Distan
     and @later.is_missing_only_inside(later, earlier, surveys.max_distance)
 }
 
+// Each tree has a fate, and is called matched exactly when it's in a pair.
+pub spec fn Comparison.matches_exactly_the_paired(self, surveys: Surveys) -> Bool {
+  @earlier.fates.size == surveys.earlier.size()
+    and @later.fates.size == surveys.later.size()
+    and (every tree, fate in @earlier.fates {
+      (fate is :matched) == @fit.pairs.any(pair => pair.earlier == tree)
+    })
+    and (every tree, fate in @later.fates {
+      (fate is :matched) == @fit.pairs.any(pair => pair.later == tree)
+    })
+}
+
 pub fn Comparison.new(surveys: Surveys, take fit: Fit, reach: Distance) -> Comparison {
   claim identical(result.fit, fit)
   claim result.changes_only_inside(surveys, reach)
-
-  // A tree is called matched exactly when it's in a pair.
-  claim result.earlier.fates.size == surveys.earlier.size()
-    and every tree, fate in result.earlier.fates {
-      (fate is :matched) == fit.pairs.any(pair => pair.earlier == tree)
-    }
-
-  claim result.later.fates.size == surveys.later.size() and every tree, fate in result.later.fates {
-    (fate is :matched) == fit.pairs.any(pair => pair.later == tree)
-  }
+  claim result.matches_exactly_the_paired(surveys)
 
   var earlier_matched = List.filled(surveys.earlier.size(), false)
   var later_matched = List.filled(surveys.later.size(), false)

@@ -10,6 +10,7 @@ import ./fit { Surveys }
 import ./geometry { Distance }
 import ./legacy { Grid, GridDegrees, GridMeters }
 import ./report
+import ./row_rules
 import ./search { Contest }
 import ./survey { QuickReader, Survey }
 
@@ -101,6 +102,12 @@ fn run(options: Options) {
       and reported.changes_only_inside(compared, options.reach)
   }
 
+  // So they hold for the rows of its table.
+  claim before report.print_trees(compared, reported) {
+    row_rules.has_each_tree_once(compared, reported)
+      and row_rules.has_only_earned_statuses(compared, reported, options.reach)
+  }
+
   claim before report.print_trees(compared, reported) {
     last Comparison.new(compared, _, reach) returned made
       and identical(reach, options.reach)
@@ -135,6 +142,8 @@ fn run(options: Options) {
     fail Failure { exit_code: no_alignment, message }
   }
 
+  proof row_rules.each_tree_has_one_row(surveys, comparison)
+  proof row_rules.each_status_is_earned(surveys, comparison, options.reach)
   _ = report.print_trees(surveys, comparison)
   flush_output()
   io.print_error(report.summary(surveys, contest, comparison))

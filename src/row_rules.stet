@@ -1,0 +1,137 @@
+// What a reader of the table relies on, stated of its rows.
+import ./comparison { Comparison, Fate }
+import ./coverage { Coverage }
+import ./fit { Fit, Surveys }
+import ./geometry { Alignment, Distance, Point, distance_squared }
+import ./legacy { Pair }
+import ./rows { Row, Status, Year, all_rows, lone_row, lone_rows, matched_rows }
+
+// No tree of either survey is left out, or printed twice.
+pub spec fn has_each_tree_once(surveys: Surveys, comparison: Comparison) -> Bool {
+  all = all_rows(comparison)
+  (every tree in 0..surveys.earlier.size() { mentions(all, :earlier, tree) == 1 })
+    and (every tree in 0..surveys.later.size() { mentions(all, :later, tree) == 1 })
+}
+
+spec fn mentions(some_rows: [Row], year: Year, tree: Int) -> Int {
+  some_rows.count(row => (if year is :earlier { row.earlier } else { row.later }) == tree)
+}
+
+// Each row has the trees that its status calls for. A match is within the allowed distance, and a
+// tree that has fallen or appeared stands in a place that the other survey covers.
+pub spec fn has_only_earned_statuses(
+  surveys: Surveys,
+  comparison: Comparison,
+  reach: Distance,
+) -> Bool {
+  earlier = Coverage { survey: surveys.earlier, alignment: Alignment.unmoved(), reach }
+  later = Coverage { survey: surveys.later, alignment: comparison.fit.alignment, reach }
+  every row in all_rows(comparison) { is_earned(row, earlier, later, surveys.max_distance) }
+}
+
+spec fn is_earned(row: Row, earlier: Coverage, later: Coverage, distance: Distance) -> Bool {
+  match (row.status, row.earlier, row.later) {
+    (:matched, some(a), some(b)) => earlier.survey.has(a)
+      and later.survey.has(b)
+      and distance_squared(earlier.survey.positions[a], place(later, b)) <= distance * distance
+    (:fallen, some(a), none) => earlier.survey.has(a) and later.covers(place(earlier, a), distance)
+    (:appeared, none, some(b)) => later.survey.has(b) and earlier.covers(place(later, b), distance)
+    (:outside, some(a), none) => earlier.survey.has(a)
+    (:outside, none, some(b)) => later.survey.has(b)
+    else => false
+  }
+}
+
+spec fn place(own: Coverage, tree: Int) -> Point {
+  require own.survey.has(tree)
+
+  own.alignment.apply(own.survey.positions[tree])
+}
+
+pub proof fn each_tree_has_one_row(surveys: Surveys, comparison: Comparison) {
+  require comparison.fit.matches_no_tree_twice(), comparison.matches_exactly_the_paired(surveys)
+  claim has_each_tree_once(surveys, comparison)
+
+  prove every tree in 0..surveys.earlier.size() {
+    mentions(all_rows(comparison), :earlier, tree) == 1
+  } by {
+    count_all_rows(comparison, :earlier, tree)
+  }
+
+  prove every tree in 0..surveys.later.size() {
+    mentions(all_rows(comparison), :later, tree) == 1
+  } by {
+    count_all_rows(comparison, :later, tree)
+  }
+}
+
+spec fn is_paired(pairs: [Pair], year: Year, tree: Int) -> Bool {
+  match year {
+    :earlier => pairs.any(pair => pair.earlier == tree)
+    :later => pairs.any(pair => pair.later == tree)
+  }
+}
+
+proof fn count_all_rows(comparison: Comparison, year: Year, tree: Int) {
+  spec earlier = comparison.earlier.fates
+  spec later = comparison.later.fates
+  spec fate = if year is :earlier { earlier.get(tree) } else { later.get(tree) }
+
+  require comparison.fit.matches_no_tree_twice()
+
+  claim mentions(all_rows(comparison), year, tree)
+    == Int(is_paired(comparison.fit.pairs, year, tree)) + Int(fate is some(:missing | :outside))
+
+  count_matched_rows(comparison.fit, comparison.fit.pairs.size, year, tree)
+  count_lone_rows(:fallen, :earlier, earlier, :missing, year, tree)
+  count_lone_rows(:appeared, :later, later, :missing, year, tree)
+  count_lone_rows(:outside, :earlier, earlier, :outside, year, tree)
+  count_lone_rows(:outside, :later, later, :outside, year, tree)
+}
+
+proof fn count_matched_rows(fit: Fit, count: Int, year: Year, tree: Int) {
+  require fit.matches_no_tree_twice(), 0 <= count <= fit.pairs.size
+  claim mentions(matched_rows(fit.pairs[..count]), year, tree)
+    == Int(is_paired(fit.pairs[..count], year, tree))
+
+  if count > 0 { count_matched_rows(fit, count - 1, year, tree) }
+}
+
+proof fn count_lone_rows(
+  status: Status,
+  own: Year,
+  fates: [Fate],
+  wanted: Fate,
+  year: Year,
+  tree: Int,
+) {
+  claim mentions(lone_rows(status, own, fates, wanted), year, tree)
+    == Int(year == own and fates.get(tree) == wanted)
+
+  if fates.size > 0 {
+    count_lone_rows(status, own, fates[..fates.size - 1], wanted, year, tree)
+  }
+}
+
+pub proof fn each_status_is_earned(surveys: Surveys, comparison: Comparison, reach: Distance) {
+  require comparison.fit.matches_only_close_trees(surveys),
+    comparison.changes_only_inside(surveys, reach)
+  claim has_only_earned_statuses(surveys, comparison, reach)
+
+  lone_rows_have_their_fate(:fallen, :earlier, comparison.earlier.fates, :missing)
+  lone_rows_have_their_fate(:appeared, :later, comparison.later.fates, :missing)
+  lone_rows_have_their_fate(:outside, :earlier, comparison.earlier.fates, :outside)
+  lone_rows_have_their_fate(:outside, :later, comparison.later.fates, :outside)
+}
+
+proof fn lone_rows_have_their_fate(status: Status, year: Year, fates: [Fate], wanted: Fate) {
+  claim every row in lone_rows(status, year, fates, wanted) {
+    any tree in 0..fates.size {
+      fates[tree] == wanted and row == lone_row(status, year, tree)
+    }
+  }
+
+  if fates.size > 0 {
+    lone_rows_have_their_fate(status, year, fates[..fates.size - 1], wanted)
+  }
+}
