@@ -29,6 +29,16 @@ pub proof fn unmoved_moves_nothing(point: Point) {
   claim Alignment.unmoved().apply(point) == point
 }
 
+pub fn Alignment.is_exactly(self, other: Alignment) -> Bool {
+  claim result == identical(self, other)
+
+  @bits() == other.bits()
+}
+
+fn Alignment.bits(self) -> (u64, u64, u64, u64) {
+  (@cosine.bits(), @sine.bits(), @shift.x.bits(), @shift.y.bits())
+}
+
 pub fn Alignment.radians(self) -> F64 { @sine.atan2(@cosine) }
 
 pub fn distance_squared(a: Point, b: Point) -> F64 { (a - b).length_squared() }

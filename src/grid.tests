@@ -96,10 +96,12 @@ test "each ceiling of a sheet counts the trees on the halo, and is at least the 
   halo = Halo(forest.earlier.stand.cells, surveys.max_distance)
   shifts = Shifts { west: -10, south: -10, columns: window_columns, rows: window_rows }
   var scorer = open_scorer(forest.earlier.positions, forest.later.positions, surveys.max_distance)
-  Sheet(surveys, halo, turn, 0, shifts).each_hope(hope => {
+  sheet = Sheet(surveys, halo, turn, 0, shifts)
+  for at in 0..window_rows * window_columns {
+    hope = sheet.hope(at / window_columns, at % window_columns)
     alignment = hope.trial.alignment(turn)
     expect hope.ceiling >= Legacy.pair_trees(edit scorer, alignment).size
     expect hope.ceiling
       == forest.later.positions.count(tree => halo.has(halo.corner(alignment.apply(tree))))
-  })
+  }
 }

@@ -2,18 +2,35 @@
 import parallel
 import ./fit { Fit, Surveys }
 import ./geometry { Alignment }
-import ./grid { GridSearch }
+import ./grid { GridSearch, is_best_of_grid, turns_about_center }
 import ./halo { Halo }
 import ./legacy { Grid, Legacy, Scorer }
 import ./refine
 import ./triangles { Triangles }
 
 // The fit that each search found.
-pub data Contest { grid: Fit, triangles: Fit? }
+pub data Contest {
+  grid: Fit,
+  triangles: Fit?,
+  ceilings_held: ProofOnly<Bool>,  // no ceiling of the grid search was under its trial's pairs
+}
 
 pub fn Contest.new(surveys: Surveys, grid: Grid) -> Contest {
   claim result.winner().matches_no_tree_twice()
   claim result.winner().matches_only_close_trees(surveys)
+
+  // The grid's fit has the best alignment of the whole grid that was asked for.
+  claim any Legacy.grid_directions(max_turn) returned answer {
+    max_turn == grid.max_turn
+      and if result.ceilings_held {
+        is_best_of_grid(
+          result.grid.alignment,
+          surveys,
+          turns_about_center(surveys.later.positions, answer),
+          grid.max_shift,
+        )
+      }
+  }
 
   (earlier, later) = (surveys.earlier, surveys.later)
   directions = Legacy.grid_directions(grid.max_turn)
@@ -29,8 +46,23 @@ pub fn Contest.new(surveys: Surveys, grid: Grid) -> Contest {
   )
   refined = refine.best_alignment(surveys, triangles.propose(surveys, halo))
 
-  // The grid's best turn is nearly always the one that's nearest to the triangles'.
   var search = GridSearch(surveys, halo, directions, grid.max_shift)
+  compete(surveys, edit scorer, edit search, refined)
+}
+
+// Finishes the grid search, and has C score its alignment and the triangles'.
+fn compete(
+  surveys: Surveys,
+  edit scorer: Scorer,
+  edit search: GridSearch,
+  refined: Alignment?,
+) -> Contest {
+  claim result.winner().matches_no_tree_twice()
+  claim result.winner().matches_only_close_trees(surveys)
+  claim search.follows(old search)
+  claim if result.ceilings_held { search.has_best(result.grid.alignment) }
+
+  // The grid's best turn is nearly always the one that's nearest to the triangles'.
   turns = search.turns_nearest(refined else Alignment.unmoved())
   (challenger, _) = parallel.both_complete(
     () => score_any(surveys, edit scorer, refined),
@@ -43,12 +75,19 @@ pub fn Contest.new(surveys: Surveys, grid: Grid) -> Contest {
     () => search.try_turns(turns[1..]),
   )
 
+  prove search.has_tried(turns[..1]) and search.has_tried(turns[1..])
+  prove search.has_tried(turns)
+  prove search.is_finished()
   found = search.alignment()
-  old_fit = if found == likely { likely_fit } else { surveys.score(edit scorer, found) }
-  Contest { grid: old_fit, triangles: challenger }
+  old_fit = if found.is_exactly(likely) { likely_fit } else { surveys.score(edit scorer, found) }
+  Contest { grid: old_fit, triangles: challenger, ceilings_held: search.ceilings_held }
 }
 
 fn score_any(surveys: Surveys, edit scorer: Scorer, alignment: Alignment?) -> Fit? {
+  claim if result is some(fit) {
+    fit.matches_no_tree_twice() and fit.matches_only_close_trees(surveys)
+  }
+
   surveys.score(edit scorer, try alignment)
 }
 
