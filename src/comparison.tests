@@ -1,5 +1,8 @@
+import sim
 import vectors { vec2 }
+import ./coverage { plainly_covered }
 import ./fit { scored }
+import ./forest { any_forest }
 import ./survey { Survey, Tree }
 
 const corners: List<(F64, F64)> = [(0.0, 0.0), (20.0, 0.0), (0.0, 20.0), (20.0, 20.0)]
@@ -45,4 +48,26 @@ test "matches along the edge don't make up for missing trees inside" {
 
 test "a handful of matches in a small shared area isn't enough" {
   expect not overlapping(9, missing: 0).is_mostly_matched()
+}
+
+fn expect_plain_side(side: Side, paired: [u32], own: Coverage, other: Coverage) {
+  covered = plainly_covered(other, own.survey.positions.map(tree => own.alignment.apply(tree)), 2.0)
+  expect side.fates == List.filled_by(covered.size, tree => {
+    if paired.has(u32(tree)) { Fate.matched } else if covered[tree] { :missing } else { :outside }
+  })
+
+  inside = paired.count(tree => covered[tree])
+  expect side.matched_inside == if 2 * paired.size < covered.size { some(inside) } else { none }
+}
+
+// The claims would hold of code that called every unmatched tree outside.
+test "every unmatched tree that the other survey covers is missing" (seed: Int) {
+  forest = any_forest(seed, 120)
+  (alignment, reach) = (sim.one_of([Alignment.unmoved(), forest.truth]), sim.one_of([30.0, 15.0]))
+  fit = scored(forest.surveys(), alignment)
+  comparison = Comparison(forest.surveys(), fit, reach)
+  earlier = Coverage { survey: forest.earlier, alignment: Alignment.unmoved(), reach }
+  later = Coverage { survey: forest.later, alignment, reach }
+  expect_plain_side(comparison.earlier, fit.pairs.map(pair => pair.earlier), earlier, later)
+  expect_plain_side(comparison.later, fit.pairs.map(pair => pair.later), later, earlier)
 }

@@ -44,7 +44,7 @@ test "an empty survey covers nothing" {
   expect not plot((_, _) => false).covers(vec2(0.0, 0.0), 2.0)
 }
 
-fn plainly_covered(coverage: Coverage, places: [Point], margin: Distance) -> List<Bool> {
+pub fn plainly_covered(coverage: Coverage, places: [Point], margin: Distance) -> List<Bool> {
   trees = coverage.survey.positions.map(tree => coverage.alignment.apply(tree))
   index = PointIndex(trees)
   steps = [vec2(0.0, 0.0), vec2(1.0, 1.0), vec2(1.0, -1.0), vec2(-1.0, 1.0), vec2(-1.0, -1.0)]

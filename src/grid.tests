@@ -105,3 +105,20 @@ test "each ceiling of a sheet counts the trees on the halo, and is at least the 
       == forest.later.positions.count(tree => halo.has(halo.corner(alignment.apply(tree))))
   }
 }
+
+// With the test above, this covers what the proof of the search takes for granted.
+test "a trial's score counts the C scorer's pairs, and its lowered ceiling is no less" {
+  forest = forest_of_size(each(300, 4200))
+  (surveys, turn) = (forest.surveys(), forest.truth)
+  var scorer = open_scorer(forest.earlier.positions, forest.later.positions, surveys.max_distance)
+  (columns, rows) = each((closeup_side, 3), (3, closeup_side))
+  hopes = List.filled_by(columns * rows, at => Hope {
+    trial: Trial { turn: 0, north: at / columns + 2 - rows, east: at % columns + 2 - columns },
+    ceiling: surveys.later.size(),
+  })
+
+  for hope in lower_ceilings(surveys, turn, hopes[0].trial, hopes, 0) {
+    pairs = Legacy.pair_trees(edit scorer, hope.trial.alignment(turn)).size
+    expect Score(surveys, turn, hope.trial).pairs == pairs and hope.ceiling >= pairs
+  }
+}

@@ -5,6 +5,7 @@ import server/scenarios { CommandResult, run_command, start_command, write_file 
 import ./fit { Fit, scored }
 import ./forest { Forest, Plan, Plot }
 import ./legacy { old_search }
+import ./survey { Meters }
 
 const survey_2025: [u8] = embed "../example/2025.csv"
 const survey_2026: [u8] = embed "../example/2026.csv"
@@ -67,6 +68,41 @@ test "every tree is printed once, and changes only inside the shared area" with 
       if row.status is "fallen" | "appeared" { expect depth > 0.0 }
       if row.status == "outside" { expect depth < 20.0 }
     }
+  })
+}
+
+data Heights {
+  status: Text,
+  earlier_id: Text?,
+  later_id: Text?,
+  earlier_height: Meters?,
+  later_height: Meters?,
+  height_change: Meters?,
+}
+
+Heights is csv.Csv
+
+// The proofs begin with the surveys as they were read, and say nothing of the summary's words.
+test "rows have the heights that the files give their ids, and the summary counts them"
+    with scenarios {
+  forest = Forest(1, Plan { later: Plot { west: 60.0, south: 30.0 } })
+  earlier = Map.of(forest.earlier.trees(), tree => (tree.id, Meters(tree.height)))
+  later = Map.of(forest.later.trees(), tree => (tree.id, Meters(tree.height)))
+  with_example(() => {
+    outcome = compare_trees(forest.earlier, forest.later)
+    rows = csv.decode<Heights>(outcome.stdout, ',')
+    for row in rows {
+      (before, after) = (row.earlier_id.map(id => earlier[id]), row.later_id.map(id => later[id]))
+      expect row.earlier_height == before and row.later_height == after
+      expect row.height_change
+        == if (before, after) is (some(a), some(b)) { some(b - a) } else { none }
+    }
+
+    counts = ["matched", "fallen", "appeared", "outside"].map(status => {
+      "{rows.count(row => row.status == status)} {status}"
+    })
+
+    expect outcome.stderr.lines().last() == "{counts.join(", ")} the shared area."
   })
 }
 
