@@ -98,10 +98,6 @@ fn judge(own: Coverage, matched: [Bool], other: Coverage, margin: Distance) -> S
       (fate is :matched) == (matched[index] or not asked[..at].has(index))
     }
 
-    invariant every index, position in own.survey.positions {
-      if fates[index] is :missing { other.covers(own.alignment.apply(position), margin) }
-    }
-
     fates[tree] = fate_of(matched[tree], covered[at])
     if matched[tree] and covered[at] { matched_inside += 1 }
   }

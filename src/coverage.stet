@@ -57,10 +57,6 @@ pub spec fn Coverage.spots(self) -> List<Spot> {
 pub proof fn covered_place_is_among_the_trees(coverage: Coverage, place: Point, margin: Distance) {
   require coverage.covers(place, margin)
   claim Spot.nearest(place) is some(spot) and is_among(spot, coverage.spots())
-
-  prove every tree: Spot {
-    if coverage.has_tree_near(place, tree) { coverage.spots().has(tree) }
-  }
 }
 
 const places_per_job = 128
@@ -144,8 +140,6 @@ fn Coverage.clear_verdict(self, place: Point, margin: Distance) -> Bool? {
 
     nearby.clear()
     @each_near(point, @reach, tree => {
-      invariant every spot in nearby { @has_tree_near(point, spot) }
-
       if distance_squared(tree, point) <= @reach * @reach { nearby.push(Spot(tree)) }
     })
 
@@ -207,9 +201,12 @@ inline fn Coverage.each_near(self, place: Point, radius: F64, visit: fn(Point)) 
   error = 1e-8 * (place.abs() + @alignment.shift.abs()).dot(vec2(1.0, 1.0)) + slack
   cells = @survey.stand.cells
   cells.each_near(Bounds.around(@alignment.inverse().apply(place), radius + error), slot => {
-    tree = @alignment.apply(cells.points[slot])
-    prove identical(cells.points[slot], @survey.positions[cells.indexes[slot]])
-    prove @has_tree(tree)
-    visit(tree)
+    visit(@aligned_tree(slot))
   })
+}
+
+inline fn Coverage.aligned_tree(self, slot: Size) -> Point {
+  claim @has_tree(result)
+
+  @alignment.apply(@survey.stand.cells.points[slot])
 }

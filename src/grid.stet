@@ -42,9 +42,7 @@ pub fn GridSearch.new(
 pub fn GridSearch.turns_nearest(self, alignment: Alignment) -> List<Size> {
   claim @is_every_turn(result)
 
-  numbers = List.filled_by(@turns.size, turn => Size(turn))
-  prove every turn in 0..@turns.size { numbers[turn] == turn }
-  numbers.sorted_by(turn => {
+  List.filled_by(@turns.size, turn => Size(turn)).sorted_by(turn => {
     -(@turns[turn].cosine * alignment.cosine + @turns[turn].sine * alignment.sine)
   })
 }
@@ -54,7 +52,6 @@ pub fn GridSearch.try_turns(edit self, numbers: [Size]) {
 
   var south = -@max_shift
   while south <= @max_shift {
-    invariant @follows(old self) and south >= -@max_shift
     invariant every trial: Trial {
       if numbers.has(trial.turn) and trial.north < south { @has_settled(trial) }
     }
@@ -73,7 +70,6 @@ fn GridSearch.try_rows(edit self, numbers: [Size], south: Int, rows: Size) {
 
   var west = -@max_shift
   while west <= @max_shift {
-    invariant @follows(old self) and west >= -@max_shift
     invariant every trial: Trial {
       if numbers.has(trial.turn) and south <= trial.north < south + rows and trial.east < west {
         @has_settled(trial)
@@ -94,13 +90,8 @@ fn GridSearch.try_shifts(edit self, numbers: [Size], shifts: Shifts) {
   }
 
   sheets = parallel.map(numbers, turn => Sheet(@surveys, @halo, @turns[turn], turn, shifts))
-  prove every at, sheet in sheets {
-    @has_sheet(sheet) and sheet.shifts == shifts and sheet.peak.trial.turn == numbers[at]
-  }
-
   order = sheets.sorted_indexes((a, b) => a.peak.ceiling > b.peak.ceiling)
   for done, at in order {
-    invariant @follows(old self)
     invariant every earlier in order[..done] { @has_settled_all(sheets[earlier]) }
 
     @try_sheet(sheets[at])
@@ -206,11 +197,6 @@ fn Sheet.new(surveys: Surveys, halo: Halo, turn: Alignment, number: Size, shifts
   var peak = Hope { trial: first, ceiling: 0 }
   sheet = Sheet { turn, shifts, ceilings, peak }
   for row in 0..shifts.rows {
-    invariant sheet.has(peak.trial)
-    invariant every done in 0..row {
-      every column in 0..shifts.columns { ceilings[done][column] <= peak.ceiling }
-    }
-
     for column in 0..shifts.columns {
       invariant sheet.has(peak.trial)
       invariant every done in 0..row {
@@ -284,8 +270,6 @@ fn improve(edit best: Score, surveys: Surveys, sheet: Sheet) -> ProofOnly<Bool> 
   var hopes = sheet.hopes_against(best)
   while not hopes.is_empty() {
     invariant best.is_as_good_as(old best)
-    invariant identical(best, old best)
-      or (sheet.has(best.trial) and best.is_true(surveys, sheet.turn))
     invariant every hope in hopes {
       sheet.has(hope.trial) and (not held or hope.holds(surveys, sheet.turn))
     }
@@ -314,18 +298,7 @@ fn Sheet.hopes_against(self, best: Score) -> List<Hope> {
 
   var hopes = List<Hope>()
   for row in 0..@shifts.rows {
-    invariant every hope in hopes { @has(hope.trial) and hope.ceiling == @ceiling(hope.trial) }
-    invariant every trial: Trial {
-      if @has(trial)
-          and @ceiling(trial) >= best.bar()
-          and trial != best.trial
-          and trial.north < @shifts.south + row {
-        has_trial(hopes, trial)
-      }
-    }
-
     for column in 0..@shifts.columns {
-      invariant every hope in hopes { @has(hope.trial) and hope.ceiling == @ceiling(hope.trial) }
       invariant every trial: Trial {
         if @has(trial)
             and @ceiling(trial) >= best.bar()
@@ -385,9 +358,6 @@ fn score_highest_first(edit best: Score, surveys: Surveys, turn: Alignment, hope
   ranked = hopes.sorted_by(hope => -hope.ceiling)
   var start: Size = 0
   while start < ranked.size and ranked[start].ceiling >= best.bar() {
-    invariant start <= ranked.size and best.is_as_good_as(old best)
-    invariant identical(best, old best)
-      or (has_trial(ranked, best.trial) and best.is_true(surveys, turn))
     invariant every at in 0..start { best.is_unbeaten_by(ranked[at].trial, surveys, turn) }
 
     rest = ranked[start..]
@@ -403,14 +373,7 @@ fn score_each(edit best: Score, surveys: Surveys, turn: Alignment, hopes: [Hope]
   claim every hope in hopes { best.is_unbeaten_by(hope.trial, surveys, turn) }
 
   scores = parallel.map(hopes, hope => Score(surveys, turn, hope.trial))
-  prove every at, score in scores {
-    score.trial == hopes[at].trial and score.is_true(surveys, turn)
-  }
-
   for at, score in scores {
-    invariant best.is_as_good_as(old best)
-    invariant identical(best, old best)
-      or (has_trial(hopes, best.trial) and best.is_true(surveys, turn))
     invariant every done in 0..at { best.is_unbeaten_by(hopes[done].trial, surveys, turn) }
 
     if score.beats(best) { best = score }

@@ -31,7 +31,6 @@ pub fn print_trees(surveys: Surveys, comparison: Comparison) -> Printout {
   pieces = comparison.fit.pairs.size.ceil_div(rows_per_piece) + 1
   var ready = List<TableText>(), next = List<TableText>(), first: Size = 0
   while first < pieces {
-    invariant first <= pieces
     invariant out.text + joined(ready) == header.bytes + table.lines(table.first_pieces(first))
 
     count = min(pieces_per_round, pieces - first)

@@ -52,12 +52,14 @@ pub proof fn each_tree_has_one_row(surveys: Surveys, comparison: Comparison) {
   require comparison.fit.matches_no_tree_twice(), comparison.matches_exactly_the_paired(surveys)
   claim has_each_tree_once(surveys, comparison)
 
+  // A tree is either in one pair, or has a fate that puts it in one of the other groups.
   prove every tree in 0..surveys.earlier.size() {
     mentions(all_rows(comparison), :earlier, tree) == 1
   } by {
     count_all_rows(comparison, :earlier, tree)
   }
 
+  // The same goes for the later survey.
   prove every tree in 0..surveys.later.size() {
     mentions(all_rows(comparison), :later, tree) == 1
   } by {

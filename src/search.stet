@@ -75,9 +75,7 @@ fn compete(
     () => search.try_turns(turns[1..]),
   )
 
-  prove search.has_tried(turns[..1]) and search.has_tried(turns[1..])
   prove search.has_tried(turns)
-  prove search.is_finished()
   found = search.alignment()
   old_fit = if found.is_exactly(likely) { likely_fit } else { surveys.score(edit scorer, found) }
   Contest { grid: old_fit, triangles: challenger, ceilings_held: search.ceilings_held }

@@ -99,7 +99,6 @@ inline fn put_whole(edit out: [u8], at: Size, whole: Int) -> Size {
   if whole < 1000 { return put_first_digits(edit out, at, whole) }
 
   proof last_three_digits(whole)
-  proof if whole >= 1_000_000 { last_three_digits(whole / 1000) }
   thousands_end = if whole < 1_000_000 {
     put_first_digits(edit out, at, whole / 1000)
   } else {
