@@ -105,7 +105,7 @@ fn Table.write_pieces(self, first: Size, edit texts: [TableText]) {
   }
 }
 
-simd fn Table.write_piece(self, number: Size, edit text: TableText) {
+fn Table.write_piece(self, number: Size, edit text: TableText) {
   claim text.written() == @lines(@piece(number))
 
   text.clear()
@@ -121,7 +121,7 @@ simd fn Table.write_piece(self, number: Size, edit text: TableText) {
   @add_unmatched(:outside, :later, :outside, edit text)
 }
 
-inline fn Table.add_pairs(self, pairs: [Pair], edit text: TableText) {
+simd fn Table.add_pairs(self, pairs: [Pair], edit text: TableText) {
   claim text.written() == (old text).written() + @lines(matched_rows(pairs))
 
   for at, pair in pairs {

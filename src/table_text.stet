@@ -7,7 +7,12 @@ pub inline fn rounded(meters: F64) -> Meters {
 }
 
 // Numbers are stored a word at a time, so the buffer is kept longer than its text.
-pub type TableText { buffer: List<u8> = [], size: Size = 0 }
+pub type TableText {
+  buffer: List<u8> = [],
+  size: Size = 0,
+  // Cores fill neighbors in a list, and take twice as long if those share a cache line.
+  _padding: [u8; 96] = [0; 96],
+}
   claim @size <= @buffer.size
 
 pub spec fn TableText.written(self) -> [u8] { @buffer[..@size] }
