@@ -168,6 +168,18 @@ test "a tree that fell 3 m from the edge is outside a shorter reach or a wider m
   })
 }
 
+test "the default reach is 30 meters" with scenarios {
+  // Each corner of the middle tree's margin is 29.9 or 30.2 m from the trees across from it.
+  (away, status) = each((27.8, "fallen"), (28.1, "outside"))
+  around = "id,x,y,height\nn,0,{away},30\ne,{away},0,35\ns,0,-{away},40\nw,-{away},0,45\n"
+  with_example(() => {
+    write_file("earlier.csv", around + "middle,0,0,30\n")
+    write_file("later.csv", around)
+    outcome = run_command("earlier.csv later.csv")
+    expect outcome.stdout.lines().last() == "{status},middle,,0.00,0.00,,30.00,,"
+  })
+}
+
 test "surveys of different forests are refused" with scenarios {
   plan = Plan { earlier: Plot { width: each(60.0, 200.0) } }
   with_example(() => {

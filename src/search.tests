@@ -1,5 +1,7 @@
 import vectors { vec2 }
+import ./fit { scored }
 import ./forest { Forest, Plan, Plot, any_forest }
+import ./geometry { Distance }
 import ./legacy { old_search }
 import ./survey { Meters, Survey, Tree }
 
@@ -73,4 +75,12 @@ test "the old search's alignment of both whole surveys competes unchanged" (seed
   forest = any_forest(seed, 80)
   expect Contest(forest.surveys(), small_grid).grid.alignment
     == old_search(forest.earlier.positions, forest.later.positions, 2.0, small_grid)
+}
+
+test "the grid's fit is the old module's at any allowed distance" {
+  forest = Forest(1, Plan {})
+  distance: Distance = each(0.5, 5.0, 13.0)
+  surveys = Surveys { ..forest.surveys(), max_distance: distance }
+  alignment = old_search(forest.earlier.positions, forest.later.positions, distance, small_grid)
+  expect Contest(surveys, small_grid).grid == scored(surveys, alignment)
 }
