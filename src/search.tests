@@ -77,8 +77,9 @@ test "the old search's alignment of both whole surveys competes unchanged" (seed
     == old_search(forest.earlier.positions, forest.later.positions, 2.0, small_grid)
 }
 
+// A turn of 7 degrees is beyond the grid, so no trial stands out and a low ceiling shows.
 test "the grid's fit is the old module's at any allowed distance" {
-  forest = Forest(1, Plan {})
+  forest = Forest(1, Plan { degrees: each(0.5, 7.0) })
   distance: Distance = each(0.5, 5.0, 13.0)
   surveys = Surveys { ..forest.surveys(), max_distance: distance }
   alignment = old_search(forest.earlier.positions, forest.later.positions, distance, small_grid)
