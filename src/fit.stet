@@ -30,7 +30,9 @@ spec fn is_close(surveys: Surveys, alignment: Alignment, pair: Pair) -> Bool {
 
 pub fn Surveys.score(self, edit scorer: Scorer, alignment: Alignment) -> Fit {
   claim identical(result.alignment, alignment)
-  claim last Legacy.pair_trees returned answer and answer == result.pairs
+  claim last Legacy.pair_trees(_, asked) returned answer
+    and identical(asked, alignment)
+    and answer == result.pairs
   claim result.matches_no_tree_twice()
   claim result.matches_only_close_trees(self)
 

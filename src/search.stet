@@ -32,6 +32,13 @@ pub fn Contest.new(surveys: Surveys, grid: Grid) -> Contest {
       }
   }
 
+  // The C scorer is made for these surveys, at their allowed distance.
+  claim before Legacy.new_scorer(earlier_count, later_count, distance) {
+    earlier_count == surveys.earlier.size()
+      and later_count == surveys.later.size()
+      and identical(distance, surveys.max_distance)
+  }
+
   (earlier, later) = (surveys.earlier, surveys.later)
   directions = Legacy.grid_directions(grid.max_turn)
   var scorer = Legacy.new_scorer(u32(earlier.size()), u32(later.size()), surveys.max_distance)
