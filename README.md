@@ -49,12 +49,21 @@ src/main.counts is the compiler's profile. After a large change, take it again w
 
 ## What's proved, checked and tested
 
-**Proved,** of the comparison that's handed to the report: it uses the grid's fit, unchanged, whenever that has more pairs than the triangles' fit. That the grid's fit has the old search's alignment is only tested, against the C module's own search.
+The proofs are about runs that finish. None rules out a panic.
 
-**Checked on every call** of the C scorer: no tree is matched twice, or beyond the allowed distance. A wrong answer stops the program. It's proved that the check is right, and that no reported fit skips it.
+**Proved,** of every table that's printed:
+- It compares the surveys that were read from the two files, in their order, with the distance, the reach and the grid that the options give.
+- Every tree of both surveys is in exactly one row, and is called matched exactly when it's in one of the fit's pairs.
+- A tree is called fallen or appeared only if the other survey covers its place. That is, the place and the four corners of its margin, `--max-distance` each way, each stand in a triangle of that survey's aligned trees within `--reach`, to the millimeter. Such a place is never past all of those trees in any direction.
+- Standard output gets the header and those rows, once, and nothing else. Each row has its own trees' status, ids, position, distance and heights, and its change is the later height less the earlier. src/rows.stet gives the exact bytes.
+- The grid's fit is used, unchanged, whenever it has more pairs than the triangles' fit.
+- No trial of the whole grid beats the grid's fit, **provided that no ceiling was too low.** Trials are scored there by src/pairing.stet.
 
-**Claimed, but only tested:**
-- A tree that's fallen or appeared stands in a triangle of the other survey's aligned trees, to the millimeter. It's proved that a place in such a triangle is never past all of them in any direction.
-- Each tree gets one status, and it's matched exactly when it's in a pair.
+**Checked on every call** of the C scorer: no tree is matched twice, or beyond the allowed distance. A wrong answer stops the program. It's proved that the check is right, and that no printed match skips it.
 
-**Only tested:** that each fast method gives the answers of its plain version, which is in the tests; that bays, holes and the margin at the edge are left out of the shared area; that a missing tree inside it is reported; that the triangles find the right alignment; that unrelated surveys are refused; the C code; and reading and printing.
+**Only tested,** where those proofs stop:
+- **That the grid's fit is the old module's.** This needs the ceilings to be high enough, and the turns, the scores and the ties to be those of the C code. Tests compare each of those with the C module, and the whole search on the default grid with up to 8,193 trees, on its corners and on unrelated surveys. The whole command is run on plots of 50 hectares that the grid wins.
+- **That changes are found.** The proofs would allow every unmatched tree to be called outside, a close pair to be missed, or every comparison to be refused. Tests check that a missing tree inside the shared area is reported, that the C scorer is given both surveys and pairs them closest first, that the triangles find the right alignment, and that unrelated surveys are refused.
+- **Reading:** that the options and the surveys hold what the command line and the files say.
+- **The arithmetic that the claims share with the code:** moving a point, measuring a distance, and rounding to the centimeter or the millimeter.
+- The summary's words and numbers, the exit codes, and that each other fast method gives the answers of its plain version, which is in the tests.
