@@ -22,6 +22,7 @@ pub data Plan {
   degrees: F64 = 1.3,
   shift: Point = vec2(2.4, -1.7),
   wander: F64 = 0.5,
+  per_hectare: F64 = 100.0,
 }
 
 // A plot whose later survey is turned about its center, as the grid's trials are, and then shifted.
@@ -33,13 +34,14 @@ pub fn Plan.about_center(width: F64, degrees: F64, shift: Point) -> Plan {
 
 pub data Forest { earlier: Survey, later: Survey, truth: Alignment }
 
-// There are 100 trees to a hectare. One in 25 falls, one in 25 is new, and the others' tops move by
-// up to `wander` each way and grow by up to a meter.
+// One tree in 25 falls, one in 25 is new, and the others' tops move by up to `wander` each way and
+// grow by up to a meter.
 pub fn Forest.new(seed: Int, plan: Plan) -> Forest {
   var rng = random.new(seed), earlier = List<Tree>(), later = List<Tree>()
   truth = Alignment(plan.degrees.to_radians(), plan.shift)
   width = max(plan.earlier.extent(), plan.later.extent())
-  count = (width * width / 100.0).floor().to_int() else panic("a plot is small")
+  count =
+    (width * width / (10_000.0 / plan.per_hectare)).floor().to_int() else panic("a plot is small")
   for number in 0..count {
     position = vec2(rng.float(), rng.float()).scale(width)
     tree = Tree { id: "{number}", position, height: Meters.units(rng.between(2000, 5000)) }

@@ -189,6 +189,26 @@ test "surveys of different forests are refused" with scenarios {
   })
 }
 
+test "different forests are refused if they're dense, or if one survey is small" with scenarios {
+  plan = each(
+    Plan { earlier: Plot { width: 100.0 }, later: Plot { width: 100.0 }, per_hectare: 800.0 },
+    Plan { later: Plot { width: 30.0 } },
+  )
+  with_example(() => {
+    outcome = compare_trees(Forest(1, plan).earlier, Forest(2, plan).later)
+    expect outcome.exit_code == 1 and outcome.stdout == ""
+    expect outcome.stderr.contains("the surveys don't line up")
+  })
+}
+
+test "a small plot isn't moved to a place that happens to look like it" with scenarios {
+  forest = Forest(3, Plan { earlier: Plot { width: 400.0 }, later: Plot { width: 25.0 } })
+  with_example(() => {
+    outcome = compare_trees(forest.earlier, forest.later, options: "")
+    expect printed_pairs(outcome).all(((earlier, later)) => earlier == later)
+  })
+}
+
 fn refusal(message: Str) -> CommandResult {
   CommandResult { exit_code: 2, stderr: "sametrees: {message}\n" }
 }
