@@ -250,3 +250,28 @@ test "a reader that goes away ends the tool with 141" with scenarios {
     expect process.wait_for_exit(1m) == 141
   })
 }
+
+// A tree has the same id in both surveys of a forest, so this knows a right pair from a wrong one.
+test "a table's matches are the same trees, whatever the plots' sizes and density" with scenarios {
+  set_time_limit(120s)
+  (earlier_width, later_width) = each((20.0, 20.0), (40.0, 40.0), (120.0, 20.0), (30.0, 120.0))
+  plan = Plan {
+    earlier: Plot { width: earlier_width },
+    later: Plot { width: later_width },
+    degrees: each(1.3, 40.0),
+    per_hectare: each(100.0, 300.0, 800.0),
+  }
+
+  seed = each(0..3)
+  (forest, other) = (Forest(seed, plan), Forest(seed + 100, plan))
+  with_example(() => {
+    expect compare_trees(forest.earlier, other.later).exit_code == 1
+
+    // A handful of trees may be too few to place.
+    outcome = compare_trees(forest.earlier, forest.later)
+    if outcome.exit_code == 1 and min(forest.earlier.size(), forest.later.size()) < 10 { return }
+    expect outcome.exit_code == 0
+    pairs = printed_pairs(outcome)
+    expect 4 * pairs.count(((earlier, later)) => earlier == later) >= 3 * pairs.size
+  })
+}
