@@ -9,6 +9,7 @@ import ./comparison { Comparison }
 import ./fit { Surveys }
 import ./geometry { Distance }
 import ./legacy { Grid, GridDegrees, GridMeters }
+import ./luck { is_fluke }
 import ./report
 import ./row_rules
 import ./search { Contest }
@@ -123,7 +124,12 @@ fn run(options: Options) {
   }
 
   // The table is printed once, and only if the surveys line up. The summary is of the same fit.
-  claim before report.print_trees(_, reported) { reported.is_convincing() }
+  claim before report.print_trees(compared, reported) {
+    reported.is_convincing()
+      and last is_fluke(compared, judged) returned false
+      and identical(judged, reported.fit)
+  }
+
   claim if succeeds { report.print_trees.calls.size == 1 }
   claim never uses Stdout except [report.print_trees, flush_output]
   claim before report.summary(compared, described, reported) {
@@ -139,6 +145,11 @@ fn run(options: Options) {
   comparison = Comparison(surveys, contest.winner(), options.reach)
   if not comparison.is_convincing() {
     message = "the surveys don't line up: even the best fit matches too few trees"
+    fail Failure { exit_code: no_alignment, message }
+  }
+
+  if is_fluke(surveys, comparison.fit) {
+    message = "the surveys don't line up: even the best fit could be luck"
     fail Failure { exit_code: no_alignment, message }
   }
 

@@ -225,7 +225,7 @@ fn totals(earlier: Side, later: Side) -> Text {
 }
 
 fn verdict(contest: Contest) -> Text {
-  triangles = contest.triangles else return "Kept the grid search's fit: triangles proposed none."
+  triangles = contest.triangles else return "Kept the grid search's fit: triangles found none."
   choice = if contest.keeps_grid() { "Kept the grid search's" } else { "Used the triangles'" }
   "{choice} fit: triangles matched {triangles.pairs.size}, and the grid {contest.grid.pairs.size}."
 }

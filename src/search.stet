@@ -5,6 +5,7 @@ import ./geometry { Alignment }
 import ./grid { GridSearch, is_best_of_grid, turns_about_center }
 import ./halo { Halo }
 import ./legacy { Grid, Legacy, Scorer }
+import ./luck { could_be_luck }
 import ./refine
 import ./triangles { Triangles }
 
@@ -51,7 +52,10 @@ pub fn Contest.new(surveys: Surveys, grid: Grid) -> Contest {
       () => Triangles(surveys),
     ),
   )
-  refined = refine.best_alignment(surveys, triangles.propose(surveys, halo))
+
+  // A few trees have look-alikes all over a large map, which mustn't outdo their own place.
+  best = refine.best_alignment(surveys, triangles.propose(surveys, halo))
+  refined = if best is some(found) and could_be_luck(surveys, found) { none } else { best }
 
   var search = GridSearch(surveys, halo, directions, grid.max_shift)
   compete(surveys, edit scorer, edit search, refined)
