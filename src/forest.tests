@@ -23,6 +23,7 @@ pub data Plan {
   shift: Point = vec2(2.4, -1.7),
   wander: F64 = 0.5,
   per_hectare: F64 = 100.0,
+  is_planted: Bool = false,  // in square rows, and not at random
 }
 
 // A plot whose later survey is turned about its center, as the grid's trials are, and then shifted.
@@ -43,7 +44,8 @@ pub fn Forest.new(seed: Int, plan: Plan) -> Forest {
   count =
     (width * width / (10_000.0 / plan.per_hectare)).floor().to_int() else panic("a plot is small")
   for number in 0..count {
-    position = vec2(rng.float(), rng.float()).scale(width)
+    place = if plan.is_planted { planted_at(number, count) } else { vec2(rng.float(), rng.float()) }
+    position = place.scale(width)
     tree = Tree { id: "{number}", position, height: Meters.units(rng.between(2000, 5000)) }
     if plan.earlier.has(position) and number % 25 != 0 { earlier.push(tree) }
 
@@ -56,6 +58,12 @@ pub fn Forest.new(seed: Int, plan: Plan) -> Forest {
 
   rng.shuffle(edit later)
   Forest { earlier: Survey.of(earlier), later: Survey.of(later), truth }
+}
+
+// Returns a place in the unit square, which is filled row by row.
+fn planted_at(number: Int, count: Int) -> Point {
+  per_row = (count - 1).isqrt() + 1
+  vec2(F64(number % per_row) + 0.5, F64(number / per_row) + 0.5).scale(1.0 / F64(per_row))
 }
 
 pub fn Forest.surveys(self) -> Surveys {

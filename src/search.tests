@@ -38,6 +38,11 @@ test "surveys that share only a corner aren't stacked on each other" {
   expect_aligned(Forest(each(0..3), Plan { earlier, later }))
 }
 
+test "a plantation isn't matched with itself some rows along" {
+  plot = Plot { width: 610.0 }
+  expect_aligned(Forest(1, Plan { earlier: plot, later: plot, is_planted: true }))
+}
+
 // A square of four trees, 40 m wide, with each moved this far to the east.
 fn square(moves: [F64; 4]) -> List<Tree> {
   List.filled_by(4, at => {
