@@ -10,8 +10,10 @@ const small_grid = Grid { max_shift: 2, max_turn: 1 }
 fn expect_aligned(forest: Forest) {
   contest = Contest(forest.surveys(), small_grid)
   expect not contest.keeps_grid()
+  expect_right(forest, contest.winner())
+}
 
-  fit = contest.winner()
+fn expect_right(forest: Forest, fit: Fit) {
   for pair in fit.pairs {
     expect forest.error_at(forest.later.positions[pair.later], fit.alignment) < 0.3
   }
@@ -41,6 +43,26 @@ test "surveys that share only a corner aren't stacked on each other" {
 test "a plantation isn't matched with itself some rows along" {
   plot = Plot { width: 610.0 }
   expect_aligned(Forest(1, Plan { earlier: plot, later: plot, is_planted: true }))
+}
+
+// In each of these, a patch of trees can be laid on many others.
+test "triangles match the right trees where positions alone could fit in many places" {
+  set_time_limit(120s)
+  (is_planted, per_hectare, width) =
+    each((true, 100.0, 200.0), (true, 400.0, 200.0), (true, 100.0, 450.0), (false, 1500.0, 80.0))
+  later = each(Plot { width }, Plot { west: 0.3 * width, south: 0.2 * width, width: 0.5 * width })
+  plan = Plan {
+    earlier: Plot { width },
+    later,
+    degrees: each(1.3, 100.0),
+    wander: 0.3,
+    per_hectare,
+    is_planted,
+  }
+
+  forest = Forest(1, plan)
+  fit = Contest(forest.surveys(), small_grid).triangles else panic("the triangles found no fit")
+  expect_right(forest, fit)
 }
 
 // A square of four trees, 40 m wide, with each moved this far to the east.
