@@ -1,9 +1,9 @@
 // Pairs trees just as the C scorer does, for the searches' many trials. Unlike a call of C, this
 // reuses the surveys' cells, can take a few trees at a time, and can run on every core.
 import masks
-import ./cells { Bounds }
+import ./cells { Bounds, Cells }
 import ./fit { Surveys }
-import ./geometry { Alignment, Point, distance_squared }
+import ./geometry { Alignment, Distance, Point, distance_squared }
 
 pub const nobody: u32 = 0xffff_ffff
 
@@ -74,7 +74,8 @@ pub fn Pairing.of_all(surveys: Surveys, alignment: Alignment) -> Pairing {
   var choices = List.filled(surveys.later.size(), nobody)
   choices.parallel_chunks(trees_per_job, (start, edit part) => {
     for offset, edit choice in part {
-      choice = closest(surveys, alignment.apply(surveys.later.stand.cells.points[start + offset]))
+      at = alignment.apply(surveys.later.stand.cells.points[start + offset])
+      choice = closest(surveys.earlier.stand.cells, at, surveys.max_distance)
     }
   })
 
@@ -91,11 +92,11 @@ pub fn Pairing.of_all(surveys: Surveys, alignment: Alignment) -> Pairing {
   pairing
 }
 
-inline fn closest(surveys: Surveys, at: Point) -> u32 {
-  earlier = surveys.earlier.stand.cells
-  var best = nobody, best_squared = surveys.max_distance * surveys.max_distance
-  earlier.each_near(Bounds.around(at, surveys.max_distance), near => {
-    (squared, tree) = (distance_squared(earlier.points[near], at), earlier.indexes[near])
+// Returns the index of the closest tree in range, or `nobody`. A tie goes to the first in the file.
+pub inline fn closest(trees: Cells, at: Point, range: Distance) -> u32 {
+  var best = nobody, best_squared = range * range
+  trees.each_near(Bounds.around(at, range), near => {
+    (squared, tree) = (distance_squared(trees.points[near], at), trees.indexes[near])
     wins = (squared < best_squared) | ((squared == best_squared) & (tree < best))
     best ^= (best ^ tree) & (0 -% u32(wins))
     best_squared = if squared < best_squared { squared } else { best_squared }

@@ -3,25 +3,31 @@
 import parallel
 import vectors { vec2 }
 import sorted/numbers
-import ./cells { Bounds, Cells }
 import ./geometry { Alignment, Distance, Point, center, distance_squared }
 import ./halo { Corner, Halo }
 import ./mesh { Mesh, Triangle }
+import ./pairing { closest, nobody }
 import ./point_index { PointIndex }
 import ./sieve { Sides, Sieve }
 import ./survey { Survey }
 
 // The alignment is only accurate near `anchor`, a place on the later map. Its support is the number
-// of trees around there that it lays on a tree of the other survey.
-pub data Proposal { alignment: Alignment, anchor: Point, support: Int }
+// of trees around there that it lays on a tree of the other survey. Its height scatter is how much
+// those trees' changes of height differ from one another, in centimeters.
+pub data Proposal { alignment: Alignment, anchor: Point, support: Int, height_scatter: Int }
 
 // The survey that the probes are laid on.
-pub data Target { trees: read Cells, halo: read Halo, mesh: read Mesh }
+pub data Target { survey: read Survey, halo: read Halo, mesh: read Mesh }
 
 const max_witnesses = 32
 
 // The trees that are nearest to a probe's anchor, in any order.
-type Witnesses { anchor: Point, xs: [F64; max_witnesses], ys: [F64; max_witnesses] }
+type Witnesses {
+  anchor: Point,
+  xs: [F64; max_witnesses] = [0.0; max_witnesses],
+  ys: [F64; max_witnesses] = [0.0; max_witnesses],
+  centimeters_tall: [Int; max_witnesses] = [0; max_witnesses],
+}
 
 // A triangle, with its corners measured from its center as `Alignment.between` does.
 type Shape { triangle: Triangle, sides: Sides, center: Point, spokes: [Point; 3] }
@@ -50,28 +56,30 @@ pub fn Probes.new(from: Survey, sample: [Triangle], tolerance: Distance) -> Prob
   }
 }
 
+pub fn Probes.size(self) -> Size { @witnesses.size }
+
 const anchors_per_job = 32
 
 fn find_witnesses(from: Survey, anchors: [Point]) -> List<Witnesses> {
   found = parallel
     .map(anchors.chunks(anchors_per_job).list(), part => {
-      part.map(anchor => clear_witnesses(from.stand.cells, anchor))
+      part.map(anchor => clear_witnesses(from, anchor))
     })
     .flatten()
 
   // The k-d tree's order decides a tie.
   index = PointIndex(if found.any(clear => clear is none) { from.positions[..] } else { [] })
   List.filled_by(anchors.size, at => {
-    found[at] else Witnesses(
-      anchors[at],
-      index.nearest(anchors[at], max_witnesses).map(tree => from.positions[tree]),
-    )
+    found[at] else Witnesses(from, anchors[at], index.nearest(anchors[at], max_witnesses))
   })
 }
 
 // Returns none if the last witness ties with the next tree.
-fn clear_witnesses(trees: Cells, anchor: Point) -> Witnesses? {
-  if trees.points.size <= max_witnesses { return Witnesses(anchor, trees.points) }
+fn clear_witnesses(from: Survey, anchor: Point) -> Witnesses? {
+  trees = from.stand.cells
+  if from.size() <= max_witnesses {
+    return Witnesses(from, anchor, trees.indexes.map(tree => Size(tree)))
+  }
 
   var radius = 4.0 * trees.side(), near = trees.in_circle(anchor, radius)
   while near.size <= max_witnesses {
@@ -83,12 +91,16 @@ fn clear_witnesses(trees: Cells, anchor: Point) -> Witnesses? {
   numbers.sort_floats(edit squares)
   if squares[max_witnesses - 1] == squares[max_witnesses] { return none }
   near.retain(slot => distance_squared(trees.points[slot], anchor) < squares[max_witnesses])
-  Witnesses(anchor, near.map(slot => trees.points[slot]))
+  Witnesses(from, anchor, near.map(slot => Size(trees.indexes[slot])))
 }
 
-fn Witnesses.new(anchor: Point, trees: [Point]) -> Witnesses {
-  var witnesses = Witnesses { anchor, xs: [0.0; max_witnesses], ys: [0.0; max_witnesses] }
-  for at, tree in trees { (witnesses.xs[at], witnesses.ys[at]) = (tree.x, tree.y) }
+fn Witnesses.new(from: Survey, anchor: Point, trees: [Size]) -> Witnesses {
+  var witnesses = Witnesses { anchor }
+  for at, tree in trees {
+    (witnesses.xs[at], witnesses.ys[at]) = (from.positions[tree].x, from.positions[tree].y)
+    witnesses.centimeters_tall[at] = from.heights[tree].units
+  }
+
   witnesses
 }
 
@@ -157,7 +169,7 @@ simd fn Probes.matches_at(
       pair => not @misses_halo(pair.shape, similars[pair.similar], target.halo, min_support),
     )
     for pair in candidates {
-      if @supported(pair.shape, similars[pair.similar].triangle, target.trees, min_support)
+      if @supported(pair.shape, similars[pair.similar].triangle, target.survey, min_support)
           is some(proposal) {
         matches.push(Match { shape: pair.shape, proposal })
       }
@@ -193,7 +205,7 @@ fn Probes.proposals_by_shape(self, target: Target, min_support: Int) -> List<Pro
           return none
         }
 
-        @supported(shape, similar.triangle, target.trees, min_support)
+        @supported(shape, similar.triangle, target.survey, min_support)
       })
     })
     .flatten()
@@ -254,22 +266,29 @@ fn Probes.supported(
   self,
   number: Size,
   similar: Triangle,
-  trees: Cells,
+  onto: Survey,
   min_support: Int,
 ) -> Proposal? {
   (probe, witnesses) = (@shapes[number].triangle, @witnesses[number / 3])
   alignment = Alignment.between(probe.corners, similar.corners) else panic("it has corners")
-  var support: Int = @witness_count
+  var changes = [0; max_witnesses], support = 0
   for witness in 0..@witness_count {
     at = alignment.apply(vec2(witnesses.xs[witness], witnesses.ys[witness]))
-    var is_near = false
-    trees.each_near(Bounds.around(at, @tolerance), slot => {
-      is_near |= distance_squared(trees.points[slot], at) <= @tolerance * @tolerance
-    })
+    tree = closest(onto.stand.cells, at, @tolerance)
+    if tree != nobody {
+      changes[support] = onto.heights[tree].units - witnesses.centimeters_tall[witness]
+      support += 1
+    }
 
-    support -= Int(not is_near)
-    if support < min_support { return none }
+    if support + (@witness_count - 1 - witness) < min_support { return none }
   }
 
-  Proposal { alignment, anchor: witnesses.anchor, support }
+  height_scatter = scatter(changes[..support])
+  Proposal { alignment, anchor: witnesses.anchor, support, height_scatter }
+}
+
+// The mean distance from the mean, so growth that all the trees share doesn't count.
+fn scatter(changes: [Int]) -> Int {
+  mean = changes.sum() / changes.size
+  changes.sum(change => (change - mean).abs()) / changes.size
 }

@@ -11,6 +11,7 @@ import ./survey { Survey }
 
 const max_probes = 300
 const max_proposals = 8
+const max_scatter_ratio = 2
 const alike_degrees: F64 = 5.0
 
 // A survey with fewer trees has too few tall ones, so any tree may be a corner.
@@ -39,13 +40,13 @@ pub fn Triangles.new(surveys: Surveys) -> Triangles {
 // Returns the best supported proposals, best first. `halo` is of the earlier survey.
 pub fn Triangles.propose(take self, surveys: Surveys, halo: Halo) -> List<Proposal> {
   if @later_halo is some(later_halo) {
-    target = Target { trees: surveys.later.stand.cells, halo: later_halo, mesh: @others }
+    target = Target { survey: surveys.later, halo: later_halo, mesh: @others }
     return match_triangles(@probes, target, surveys.max_distance).map(reversed)
   }
 
   match_triangles(
     @probes,
-    Target { trees: surveys.earlier.stand.cells, halo, mesh: @others },
+    Target { survey: surveys.earlier, halo, mesh: @others },
     surveys.max_distance,
   )
 }
@@ -66,7 +67,7 @@ fn match_triangles(probes: Probes, target: Target, tolerance: Distance) -> List<
     proposals = probes.proposals(target, max(min_strong(best), probes.witness_count.ceil_div(2)))
   }
 
-  strongest(proposals, tolerance)
+  strongest(proposals, probes.size(), tolerance)
 }
 
 fn mesh_of(survey: Survey, only_tall: Bool) -> Mesh {
@@ -80,12 +81,26 @@ fn min_strong(best_support: Int) -> Int { (9 * best_support).ceil_div(10) }
 
 // Weak proposals are dropped even if there's room for them. Where surveys barely overlap, a wrong
 // alignment that stacks them can pair more trees by chance than the right one does.
-fn strongest(take proposals: List<Proposal>, tolerance: Distance) -> List<Proposal> {
+fn strongest(
+  take proposals: List<Proposal>,
+  probe_count: Size,
+  tolerance: Distance,
+) -> List<Proposal> {
+  best = proposals.map(proposal => proposal.support).max() else 0
+  proposals.retain(proposal => proposal.support >= min_strong(best))
   proposals.sort_by(proposal => (-proposal.support, proposal.alignment.radians().abs()))
+
+  // A probe has one right place. If they fit in more, as among planted rows or in a thicket, only
+  // heights can tell which it is. The wrong ones have to go, since they may pair as many trees.
+  if proposals.size > probe_count {
+    proposals.sort_by(proposal => proposal.height_scatter)
+    limit = max_scatter_ratio * proposals[0].height_scatter
+    proposals.retain(proposal => proposal.height_scatter <= limit)
+  }
+
   var kept = List<Proposal>()
   for proposal in proposals {
-    is_weak = proposal.support < min_strong(proposals[0].support)
-    if is_weak or kept.size == max_proposals { break }
+    if kept.size == max_proposals { break }
     if not kept.any(other => repeats(proposal, other.alignment, tolerance)) { kept.push(proposal) }
   }
 

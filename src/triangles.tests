@@ -1,6 +1,7 @@
 import sim
 import vectors { vec2 }
 import ./forest { Forest, Plan, Plot, any_forest, snapped }
+import ./geometry { distance_squared }
 import ./mesh { plain_triangles }
 import ./point_index { PointIndex }
 import ./survey { Tree }
@@ -71,22 +72,31 @@ fn plain_matches(from: Survey, onto: Survey, tolerance: Distance) -> List<Propos
   for number in 0..probe_count {
     probe = probes[number * probes.size / probe_count]
     anchor = probe.corners[0]
-    witnesses = from_index.nearest(anchor, 32).map(at => from.positions[at])
+    witnesses = from_index.nearest(anchor, 32)
     for first in 0..3 {
       shape = probe.starting_at(first)
       for at in by_sides.in_circle(vec2(shape.side(0), shape.side(1)), tolerance) {
         if (catalog[at].side(2) - shape.side(2)).abs() > tolerance { continue }
         alignment =
           Alignment.between(shape.corners, catalog[at].corners) else panic("it has corners")
-        support = witnesses.count(
-          tree => not onto_index.in_circle(alignment.apply(tree), tolerance).is_empty()
-        )
-        if 2 * support >= witnesses.size { proposals.push(Proposal { alignment, anchor, support }) }
+        changes = witnesses.filter_map(tree => {
+          place = alignment.apply(from.positions[tree])
+          near = onto_index.in_circle(place, tolerance)
+          partner =
+            try near.min_by(other => (distance_squared(onto.positions[other], place), other))
+          some((onto.heights[partner] - from.heights[tree]).units)
+        })
+
+        support = changes.size
+        if 2 * support < witnesses.size { continue }
+        mean = changes.sum() / support
+        height_scatter = changes.sum(change => (change - mean).abs()) / support
+        proposals.push(Proposal { alignment, anchor, support, height_scatter })
       }
     }
   }
 
-  strongest(proposals, tolerance)
+  strongest(proposals, probe_count, tolerance)
 }
 
 fn expect_plain_proposals(surveys: Surveys) {
