@@ -5,7 +5,7 @@ import server/scenarios { CommandResult, run_command, start_command, write_file 
 import ./fit { Fit, scored }
 import ./forest { Forest, Plan, Plot }
 import ./legacy { old_search }
-import ./survey { Meters }
+import ./survey { Meters, Tree }
 
 const survey_2025: [u8] = embed "../example/2025.csv"
 const survey_2026: [u8] = embed "../example/2026.csv"
@@ -273,5 +273,25 @@ test "a table's matches are the same trees, whatever the plots' sizes and densit
     expect outcome.exit_code == 0
     pairs = printed_pairs(outcome)
     expect 4 * pairs.count(((earlier, later)) => earlier == later) >= 3 * pairs.size
+  })
+}
+
+fn scaled(survey: Survey, per_meter: F64) -> Survey {
+  Survey.of(survey.trees().map(tree => Tree { ..tree, position: tree.position.scale(per_meter) }))
+}
+
+fn too_crowded(name: Str) -> CommandResult {
+  refusal("{name}: most trees have 10 others within --max-distance. Are x and y in meters?")
+}
+
+const degrees_per_meter = 0.000_009
+
+test "latitudes and longitudes are refused before they're searched" with scenarios {
+  plot = Plot { width: 50.0 }
+  forest = Forest(1, Plan { earlier: plot, later: plot })
+  (earlier, later) =
+    (scaled(forest.earlier, degrees_per_meter), scaled(forest.later, degrees_per_meter))
+  with_example(() => {
+    expect compare_trees(earlier, later) == too_crowded("earlier.csv")
   })
 }
