@@ -295,3 +295,27 @@ test "latitudes and longitudes are refused before they're searched" with scenari
     expect compare_trees(earlier, later) == too_crowded("earlier.csv")
   })
 }
+
+test "no search starts if the allowed distance spans a crowd, in either survey" with scenarios {
+  plot = Plot { width: 60.0 }
+  forest = Forest(1, Plan { earlier: plot, later: plot })
+  (per_meter, distance) = each((degrees_per_meter, 2.0), (0.001, 2.0), (0.0, 0.001), (0.1, 4.0))
+  (earlier, later, name) = each(
+    (scaled(forest.earlier, per_meter), forest.later, "earlier.csv"),
+    (forest.earlier, scaled(forest.later, per_meter), "later.csv"),
+  )
+  with_example(() => {
+    outcome = compare_trees(earlier, later, "{small_grid} --max-distance {distance}")
+    expect outcome == too_crowded(name)
+  })
+}
+
+test "a generous distance or a few trees in one place are still compared" with scenarios {
+  forest = Forest(1, Plan {})
+  unplaced = List.filled_by(40, at => Tree { id: "u{at}", position: vec2(0.0, 0.0), height: 30 })
+  (earlier, distance) = each((forest.earlier, 8), (Survey.of(forest.earlier.trees() + unplaced), 2))
+  with_example(() => {
+    outcome = compare_trees(earlier, forest.later, "{small_grid} --max-distance {distance}")
+    expect outcome.exit_code == 0
+  })
+}

@@ -33,3 +33,11 @@ awk 'BEGIN {
 "$PROGRAM" earlier.csv later.csv > changes.csv
 tail -n +2 changes.csv | cut -d, -f1-3 | sort > actual
 sort expected | cmp - actual
+
+# In degrees, every tree is in range of every other, and a search would run for days.
+awk -F, 'NR == 1 { print; next } NR <= 20000 { printf "%s,%.8f,%.8f,%s\n", $1, $2 * 9e-6, $3 * 9e-6, $4 }' \
+  earlier.csv > degrees.csv
+code=0
+timeout 60 "$PROGRAM" degrees.csv degrees.csv 2> errors || code=$?
+[ "$code" = 2 ]
+grep -q "in meters" errors
