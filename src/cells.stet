@@ -181,3 +181,17 @@ pub fn Cells.in_circle(self, center: Point, radius: F64) -> List<Size> {
 
   found
 }
+
+const crowding_samples = 63
+
+// Says whether most of a sample of the points have at least this many others within `radius`.
+pub fn Cells.is_crowded(self, radius: F64, others: Size) -> Bool {
+  samples = min(@points.size, crowding_samples)
+  var crowded = 0
+  for sample in 0..samples {
+    center = @points[sample * @points.size / samples]
+    crowded += Int(@in_circle(center, radius).size > others)
+  }
+
+  2 * crowded > samples
+}

@@ -76,6 +76,16 @@ fn read_survey(file: cli.File) -> Survey {
   }
 }
 
+// With this many in range, any alignment pairs every tree, and the searches can rule nothing out.
+const crowd = 10
+
+fn refuse_crowd(file: cli.File, trees: Survey, max_distance: Distance) {
+  if trees.stand.cells.is_crowded(max_distance, crowd) {
+    problem = "most trees have {crowd} others within --max-distance. Are x and y in meters?"
+    fail Failure { exit_code: bad_input, message: "{file.text()}: {problem}" }
+  }
+}
+
 // Fails if anything that has been printed was lost.
 fn flush_output() {
   claim Stdout.write never called
@@ -139,6 +149,8 @@ fn run(options: Options) {
   }
 
   both = cores.map([options.earlier, options.later], read_survey)
+  refuse_crowd(options.earlier, both[0], options.max_distance)
+  refuse_crowd(options.later, both[1], options.max_distance)
   surveys = Surveys { earlier: both[0], later: both[1], max_distance: options.max_distance }
   grid = Grid { max_shift: options.grid_shift, max_turn: options.grid_turn }
   contest = Contest(surveys, grid)
