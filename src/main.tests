@@ -276,6 +276,19 @@ test "a table's matches are the same trees, whatever the plots' sizes and densit
   })
 }
 
+// Stacking them pairs more trees by luck than the strip holds.
+test "neighboring plots are compared in the narrow strip that they share" with scenarios {
+  plan = Plan { later: Plot { west: 185.0 }, degrees: 0.3, per_hectare: 300.0 }
+  forest = Forest(each(0..3), plan)
+  with_example(() => {
+    outcome = compare_trees(forest.earlier, forest.later, options: "")
+    expect outcome.exit_code == 0
+    pairs = printed_pairs(outcome)
+    expect pairs.size > 60
+      and 10 * pairs.count(((earlier, later)) => earlier == later) > 9 * pairs.size
+  })
+}
+
 fn scaled(survey: Survey, per_meter: F64) -> Survey {
   Survey.of(survey.trees().map(tree => Tree { ..tree, position: tree.position.scale(per_meter) }))
 }
