@@ -2,7 +2,9 @@
 
 ## Open questions
 - **Where is the station's own C module?** None was given, so legacy/ has one that's written from SPEC.md's description, and since tuned. If the station's own pairs trees by another rule or tries another grid, src/pairing.stet and src/grid.stet have to follow it. Their tests compare them with whatever is in legacy/.
-- **Do surveys come with outlines?** A list of treetops has none, so a survey's area is inferred from its trees, as README.md describes. Ground that wasn't mapped but has trees within `--reach` around it, such as a small cloud or the inner corner of an L, can't be told from a treefall gap, and counts as surveyed.
+- **Do surveys come with outlines?** A list of treetops has none, so a survey's area is inferred from its trees, as README.md describes. Ground that wasn't mapped but has trees within `--reach` around it, such as a small cloud or the inner corner of an L, can't be told from a treefall gap, and counts as surveyed. That breaks rule 3 for such ground: when a survey skipped a strip 20 m wide, 83 of the 90 trees standing there were called fallen. An outline or a mask for each survey would settle it.
+- **Should the old alignment be kept even when it's wrong?** SPEC.md keeps it whenever it matches more trees, so it is, even if the triangles found the right one. Part of a plantation is then often matched a row or two off, with no warning. And plots that each have their own origin and share only a small part are refused, since stacking them pairs more trees by luck. The alternative is to keep it only if it isn't luck, and its heights agree as well.
+- **Are plantations surveyed with heights that tell the trees apart?** Only heights can choose among the rows. If they're all alike, a large plantation may be matched many rows off, with no warning. The alternative is to refuse any surveys that fit in several ways.
 
 ## Rules that must always hold
 1. No tree is matched twice.
@@ -20,7 +22,7 @@
 - Where triangles fit in many places, as among planted rows or in a thicket, the places whose trees' heights changed most alike are tried.
 - If the triangles' best fit could be luck, it's dropped, even if it matches more trees than the grid's.
 - A survey may have no trees. Every tree of the other is then outside. Trees are numbered in 32 bits, so it may have about four billion.
-- Columns are found by name, in any order or case, and others are ignored. Ids can't be blank or repeat within a survey. Heights can't be negative, and no number can be over 1,000,000,000 m.
+- Columns are found by name, in any order or case, and others are ignored, but no two may have the same name. Ids can't be blank or repeat within a survey. Heights can't be negative, and no number can be over 1,000,000,000 m.
 - A survey is refused as a bad file if most of its trees have ten others within the allowed distance, as they do in degrees or kilometers.
 - Heights are rounded to the centimeter as they're read, and a change is the later less the earlier. No offset between the surveys' heights is removed.
 - Rows are grouped as matched, fallen, appeared and outside. Each group is in the earlier file's order, and then the later's.

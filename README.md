@@ -26,18 +26,18 @@ A survey is a CSV file with the columns `id`, `x`, `y` and `height`, in meters, 
 
 | Option | Default | Meaning |
 |-|-|-|
-| `--max-distance` | 2 m | How far apart matched treetops may be, once aligned. Keep it well under the spacing of the trees, or any alignment will seem to fit. |
+| `--max-distance` | 2 m | How far apart matched treetops may be, once aligned. Keep it well under the spacing of the trees, or the search gets slow and strangers are matched. |
 | `--reach` | 30 m | A survey covers a place if three of its trees within this distance surround it. |
 | `--grid-shift` | 10 m | How far the old search shifts, each way. |
 | `--grid-turn` | 5° | How far the old search turns, each way. |
 
-An unmatched tree is `fallen` or `appeared` only if the other survey covers its place, with `--max-distance` to spare. Otherwise it's `outside`. So the middle of a blowdown that's over 60 m wide is `outside`, like a hole in the map, and a narrower hole counts as surveyed. Change `--reach` if you know better, or if your trees are sparse.
+An unmatched tree is `fallen` or `appeared` only if the other survey covers its place, with `--max-distance` to spare. Otherwise it's `outside`. A blowdown can't be told from a hole in the map. By default, the trees of either are `fallen` if it's up to about 20 m wide, and mostly `outside` if it's a swath of 40 m or a round patch of 50 m. Change `--reach` if you know better, or if your trees are sparse.
 
-It exits with 1 if the surveys don't line up, with 2 for a bad file or option, and with 3 if the output can't be written.
+It exits with 1 if the surveys don't line up, because the best fit matches too few trees or could be luck. It exits with 2 for a bad file or option, and with 3 if the output can't be written.
 
 ## Speed
 
-Two surveys of 50,000 trees take 25 to 35 ms on four cores, or about 70 ms on one. They need 16 MB, and a few more for the C code's process. Surveys that the grid can't line up take several times as long. `test/surveys.awk` writes a pair to time.
+Two surveys of 50,000 trees take 25 to 35 ms on four cores, or about 70 ms on one. They need 16 MB, and a few more for the C code's process. Surveys that the grid can't line up take several times as long, and a `--max-distance` as wide as the trees' spacing takes ten seconds and a gigabyte. `test/surveys.awk` writes a pair to time.
 
 The answers are those of the plain methods, to the last bit:
 - **The grid search** (src/grid.stet) scores only the few trials that could win. A bitmap of the ground near each tree gives a ceiling on the matches of hundreds of shifts at once, and a closer look lowers the ceilings that are left.
@@ -63,7 +63,8 @@ The proofs are about runs that finish. None rules out a panic.
 
 **Only tested,** where those proofs stop:
 - **That the grid's fit is the old module's.** This needs the ceilings to be high enough, and the turns, the scores and the ties to be those of the C code. Tests compare each of those with the C module, and the whole search on the default grid with up to 8,193 trees, on its corners and on unrelated surveys. The whole command is run on plots of 50 hectares that the grid wins.
-- **That changes are found.** The proofs would allow every unmatched tree to be called outside, a close pair to be missed, or every comparison to be refused. Tests check that a missing tree inside the shared area is reported, that the C scorer is given both surveys and pairs them closest first, that the triangles find the right alignment, and that unrelated surveys are refused.
+- **That changes are found.** The proofs would allow every unmatched tree to be called outside, a close pair to be missed, or every comparison to be refused. Tests check that a missing tree inside the shared area is reported, that the C scorer is given both surveys and pairs them closest first, and that the triangles find the right alignment.
+- **That the matches are the same trees.** It's proved that no table skips the check for luck, but the check is a matter of odds. In trials on small, dense or narrow plots of unrelated forests, about one pair in 1,000 still got a table. Planted rows can be mismatched too, as NOTES.md describes.
 - **Reading:** that the options and the surveys hold what the command line and the files say.
 - **The arithmetic that the claims share with the code:** moving a point, measuring a distance, and rounding to the centimeter or the millimeter.
 - The summary's words and numbers, the exit codes, and that each other fast method gives the answers of its plain version, which is in the tests.
