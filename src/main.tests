@@ -332,3 +332,109 @@ test "a generous distance or a few trees in one place are still compared" with s
     expect outcome.exit_code == 0
   })
 }
+
+// The x, y and height of eight rows of seven trees.
+const planted: List<(F64, F64, Meters)> = [
+  (9.8, 10.2, 28.7),
+  (9.9, 16.0, 24.3),
+  (10.1, 22.2, 19.3),
+  (9.7, 28.2, 24.1),
+  (10.2, 33.7, 24.2),
+  (10.1, 39.8, 31.2),
+  (10.2, 45.7, 18.4),
+  (16.0, 10.3, 23.3),
+  (15.8, 16.0, 18.4),
+  (15.8, 22.0, 24.9),
+  (15.8, 27.8, 21.1),
+  (16.0, 33.9, 18.3),
+  (16.2, 40.0, 27.0),
+  (15.8, 46.3, 30.0),
+  (21.8, 9.9, 28.1),
+  (22.1, 16.3, 23.9),
+  (22.2, 22.1, 22.2),
+  (22.1, 28.2, 29.8),
+  (22.0, 34.1, 18.5),
+  (21.8, 40.2, 23.8),
+  (21.8, 46.0, 27.8),
+  (28.1, 9.9, 24.1),
+  (28.0, 16.2, 25.3),
+  (27.9, 22.0, 18.4),
+  (27.7, 28.1, 31.8),
+  (28.1, 33.9, 20.4),
+  (28.0, 40.3, 28.8),
+  (28.0, 46.2, 21.3),
+  (34.0, 10.3, 26.1),
+  (34.0, 15.9, 25.7),
+  (34.3, 21.7, 29.0),
+  (34.2, 28.2, 28.4),
+  (34.2, 34.0, 25.9),
+  (34.0, 39.7, 30.2),
+  (34.0, 45.8, 25.1),
+  (40.0, 9.9, 22.8),
+  (40.0, 16.1, 26.6),
+  (40.0, 21.7, 21.2),
+  (39.8, 28.1, 30.1),
+  (40.2, 34.2, 29.4),
+  (39.9, 40.2, 27.4),
+  (39.7, 45.7, 18.2),
+  (46.2, 9.8, 19.5),
+  (46.1, 15.9, 19.0),
+  (45.8, 22.0, 20.4),
+  (45.9, 28.1, 24.4),
+  (45.9, 34.0, 18.3),
+  (45.9, 40.0, 20.6),
+  (45.8, 46.2, 25.1),
+  (51.8, 10.1, 29.4),
+  (51.7, 15.7, 20.1),
+  (52.1, 21.8, 27.9),
+  (52.1, 28.0, 21.1),
+  (52.3, 34.2, 25.2),
+  (51.8, 40.1, 23.5),
+  (52.0, 45.9, 26.8),
+]
+
+fn seven_rows(prefix: Str, first_row: Size, growth: Meters) -> Survey {
+  Survey.of(List.filled_by(49, at => {
+    number = 7 * first_row + at
+    (x, y, height) = planted[number]
+    Tree { id: "{prefix}{number / 7}_{number % 7}", position: vec2(x, y), height: height + growth }
+  }))
+}
+
+fn disagreement() -> CommandResult {
+  problem = "the surveys don't line up: the matched trees' heights disagree."
+  advice = "If the trees stand in rows, try a smaller --grid-shift."
+  CommandResult { exit_code: 1, stderr: "sametrees: {problem} {advice}\n" }
+}
+
+test "planted rows that fit best a row off are refused" with scenarios {
+  with_example(() => {
+    outcome = compare_trees(seven_rows("a", 0, 0), seven_rows("b", 1, 0.30), options: "")
+    expect outcome == disagreement()
+  })
+}
+
+fn place(tree: Tree) -> Text {
+  "{tree.position.x.to_fixed(2)},{tree.position.y.to_fixed(2)}"
+}
+
+// The rows of trees that haven't moved, and are listed in the same order in both surveys.
+fn unmoved_rows(earlier: [Tree], later: [Tree]) -> List<Text> {
+  List.filled_by(earlier.size, at => {
+    (a, b) = (earlier[at], later[at])
+    "matched,{a.id},{b.id},{place(a)},0.00,{a.height},{b.height},{b.height - a.height}"
+  })
+}
+
+fn expect_table(outcome: CommandResult, rows: [Text]) {
+  expect outcome.exit_code == 0
+  expect outcome.stdout.cut('\n').1 == rows.join("\n") + "\n"
+}
+
+test "those rows get their true pairs if the grid doesn't shift" with scenarios {
+  (earlier, later) = (seven_rows("a", 0, 0), seven_rows("b", 1, 0.30))
+  rows = unmoved_rows(earlier.trees()[7..], later.trees()[..42])
+    + earlier.trees()[..7].map(tree => "outside,{tree.id},,{place(tree)},,{tree.height},,")
+    + later.trees()[42..].map(tree => "outside,,{tree.id},{place(tree)},,,{tree.height},")
+  with_example(() => expect_table(compare_trees(earlier, later, "--grid-shift 0"), rows))
+}
