@@ -8,6 +8,7 @@ import system
 import ./comparison { Comparison }
 import ./fit { Surveys }
 import ./geometry { Distance }
+import ./heights { heights_disagree }
 import ./legacy { Grid, GridDegrees, GridMeters }
 import ./luck { is_fluke }
 import ./report
@@ -131,6 +132,11 @@ fn run(options: Options) {
       and searched.max_shift == options.grid_shift
       and searched.max_turn == options.grid_turn
       and identical(reported.fit, held.winner())
+  }
+
+  // No table is printed for a fit that fails the rule on heights.
+  claim before report.print_trees(compared, reported) {
+    not heights_disagree(compared, reported.fit)
   }
 
   // The table is printed once, and only if the surveys line up. The summary is of the same fit.

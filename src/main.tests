@@ -1,5 +1,6 @@
 // These tests run the real main, with the real C code, on a simulated machine.
 import csv
+import random
 import vectors { vec2 }
 import server/scenarios { CommandResult, run_command, start_command, write_file }
 import ./fit { Fit, scored }
@@ -437,4 +438,140 @@ test "those rows get their true pairs if the grid doesn't shift" with scenarios 
     + earlier.trees()[..7].map(tree => "outside,{tree.id},,{place(tree)},,{tree.height},,")
     + later.trees()[42..].map(tree => "outside,,{tree.id},{place(tree)},,,{tree.height},")
   with_example(() => expect_table(compare_trees(earlier, later, "--grid-shift 0"), rows))
+}
+
+fn plain_spread(numbers: [Meters]) -> Meters {
+  var left = numbers.sorted()
+  for _ in 0..numbers.size / 4 { left = copy left[1..left.size - 1] }
+  left[left.size - 1] - left[0]
+}
+
+// The rule on heights, in README.md's words.
+fn plainly_disagree(earlier: [Meters], later: [Meters]) -> Bool {
+  grown = List.filled_by(earlier.size, at => later[at] - earlier[at])
+  grown.size >= 30 and plain_spread(grown) > max(plain_spread(earlier), plain_spread(later))
+}
+
+// The trees stand 6 m apart. Only a later survey that starts a row or two further in may be
+// refused.
+fn check_plantation_tables(width: F64, check: fn([Heights])) {
+  (west, south) = each((0.0, 0.0), (6.0, 0.0), (0.0, 6.0), (6.0, 6.0), (12.0, 0.0))
+  plan = Plan {
+    earlier: Plot { width },
+    later: Plot { west, south, width },
+    degrees: each(0.0, 1.3),
+    per_hectare: 277.8,
+    is_planted: true,
+  }
+
+  forest = Forest(each(0..4), plan)
+  with_example(() => {
+    outcome = compare_trees(forest.earlier, forest.later, options: "")
+    if west + south > 0.0 and outcome == disagreement() { return }
+    expect outcome.exit_code == 0
+    check(csv.decode<Heights>(outcome.stdout, ',').filter(row => row.status == "matched"))
+  })
+}
+
+test "a plantation of 1,000 trees gets its true pairs or a refusal" with scenarios {
+  set_time_limit(120s)
+  check_plantation_tables(192.0, matches => {
+    expect matches.all(row => row.earlier_id == row.later_id)
+  })
+}
+
+// So few strangers can pass the rule by chance, and some of these do.
+test "a plantation of 100 trees gets a table only if its heights pass the rule" with scenarios {
+  set_time_limit(120s)
+  check_plantation_tables(60.0, matches => {
+    earlier = matches.filter_map(row => row.earlier_height)
+    later = matches.filter_map(row => row.later_height)
+    expect not plainly_disagree(earlier, later)
+  })
+}
+
+const places: List<(F64, F64)> = [
+  (24.3, 42.6),
+  (32.2, 46.2),
+  (47.5, 13.9),
+  (10.8, 60.2),
+  (25.6, 24.1),
+  (69.7, 38.2),
+  (60.2, 38.6),
+  (48.3, 19.0),
+  (48.1, 62.1),
+  (41.4, 54.5),
+  (55.5, 45.5),
+  (28.1, 11.9),
+  (53.1, 62.7),
+  (33.7, 58.0),
+  (36.7, 66.1),
+  (62.7, 15.8),
+  (18.2, 23.0),
+  (47.6, 28.1),
+  (40.4, 33.1),
+  (61.4, 69.5),
+  (64.3, 44.1),
+  (52.8, 22.7),
+  (15.3, 58.0),
+  (34.6, 19.1),
+  (27.6, 56.1),
+  (53.1, 29.9),
+  (40.3, 69.9),
+  (21.8, 34.5),
+  (28.8, 67.5),
+  (63.8, 32.7),
+  (11.5, 12.4),
+  (12.1, 44.8),
+  (68.3, 57.2),
+]
+
+// The trees stand in the same places, whatever their heights.
+fn scattered(prefix: Str, heights: [Meters]) -> Survey {
+  Survey.of(List.filled_by(heights.size, at => {
+    Tree { id: "{prefix}{at}", position: vec2(places[at].0, places[at].1), height: heights[at] }
+  }))
+}
+
+fn expect_verdict(earlier: [Meters], later: [Meters], is_refused: Bool) {
+  (first, second) = (scattered("a", earlier), scattered("b", later))
+  outcome = compare_trees(first, second, options: "")
+  if is_refused {
+    expect outcome == disagreement()
+  } else {
+    expect_table(outcome, unmoved_rows(first.trees(), second.trees()))
+  }
+}
+
+fn whole_meters(count: Size, height: fn(Int) -> Int) -> List<Meters> {
+  List.filled_by(count, at => Meters.units(100 * height(at)))
+}
+
+test "heights in reverse order are refused from 30 pairs up" with scenarios {
+  (count, is_refused) = each((29, false), (30, true))
+  (earlier, later) = (whole_meters(count, at => 20 + at), whole_meters(count, at => 49 - at))
+  with_example(() => expect_verdict(earlier, later, is_refused))
+}
+
+test "heights pass if the spreads tie, or if they have an offset and a few broken tops"
+    with scenarios {
+  later =
+    each(whole_meters(30, _ => 0), whole_meters(30, at => at + if at % 6 == 0 { 45 } else { 60 }))
+  with_example(() => expect_verdict(whole_meters(30, at => 20 + at), later, is_refused: false))
+}
+
+// Heights that are a few centimeters apart often give spreads that tie, or nearly do.
+test "a fit is refused exactly when its changes spread more than both surveys' heights" (seed: Int)
+    with scenarios {
+  set_time_limit(120s)
+  var rng = random.new(seed), earlier = List<Meters>(), later = List<Meters>()
+  (count, variety, noise, kept) =
+    (29 + rng.below(5), 1 + rng.below(20), 1 + rng.below(20), rng.below(2))
+  for _ in 0..count {
+    height = rng.below(variety)
+    earlier.push(Meters.units(2000 + height))
+    later.push(Meters.units(2030 + kept * height + rng.below(noise)))
+  }
+
+  with_example(() => expect_verdict(earlier, later, plainly_disagree(earlier, later)))
 }
