@@ -33,7 +33,15 @@ A survey is a CSV file with the columns `id`, `x`, `y` and `height`, in meters, 
 
 An unmatched tree is `fallen` or `appeared` only if the other survey covers its place, with `--max-distance` to spare. Otherwise it's `outside`. A blowdown can't be told from a hole in the map. By default, the trees of either are `fallen` if it's up to about 20 m wide, and mostly `outside` if it's a swath of 40 m or a round patch of 50 m. Change `--reach` if you know better, or if your trees are sparse.
 
-It exits with 1 if the surveys don't line up, because the best fit matches too few trees or could be luck. It exits with 2 for a bad file or option, and with 3 if the output can't be written.
+It exits with 1 if the surveys don't line up, because the best fit matches too few trees, could be luck or fails the rule on heights, which are checked in that order. It exits with 2 for a bad file or option, and with 3 if the output can't be written.
+
+### The rule on heights
+
+Planted rows can fit best a row off, so the winning fit is judged by its heights, whichever search found it. The *spread* of some numbers is the largest less the smallest, once they're sorted and a quarter of them (rounded down) are dropped from each end. A fit of 30 pairs or more is refused if the spread of its height changes is greater than both the spread of its earlier heights and that of its later ones, all to the centimeter. A tie passes. The losing fit is never printed in its place, so try a smaller `--grid-shift` if your trees stand in rows.
+
+The rule has limits:
+- Rows can still be mismatched, with no warning, if the heights are all alike or the pairs are few. Even 100 pairs can be too few. In made-up plantations with evenly spread heights, a fit that was a row off passed about one time in 4 with 49 pairs, one in 6 with 100, and one in 300 with 400.
+- A true fit may be refused if heights were measured more roughly than the trees differ.
 
 ## Speed
 
@@ -57,6 +65,7 @@ The proofs are about runs that finish. None rules out a panic.
 - A tree is called fallen or appeared only if the other survey covers its place. That is, the place and the four corners of its margin, `--max-distance` each way, each stand in a triangle of that survey's aligned trees within `--reach`, to the millimeter. Such a place is never past all of those trees in any direction.
 - Standard output gets the header and those rows, once, and nothing else. Each row has its own trees' status, ids, position, distance and heights, and its change is the later height less the earlier. src/rows.stet gives the exact bytes.
 - The grid's fit is used, unchanged, whenever it has more pairs than the triangles' fit.
+- Its fit passes the rule on heights, as src/heights.stet works it out. That rule never refuses a fit whose trees all changed by the same amount.
 - No trial of the whole grid beats the grid's fit, **provided that no ceiling was too low.** Trials are scored there by src/pairing.stet.
 
 **Checked on every call** of the C scorer: no tree is matched twice, or beyond the allowed distance. A wrong answer stops the program. It's proved that the check is right, and that no printed match skips it.
@@ -64,7 +73,8 @@ The proofs are about runs that finish. None rules out a panic.
 **Only tested,** where those proofs stop:
 - **That the grid's fit is the old module's.** This needs the ceilings to be high enough, and the turns, the scores and the ties to be those of the C code. Tests compare each of those with the C module, and the whole search on the default grid with up to 8,193 trees, on its corners and on unrelated surveys. The whole command is run on plots of 50 hectares that the grid wins.
 - **That changes are found.** The proofs would allow every unmatched tree to be called outside, a close pair to be missed, or every comparison to be refused. Tests check that a missing tree inside the shared area is reported, that the C scorer is given both surveys and pairs them closest first, and that the triangles find the right alignment.
-- **That the matches are the same trees.** It's proved that no table skips the check for luck, but the check is a matter of odds. In trials on small, dense or narrow plots of unrelated forests, about one pair in 1,000 still got a table. Planted rows can be mismatched too, as NOTES.md describes.
+- **That the matches are the same trees.** It's proved that no table skips the check for luck, but the check is a matter of odds. In trials on small, dense or narrow plots of unrelated forests, about one pair in 1,000 still got a table. Planted rows can be mismatched too, within the limits of the rule on heights.
+- **That src/heights.stet has the rule that's given above.** The whole command is compared with a plain version of it, around 30 pairs and around a tie.
 - **Reading:** that the options and the surveys hold what the command line and the files say.
 - **The arithmetic that the claims share with the code:** moving a point, measuring a distance, and rounding to the centimeter or the millimeter.
 - The summary's words and numbers, the exit codes, and that each other fast method gives the answers of its plain version, which is in the tests.

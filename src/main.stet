@@ -171,6 +171,12 @@ fn run(options: Options) {
     fail Failure { exit_code: no_alignment, message }
   }
 
+  if heights_disagree(surveys, comparison.fit) {
+    message = "the surveys don't line up: the matched trees' heights disagree. "
+      + "If the trees stand in rows, try a smaller --grid-shift."
+    fail Failure { exit_code: no_alignment, message }
+  }
+
   proof row_rules.each_tree_has_one_row(surveys, comparison)
   proof row_rules.each_status_is_earned(surveys, comparison, options.reach)
   _ = report.print_trees(surveys, comparison)

@@ -452,8 +452,7 @@ fn plainly_disagree(earlier: [Meters], later: [Meters]) -> Bool {
   grown.size >= 30 and plain_spread(grown) > max(plain_spread(earlier), plain_spread(later))
 }
 
-// The trees stand 6 m apart. Only a later survey that starts a row or two further in may be
-// refused.
+// The trees stand 6 m apart. If their heights disagree, the message's advice has to give a table.
 fn check_plantation_tables(width: F64, check: fn([Heights])) {
   (west, south) = each((0.0, 0.0), (6.0, 0.0), (0.0, 6.0), (6.0, 6.0), (12.0, 0.0))
   plan = Plan {
@@ -466,14 +465,17 @@ fn check_plantation_tables(width: F64, check: fn([Heights])) {
 
   forest = Forest(each(0..4), plan)
   with_example(() => {
-    outcome = compare_trees(forest.earlier, forest.later, options: "")
-    if west + south > 0.0 and outcome == disagreement() { return }
+    var outcome = compare_trees(forest.earlier, forest.later, options: "")
+    if outcome == disagreement() {
+      outcome = compare_trees(forest.earlier, forest.later, "--grid-shift 0")
+    }
+
     expect outcome.exit_code == 0
     check(csv.decode<Heights>(outcome.stdout, ',').filter(row => row.status == "matched"))
   })
 }
 
-test "a plantation of 1,000 trees gets its true pairs or a refusal" with scenarios {
+test "a plantation of 1,000 trees gets a table only of its true pairs" with scenarios {
   set_time_limit(120s)
   check_plantation_tables(192.0, matches => {
     expect matches.all(row => row.earlier_id == row.later_id)
@@ -574,4 +576,31 @@ test "a fit is refused exactly when its changes spread more than both surveys' h
   }
 
   with_example(() => expect_verdict(earlier, later, plainly_disagree(earlier, later)))
+}
+
+test "heights are judged to the centimeter, as they're printed" with scenarios {
+  var earlier = "id,x,y,height\n", later = "id,x,y,height\n"
+  for at, (x, y) in places {
+    earlier.add("{at},{x},{y},30.00{at % 5}\n")
+    later.add("{at},{x},{y},30.00{4 - at % 5}\n")
+  }
+
+  with_example(() => {
+    write_file("earlier.csv", earlier)
+    write_file("later.csv", later)
+    expect run_command("earlier.csv later.csv").exit_code == 0
+  })
+}
+
+test "too few matches and luck are reported before heights that disagree" with scenarios {
+  (per_hectare, problem) = each((300.0, "matches too few trees"), (800.0, "could be luck"))
+  plan = Plan { earlier: Plot { width: 100.0 }, later: Plot { width: 100.0 }, per_hectare }
+  (earlier, later) = (Forest(1, plan).earlier, Forest(2, plan).later)
+  surveys = Surveys { earlier, later, max_distance: 2.0 }
+  expect heights_disagree(surveys, Contest(surveys, Grid { max_shift: 2, max_turn: 1 }).winner())
+
+  stderr = "sametrees: the surveys don't line up: even the best fit {problem}\n"
+  with_example(() => {
+    expect compare_trees(earlier, later) == CommandResult { exit_code: 1, stderr }
+  })
 }
