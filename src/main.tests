@@ -604,3 +604,45 @@ test "too few matches and luck are reported before heights that disagree" with s
     expect compare_trees(earlier, later) == CommandResult { exit_code: 1, stderr }
   })
 }
+
+fn all_in_range(name: Str) -> CommandResult {
+  refusal("{name}: most trees have all the others within --max-distance. Are x and y in meters?")
+}
+
+test "the example is refused in latitude and longitude" with scenarios {
+  earlier = """
+    id,x,y,height
+    a1,-60.0000000,-2.6000000,41.2
+    a2,-59.9997477,-2.5999730,35.0
+    a3,-59.9997207,-2.5997658,47.5
+    a4,-59.9999820,-2.5997297,38.4
+    a5,-59.9998739,-2.5998919,33.1
+    a6,-59.9998198,-2.5998288,29.8
+    a7,-60.0001351,-2.5998739,36.6
+    """
+  later = """
+    id,x,y,height
+    b1,-59.9996792,-2.5997934,47.8
+    b2,-59.9999702,-2.6000135,41.5
+    b3,-59.9998408,-2.5999114,31.9
+    b4,-59.9997154,-2.6000012,35.6
+    b5,-59.9999405,-2.5997450,38.8
+    b6,-59.9998807,-2.5998295,24.3
+    """
+  with_example(() => {
+    write_file("earlier.csv", earlier)
+    write_file("later.csv", later)
+    expect run_command("earlier.csv later.csv") == all_in_range("earlier.csv")
+  })
+}
+
+test "a survey of two trees that are a meter apart is refused" with scenarios {
+  earlier = scattered("a", whole_meters(7, at => 20 + at))
+  later = Survey.of([
+    Tree { id: "b0", position: vec2(24.3, 42.6), height: 20 },
+    Tree { id: "b1", position: vec2(25.3, 42.6), height: 21 },
+  ])
+  with_example(() => {
+    expect compare_trees(earlier, later, options: "") == all_in_range("later.csv")
+  })
+}
