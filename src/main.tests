@@ -646,3 +646,46 @@ test "a survey of two trees that are a meter apart is refused" with scenarios {
     expect compare_trees(earlier, later, options: "") == all_in_range("later.csv")
   })
 }
+
+fn crowd_refusal(name: Str, count: Size) -> CommandResult {
+  if count <= 10 { all_in_range(name) } else { too_crowded(name) }
+}
+
+test "two trees or more in degrees or kilometers are never taken as meters" with scenarios {
+  (count, per_meter) = (each(2..14), each(degrees_per_meter, 0.001))
+  good = scattered("a", whole_meters(count, at => 20 + at))
+  bad = scaled(good, per_meter)
+  with_example(() => {
+    expect compare_trees(bad, good) == crowd_refusal("earlier.csv", count)
+    expect compare_trees(good, bad) == crowd_refusal("later.csv", count)
+    expect compare_trees(bad, bad) == crowd_refusal("earlier.csv", count)
+  })
+}
+
+// Whole meters often put trees in one place, or exactly the allowed distance apart.
+test "a small survey is a bad file exactly when over half its trees have all the others in range"
+    with scenarios {
+  set_time_limit(120s)
+  count = each(0..11)
+  var rng = random.new(each(0..6)), spots = List<(Int, Int)>()
+  for _ in 0..count { spots.push((rng.below(6), rng.below(3))) }
+  small = Survey.of(List.filled_by(count, at => {
+    Tree { id: "{at}", position: vec2(F64(spots[at].0), F64(spots[at].1)), height: 30 }
+  }))
+
+  with_example(() => {
+    for distance in 1..=4 {
+      crowded = spots.count(
+        ((x, y)) => spots.all(
+          ((east, north)) => (x - east).pow(2) + (y - north).pow(2) <= distance.pow(2)
+        )
+      )
+      outcome = compare_trees(small, Survey.of([]), "{small_grid} --max-distance {distance}")
+      if count >= 2 and 2 * crowded > count {
+        expect outcome == all_in_range("earlier.csv")
+      } else {
+        expect outcome.exit_code == 0
+      }
+    }
+  })
+}
