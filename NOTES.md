@@ -25,6 +25,6 @@
 - If the triangles' best fit could be luck, it's dropped, even if it matches more trees than the grid's.
 - A survey may have no trees. Every tree of the other is then outside. Trees are numbered in 32 bits, so it may have about four billion.
 - Columns are found by name, in any order or case, and others are ignored, but no two may have the same name. Ids can't be blank or repeat within a survey. Heights can't be negative, and no number can be over 1,000,000,000 m.
-- A survey is refused as a bad file if most of its trees have ten others within the allowed distance, as they do in degrees or kilometers.
+- A survey is refused as a bad file if most of its trees have ten others within the allowed distance, as they do in degrees or kilometers. One of two to ten trees is refused if more than half of them have all the others within it. If both surveys are crowded, the earlier is named.
 - Heights are rounded to the centimeter as they're read, and a change is the later less the earlier. No offset between the surveys' heights is removed.
 - Rows are grouped as matched, fallen, appeared and outside. Each group is in the earlier file's order, and then the later's.

@@ -22,7 +22,7 @@ Build it with `stet build`, which needs a C compiler. Keep the folder main.forei
     Turned the later survey 2.777 degrees about (18.00, 13.06), and shifted it by (-4.01, 2.26).
     5 matched, 1 fallen, 1 appeared, 1 outside the shared area.
 
-A survey is a CSV file with the columns `id`, `x`, `y` and `height`, in meters, so convert latitude and longitude first. Ids needn't agree between surveys. The table goes to standard output, with positions on the earlier map, and the last three lines go to standard error.
+A survey is a CSV file with the columns `id`, `x`, `y` and `height`, in meters, so convert latitude and longitude first. It's a bad file if most of its trees have ten others within `--max-distance`, or all the others in a survey of two to ten. Ids needn't agree between surveys. The table goes to standard output, with positions on the earlier map, and the last three lines go to standard error.
 
 | Option | Default | Meaning |
 |-|-|-|
@@ -75,6 +75,6 @@ The proofs are about runs that finish. None rules out a panic.
 - **That changes are found.** The proofs would allow every unmatched tree to be called outside, a close pair to be missed, or every comparison to be refused. Tests check that a missing tree inside the shared area is reported, that the C scorer is given both surveys and pairs them closest first, and that the triangles find the right alignment.
 - **That the matches are the same trees.** It's proved that no table skips the check for luck, but the check is a matter of odds. In trials on small, dense or narrow plots of unrelated forests, about one pair in 1,000 still got a table. Planted rows can be mismatched too, within the limits of the rule on heights.
 - **That src/heights.stet has the rule that's given above.** The whole command is compared with a plain version of it, around 30 pairs and around a tie.
-- **Reading:** that the options and the surveys hold what the command line and the files say.
+- **Reading:** that the options and the surveys hold what the command line and the files say, and that a survey in degrees or kilometers is refused.
 - **The arithmetic that the claims share with the code:** moving a point, measuring a distance, and rounding to the centimeter or the millimeter.
 - The summary's words and numbers, the exit codes, and that each other fast method gives the answers of its plain version, which is in the tests.

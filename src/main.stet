@@ -81,8 +81,10 @@ fn read_survey(file: cli.File) -> Survey {
 const crowd = 10
 
 fn refuse_crowd(file: cli.File, trees: Survey, max_distance: Distance) {
-  if trees.stand.cells.is_crowded(max_distance, crowd) {
-    problem = "most trees have {crowd} others within --max-distance. Are x and y in meters?"
+  others = min(crowd, trees.size() - 1)
+  if others > 0 and trees.stand.cells.is_crowded(max_distance, others) {
+    how_many = if others == crowd { "{crowd}" } else { "all the" }
+    problem = "most trees have {how_many} others within --max-distance. Are x and y in meters?"
     fail Failure { exit_code: bad_input, message: "{file.text()}: {problem}" }
   }
 }
