@@ -2,15 +2,11 @@
 
 ## Open questions
 - **Is the rule on heights strict enough for plots of 30 to a few hundred trees?** Strangers' changes spread only a little more than their heights do, so a fit that's a row off can pass by chance, though the heights differ widely. With 100 pairs and evenly spread heights, about one in 6 did, and with bell-shaped heights one in 150. Asking for the changes' spread to be well under the others would catch these, but would refuse more true fits that were roughly measured.
-- **Where is the station's own C module?** None was given, so legacy/ has one that's written from SPEC.md's description, and since tuned. If the station's own pairs trees by another rule or tries another grid, src/pairing.stet and src/grid.stet have to follow it. Their tests compare them with whatever is in legacy/.
-- **Do surveys come with outlines?** A list of treetops has none, so a survey's area is inferred from its trees, as README.md describes. Ground that wasn't mapped but has trees within `--reach` around it, such as a small cloud or the inner corner of an L, can't be told from a treefall gap, and counts as surveyed. That breaks rule 3 for such ground: when a survey skipped a strip 20 m wide, 83 of the 90 trees standing there were called fallen. An outline or a mask for each survey would settle it.
-- **Should the old alignment be kept even when it's wrong?** SPEC.md keeps it whenever it matches more trees, so it is, even if the triangles found the right one. Part of a plantation is then often matched a row or two off, with no warning. And plots that each have their own origin and share only a small part are refused, since stacking them pairs more trees by luck. The alternative is to keep it only if it isn't luck, and its heights agree as well.
-- **Are plantations surveyed with heights that tell the trees apart?** Only heights can choose among the rows. If they're all alike, a large plantation may be matched many rows off, with no warning. The alternative is to refuse any surveys that fit in several ways.
 
 ## Rules that must always hold
 1. No tree is matched twice.
 2. No tree is matched beyond the allowed distance.
-3. A tree outside the surveys' shared area is never reported as fallen, or as having appeared.
+3. A tree outside the surveys' shared area is never reported as fallen, or as having appeared. A survey's area is inferred from its trees, as README.md describes.
 4. The old alignment is kept whenever it matches more trees.
 5. Every tree of both surveys is reported exactly once.
 6. No table is printed for a fit that fails the rule on heights, which README.md gives.

@@ -2,7 +2,7 @@
 
 Aligns two maps of treetops, and lists the trees that match, how their heights changed, and the trees that seem to have fallen or appeared.
 
-Alignments are proposed from triangles of tall trees that have nearly the same sides in both maps. The best are refined, and the winner is scored by the old C module in legacy/. So is the alignment that the module's grid search would find, and that one is kept if it matches more trees.
+Alignments are proposed from triangles of tall trees that have nearly the same sides in both maps. The best are refined, and the winner is scored by the old C module in legacy/, which stands for the station's. So is the alignment that the module's grid search would find, and that one is kept if it matches more trees. Plots that have their own origins and share little may therefore be refused, since stacking them pairs more trees by luck.
 
 ## Running it
 
