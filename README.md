@@ -65,7 +65,7 @@ The proofs are about runs that finish. None rules out a panic.
 - A tree is called fallen or appeared only if the other survey covers its place. That is, the place and the four corners of its margin, `--max-distance` each way, each stand in a triangle of that survey's aligned trees within `--reach`, to the millimeter. Such a place is never past all of those trees in any direction.
 - Standard output gets the header and those rows, once, and nothing else. Each row has its own trees' status, ids, position, distance and heights, and its change is the later height less the earlier. src/rows.stet gives the exact bytes.
 - The grid's fit is used, unchanged, whenever it has more pairs than the triangles' fit.
-- Its fit passes the rule on heights, as src/heights.stet works it out. That rule never refuses a fit whose trees all changed by the same amount.
+- The winning fit, from either search, passes the rule on heights, as src/heights.stet works it out. That rule never refuses a fit whose trees all changed by the same amount.
 - No trial of the whole grid beats the grid's fit, **provided that no ceiling was too low.** Trials are scored there by src/pairing.stet.
 
 **Checked on every call** of the C scorer: no tree is matched twice, or beyond the allowed distance. A wrong answer stops the program. It's proved that the check is right, and that no printed match skips it.
