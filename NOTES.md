@@ -1,26 +1,32 @@
 # Notes
 
 ## Open questions
-- **Is the rule on heights strict enough for plots of 30 to a few hundred trees?** Strangers' changes spread only a little more than their heights do, so a fit that's a row off can pass by chance, though the heights differ widely. With 100 pairs and evenly spread heights, about one in 6 did, and with bell-shaped heights one in 150. Asking for the changes' spread to be well under the others would catch these, but would refuse more true fits that were roughly measured.
+None.
 
 ## Rules that must always hold
 1. No tree is matched twice.
 2. No tree is matched beyond the allowed distance.
-3. A tree outside the surveys' shared area is never reported as fallen, or as having appeared. A survey's area is inferred from its trees, as README.md describes.
+3. A tree outside the surveys' shared area is never reported as fallen, or as having appeared. A survey's area comes from its outline, or else is inferred from its trees, as README.md describes.
 4. The old alignment is kept whenever it matches more trees.
 5. Every tree of both surveys is reported exactly once.
 6. No table is printed for a fit that fails the rule on heights, which README.md gives.
+7. No tree is reported as fallen or appeared on ground that either outline says wasn't seen.
+8. With both outlines, every unmatched tree that its own survey saw and the other covers is reported as fallen or appeared, unless a survey is empty.
+9. Outlines never change the alignment or the pairs.
 
 ## Other rules
 - An alignment only turns and shifts. It never scales or mirrors.
 - Trees are paired closest first, whatever their heights. A pair may be exactly the allowed distance apart.
 - The grid's steps are a meter and half a degree, and it turns about the later survey's center.
 - If both searches match equally many trees, the triangles' fit is used. Among their own fits, a tie goes to the one whose heights agree best.
-- A fit has to match half of one survey's trees, or else half of one survey's trees in the shared area and at least ten there. It also has to be closer than luck would get in one search of 100, given how dense the trees are and how far it moves them. Otherwise the surveys don't line up, and no table is printed. So a survey of under about ten trees may be too small to place.
+- A fit has to match half of one survey's trees, or else half of one survey's trees in the shared area and at least ten there. A tree is in that area if it would be fallen or appeared were it unmatched. A fit also has to be closer than luck would get in one search of 100, given how dense the trees are and how far it moves them. Otherwise the surveys don't line up, and no table is printed. So a survey of under about ten trees may be too small to place.
 - Where triangles fit in many places, as among planted rows or in a thicket, the places whose trees' heights changed most alike are tried.
 - If the triangles' best fit could be luck, it's dropped, even if it matches more trees than the grid's.
-- A survey may have no trees. Every tree of the other is then outside. Trees are numbered in 32 bits, so it may have about four billion.
+- A survey may have no trees. Every tree of the other is then outside, whatever the outlines say. Trees are numbered in 32 bits, so it may have about four billion.
 - Columns are found by name, in any order or case, and others are ignored, but no two may have the same name. Ids can't be blank or repeat within a survey. Heights can't be negative, and no number can be over 1,000,000,000 m.
 - A survey is refused as a bad file if most of its trees have ten others within the allowed distance, as they do in degrees or kilometers. One of two to ten trees is refused if more than half of them have all the others within it. If both surveys are crowded, the earlier is named.
+- An outline's shape names and kinds are trimmed, and their case matters, so `Area` is an unknown kind. Its corners are taken to the millimeter before they're checked for repeats and for edges that touch.
+- Whether a survey saw its own tree is decided in its own coordinates, so no alignment moves a tree off its outline's edge. Whether the other survey covers it is decided on the earlier map, where the later corners and trees are taken to the millimeter once they're aligned. There `--max-distance` is taken to the micrometer.
+- Only an outline's first fault is reported: bad lines come first, then shapes in the order that they're first named, then the lack of an area, and then trees that it didn't see.
 - Heights are rounded to the centimeter as they're read, and a change is the later less the earlier. No offset between the surveys' heights is removed.
 - Rows are grouped as matched, fallen, appeared and outside. Each group is in the earlier file's order, and then the later's.
