@@ -22,7 +22,7 @@ pub fn Spot.new(point: Point) -> Spot {
 }
 
 // Seen from this spot, it's positive if `to` is less than half a turn to the left of `from`.
-fn Spot.sweep(self, from: Spot, to: Spot) -> i128 {
+pub fn Spot.sweep(self, from: Spot, to: Spot) -> i128 {
   i128(from.x - @x) * i128(to.y - @y) - i128(from.y - @y) * i128(to.x - @x)
 }
 
