@@ -123,7 +123,9 @@ data Row { id: Text, x: F64, y: F64, height: F64 }
 
 Row is csv.Csv
 
-fn is_on_map(point: Point) -> Bool { point.x.abs() <= max_meters and point.y.abs() <= max_meters }
+pub fn is_on_map(point: Point) -> Bool {
+  point.x.abs() <= max_meters and point.y.abs() <= max_meters
+}
 
 fn Row.tree(self) -> Tree {
   if @id.is_blank() { fail Problem.blank_id }
@@ -133,13 +135,14 @@ fn Row.tree(self) -> Tree {
   Tree { id: @id, position: vec2(@x, @y), height }
 }
 
-// Returns a reader that's past the header.
-fn survey_reader(text: Str) -> csv.Reader {
+// Returns a reader that's past the header, or none if that lacks one of T's columns.
+pub fn reader_of<T: csv.Csv>(text: Str) -> csv.Reader? {
   var reader = csv.named_reader(text, ',')
   reader.rename_columns(name => name.trim().lower_ascii())
-  if not csv.column_names<Row>().all(name => reader.names.has(name)) { fail BadHeader {} }
-  reader
+  if csv.column_names<T>().all(name => reader.names.has(name)) { reader } else { none }
 }
+
+fn survey_reader(text: Str) -> csv.Reader { reader_of<Row>(text) else fail BadHeader {} }
 
 pub fn parse(text: Str) -> Survey {
   var reader = survey_reader(text), columns = Columns {}, ids = Set<Text>()
