@@ -1,4 +1,5 @@
 // The edges of a polygon, in whole millimeters, where every answer is exact.
+import ./geometry { Distance }
 import ./surround { Spot }
 
 pub data Edge { from: Spot, to: Spot }
@@ -18,3 +19,37 @@ pub fn Edge.side(self, spot: Spot) -> i128 { @from.sweep(@to, spot) }
 pub fn Edge.crosses(self, other: Edge) -> Bool { @divides(other) and other.divides(self) }
 
 fn Edge.divides(self, other: Edge) -> Bool { @side(other.from).sign() * @side(other.to).sign() < 0 }
+
+// A ray that goes east from the spot passes through the edge. An edge has its southern end and not
+// its northern one, so a ray through a corner is counted as if it were just north of it.
+pub fn Edge.is_east_of(self, spot: Spot) -> Bool {
+  if @from.y <= spot.y < @to.y { return @side(spot) > 0 }
+  @to.y <= spot.y < @from.y and @side(spot) < 0
+}
+
+// A margin needn't be a whole number of millimeters.
+pub type Micrometers = Int where 0 <= it <= 1_000_000_000_000_000
+
+pub fn micrometers(meters: Distance) -> Micrometers {
+  (meters * 1e6).round().to_int(0, 1_000_000_000_000_000) else panic("a distance has a limit")
+}
+
+// The spot is on the edge, or less than `margin` from it.
+pub fn Edge.is_near(self, spot: Spot, margin: Micrometers) -> Bool {
+  (along, length_squared) = (dot(@from, @to, spot), dot(@from, @to, @to))
+  if along <= 0 { return are_near(@from, spot, margin) }
+  if along >= length_squared { return are_near(@to, spot, margin) }
+
+  // The side is the distance from the edge's line, times the edge's length.
+  side = 1000 * @side(spot)
+  squared = side.mul_div(side, length_squared, :floor) else panic("no two spots are that far apart")
+  side == 0 or squared < i128(margin) * margin
+}
+
+fn are_near(a: Spot, b: Spot, margin: Micrometers) -> Bool {
+  a == b or 1_000_000 * dot(a, b, b) < i128(margin) * margin
+}
+
+fn dot(origin: Spot, a: Spot, b: Spot) -> i128 {
+  i128(a.x - origin.x) * (b.x - origin.x) + i128(a.y - origin.y) * (b.y - origin.y)
+}

@@ -3,7 +3,7 @@
 import ./geometry { Point }
 
 // This leaves room for any position in a survey, after any alignment of it with another.
-type Millimeters = Int where -100_000_000_000_000 <= it <= 100_000_000_000_000
+pub type Millimeters = Int where -100_000_000_000_000 <= it <= 100_000_000_000_000
 
 pub data Spot { x: Millimeters, y: Millimeters }
 

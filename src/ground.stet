@@ -1,0 +1,151 @@
+// Where places stand in an outline. The places are halved again and again, and each half only looks
+// at the edges that pass by it. Unlike a table of cells, that stays quick when the edges are long.
+import ./edge { Edge, Micrometers, edges_around }
+import ./geometry { Alignment, Point }
+import ./outline { Kind, Outline }
+import ./surround { Millimeters, Spot }
+
+// A place is on the border of a shape if it's on an edge, or less than a margin from one. It's
+// inside an outline if it's inside some area and outside every hole, and outside if it's inside
+// some hole or outside every area.
+pub type Standing = inside | border | outside
+
+// The alignment puts the outline on the places' map.
+pub fn standings(
+  outline: Outline,
+  alignment: Alignment,
+  places: [Point],
+  margin: Micrometers,
+) -> List<Standing> {
+  views = outline.shapes.map(shape => {
+    corners = shape.corners.map(corner => Spot(alignment.apply(corner)))
+    View { kind: shape.kind, edges: edges_around(corners) }
+  })
+
+  spots = places.map(place => Spot(place))
+  var found = List.filled(spots.size, Standing.outside)
+  locate(views, spots, List.filled_by(spots.size, at => Size(at)), margin, edit found)
+  found
+}
+
+const spots_per_box = 8
+
+// Finds the standings of the spots that are asked about.
+fn locate(
+  views: [View],
+  spots: [Spot],
+  asked: [Size],
+  margin: Micrometers,
+  edit found: [Standing],
+) {
+  box = Box.around(spots, asked) else return
+  nearby = views.filter_map(view => view.within(box, margin))
+  if asked.size <= spots_per_box or box.low == box.high or nearby.all(view => view.is_settled()) {
+    for at in asked { found[at] = standing(nearby, spots[at], margin) }
+    return
+  }
+
+  locate(nearby, spots, asked.filter(at => box.is_in_first_half(spots[at])), margin, edit found)
+  locate(nearby, spots, asked.filter(at => not box.is_in_first_half(spots[at])), margin, edit found)
+}
+
+fn standing(views: [View], spot: Spot, margin: Micrometers) -> Standing {
+  var in_area = false, by_area = false, by_hole = false
+  for view in views {
+    match (view.kind, view.standing(spot, margin)) {
+      (:area, :inside) => in_area = true
+      (:area, :border) => by_area = true
+      (:hole, :inside) => return :outside
+      (:hole, :border) => by_hole = true
+      (_, :outside) => {}
+    }
+  }
+
+  if in_area and not by_hole { :inside } else if in_area or by_area { :border } else { :outside }
+}
+
+// A shape, as it looks from a box. A spot is in it if a ray that goes east from there passes
+// through an odd number of edges. For an edge that's well east of the box, that only depends on
+// which of its ends are north of the spot, so it's replaced by the levels of those ends.
+type View {
+  kind: Kind,
+  edges: List<Edge> = [],
+  levels: List<Millimeters> = [],
+  is_odd: Bool = false,  // an odd number of levels were north of the whole box, and were left out
+}
+
+fn View.standing(self, spot: Spot, margin: Micrometers) -> Standing {
+  if @edges.any(edge => edge.is_near(spot, margin)) { return :border }
+  passed = @edges.count(edge => edge.is_east_of(spot)) + @levels.count(level => level > spot.y)
+  if (passed % 2 == 1) != @is_odd { :inside } else { :outside }
+}
+
+// Every spot of the box has the same standing.
+fn View.is_settled(self) -> Bool { @edges.is_empty() and @levels.is_empty() }
+
+// Returns the view from a smaller box, or none if all of that is outside the shape.
+fn View.within(self, box: Box, margin: Micrometers) -> View? {
+  var view = View { kind: @kind, is_odd: @is_odd }
+  for level in @levels { view.add_level(level, box) }
+  for edge in @edges {
+    match box.bearing(edge, margin.ceil_div(1000)) {
+      :close => view.edges.push(edge)
+      :east => {
+        view.add_level(edge.from.y, box)
+        view.add_level(edge.to.y, box)
+      }
+      :elsewhere => {}
+    }
+  }
+
+  if view.is_settled() and not view.is_odd { none } else { view }
+}
+
+// Two of the same level cancel out, so a run of edges leaves only its two ends.
+fn View.add_level(edit self, level: Millimeters, box: Box) {
+  if level > box.high.y {
+    @is_odd = not @is_odd
+  } else if @levels.last() == level {
+    _ = @levels.pop()
+  } else if level > box.low.y {
+    @levels.push(level)
+  }
+}
+
+type Box { low: Spot, high: Spot }
+
+fn Box.around(spots: [Spot], asked: [Size]) -> Box? {
+  var low = spots[try asked.first()], high = low
+  for at in asked {
+    low = Spot { x: min(low.x, spots[at].x), y: min(low.y, spots[at].y) }
+    high = Spot { x: max(high.x, spots[at].x), y: max(high.y, spots[at].y) }
+  }
+
+  Box { low, high }
+}
+
+fn Box.is_in_first_half(self, spot: Spot) -> Bool {
+  if @high.x - @low.x >= @high.y - @low.y {
+    2 * spot.x <= @low.x + @high.x
+  } else {
+    2 * spot.y <= @low.y + @high.y
+  }
+}
+
+// An edge that isn't close is more than `room` millimeters from every spot of the box.
+type Bearing = close | east | elsewhere
+
+fn Box.bearing(self, edge: Edge, room: Int) -> Bearing {
+  (from, to) = (edge.from, edge.to)
+  if max(from.y, to.y) < @low.y - room or min(from.y, to.y) > @high.y + room { return :elsewhere }
+  if max(from.x, to.x) < @low.x - room { return :elsewhere }
+  if min(from.x, to.x) > @high.x + room { return :east }
+
+  // A slanting edge may pass one of the box's corners. These are twice the side of the box's
+  // center, and twice the most that the side can differ within `room` of the box.
+  middle = edge.side(@low) + edge.side(@high)
+  spread = i128((to.x - from.x).abs()) * (@high.y - @low.y + 2 * room)
+    + i128((to.y - from.y).abs()) * (@high.x - @low.x + 2 * room)
+  if middle.abs() <= spread { return :close }
+  if (middle > 0) == (to.y > from.y) { :east } else { :elsewhere }
+}
