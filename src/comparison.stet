@@ -2,9 +2,11 @@
 import ./coverage { Coverage }
 import ./fit { Fit, Surveys }
 import ./geometry { Alignment, Distance }
+import ./outline { Outlines }
 
-// A tree is missing if the other survey covers its place but has no match for it. So a missing
-// earlier tree seems to have fallen, and a missing later one to have appeared.
+// A tree is in the shared area if its own survey saw its place and the other covers it. It's
+// missing if it has no match there. So a missing earlier tree seems to have fallen, and a missing
+// later one to have appeared.
 pub type Fate = matched | missing | outside
 
 // One survey's trees, in its own order.
@@ -47,7 +49,12 @@ pub spec fn Comparison.matches_exactly_the_paired(self, surveys: Surveys) -> Boo
     })
 }
 
-pub fn Comparison.new(surveys: Surveys, take fit: Fit, reach: Distance) -> Comparison {
+pub fn Comparison.new(
+  surveys: Surveys,
+  take fit: Fit,
+  reach: Distance,
+  outlines: Outlines = Outlines {},
+) -> Comparison {
   claim identical(result.fit, fit)
   claim result.changes_only_inside(surveys, reach)
   claim result.matches_exactly_the_paired(surveys)
@@ -66,8 +73,20 @@ pub fn Comparison.new(surveys: Surveys, take fit: Fit, reach: Distance) -> Compa
     (earlier_matched[pair.earlier], later_matched[pair.later]) = (true, true)
   }
 
-  earlier = Coverage { survey: surveys.earlier, alignment: Alignment.unmoved(), reach }
-  later = Coverage { survey: surveys.later, alignment: fit.alignment, reach }
+  earlier = Coverage {
+    survey: surveys.earlier,
+    alignment: Alignment.unmoved(),
+    reach,
+    outline: outlines.earlier,
+  }
+
+  later = Coverage {
+    survey: surveys.later,
+    alignment: fit.alignment,
+    reach,
+    outline: outlines.later,
+  }
+
   Comparison {
     earlier: judge(earlier, earlier_matched, later, surveys.max_distance),
     later: judge(later, later_matched, earlier, surveys.max_distance),
@@ -90,6 +109,7 @@ fn judge(own: Coverage, matched: [Bool], other: Coverage, margin: Distance) -> S
     if has_few_matches or not is_matched { asked.push(tree) }
   }
 
+  seen = own.saw_each(asked)
   covered =
     other.covers_each(asked.map(tree => own.alignment.apply(own.survey.positions[tree])), margin)
   var fates = List.filled(matched.size, Fate.matched), matched_inside = 0
@@ -98,14 +118,15 @@ fn judge(own: Coverage, matched: [Bool], other: Coverage, margin: Distance) -> S
       (fate is :matched) == (matched[index] or not asked[..at].has(index))
     }
 
-    fates[tree] = fate_of(matched[tree], covered[at])
-    if matched[tree] and covered[at] { matched_inside += 1 }
+    is_shared = seen[at] and covered[at]
+    fates[tree] = fate_of(matched[tree], is_shared)
+    if matched[tree] and is_shared { matched_inside += 1 }
   }
 
   Side { fates, matched_inside: if has_few_matches { matched_inside } else { none } }
 }
 
-table fate_of(is_matched: Bool, is_covered: Bool) -> Fate {
+table fate_of(is_matched: Bool, is_shared: Bool) -> Fate {
   true  | _     => :matched
   false | true  => :missing
   false | false => :outside

@@ -1,8 +1,12 @@
+import arrays
 import sim
 import vectors { vec2 }
 import ./coverage { plainly_covered }
 import ./fit { scored }
 import ./forest { any_forest }
+import ./geometry { Point }
+import ./ground { plainly_covers, plainly_saw, rectangle }
+import ./outline { Outline, Shape }
 import ./survey { Survey, Tree }
 
 const corners: List<(F64, F64)> = [(0.0, 0.0), (20.0, 0.0), (0.0, 20.0), (20.0, 20.0)]
@@ -50,8 +54,25 @@ test "a handful of matches in a small shared area isn't enough" {
   expect not overlapping(9, missing: 0).is_mostly_matched()
 }
 
+// Says for each tree whether it meets both of README.md's conditions.
+fn plainly_shared(own: Coverage, other: Coverage) -> List<Bool> {
+  places = own.survey.positions.map(tree => own.alignment.apply(tree))
+  var shared = match other.outline {
+    some(drawn) => places.map(place => {
+      other.survey.size() > 0 and plainly_covers(drawn, other.alignment, place, 2.0)
+    })
+    none => plainly_covered(other, places, 2.0)
+  }
+
+  for tree, position in own.survey.positions {
+    if own.outline is some(drawn) and not plainly_saw(drawn, position) { shared[tree] = false }
+  }
+
+  shared
+}
+
 fn expect_plain_side(side: Side, paired: [u32], own: Coverage, other: Coverage) {
-  covered = plainly_covered(other, own.survey.positions.map(tree => own.alignment.apply(tree)), 2.0)
+  covered = plainly_shared(own, other)
   expect side.fates == List.filled_by(covered.size, tree => {
     if paired.has(u32(tree)) { Fate.matched } else if covered[tree] { :missing } else { :outside }
   })
@@ -70,4 +91,51 @@ test "every unmatched tree that the other survey covers is missing" (seed: Int) 
   later = Coverage { survey: forest.later, alignment, reach }
   expect_plain_side(comparison.earlier, fit.pairs.map(pair => pair.earlier), earlier, later)
   expect_plain_side(comparison.later, fit.pairs.map(pair => pair.later), later, earlier)
+}
+
+fn any_rectangle(kind: outline.Kind, center: Point, most: Int) -> Shape {
+  [west, south, east, north] = arrays.map([most; 4], limit => F64(1 + Sim.below(limit)))
+  rectangle(kind, center.x - west, center.y - south, center.x + east, center.y + north)
+}
+
+// Each shape is drawn around one of the survey's trees.
+fn any_outline(survey: Survey) -> Outline? {
+  if Sim.below(4) == 0 { return none }
+  centers = if survey.size() == 0 { [vec2(0.0, 0.0)][..] } else { survey.positions[..] }
+  areas = List.filled_by(1 + Sim.below(3), _ => any_rectangle(:area, sim.one_of(centers), 80))
+  holes = List.filled_by(Sim.below(4), _ => any_rectangle(:hole, sim.one_of(centers), 20))
+  Outline { shapes: areas + holes }
+}
+
+test "with either outline or both, an unmatched tree is missing exactly in the shared area" (
+  seed: Int,
+) {
+  forest = any_forest(seed, 120)
+  (alignment, reach) = (sim.one_of([Alignment.unmoved(), forest.truth]), sim.one_of([30.0, 15.0]))
+  fit = scored(forest.surveys(), alignment)
+  outlines = Outlines { earlier: any_outline(forest.earlier), later: any_outline(forest.later) }
+  comparison = Comparison(forest.surveys(), fit, reach, outlines)
+  earlier = Coverage {
+    survey: forest.earlier,
+    alignment: Alignment.unmoved(),
+    reach,
+    outline: outlines.earlier,
+  }
+
+  later = Coverage { survey: forest.later, alignment, reach, outline: outlines.later }
+  expect_plain_side(comparison.earlier, fit.pairs.map(pair => pair.earlier), earlier, later)
+  expect_plain_side(comparison.later, fit.pairs.map(pair => pair.later), later, earlier)
+}
+
+test "a tree on its own outline's edge is seen, however that survey is turned" {
+  alignment = Alignment(F64(each(0..20)) / 7.0, vec2(3.3, -1.7))
+  (earlier, later) = (trees_at([(500.0, 0.0)], 0.0), trees_at([(0.0, 7.3), (13.1, 20.0)], 0.0))
+  surveys = Surveys { earlier, later, max_distance: 2.0 }
+  outlines = Outlines {
+    earlier: Outline { shapes: [rectangle(:area, -99.0, -99.0, 999.0, 99.0)] },
+    later: Outline { shapes: [rectangle(:area, 0.0, 0.0, 20.0, 20.0)] },
+  }
+
+  comparison = Comparison(surveys, scored(surveys, alignment), 30.0, outlines)
+  expect comparison.later.fates == [:missing, :missing]
 }

@@ -1,15 +1,22 @@
-// The ground that a survey is known to have seen. A survey has no outline, so this is wherever its
-// own trees are close by on all sides. Unlike a convex hull, that leaves out bays and wide holes.
+// The ground that a survey is known to have seen. Without an outline, this is wherever its own
+// trees are close by on all sides. Unlike a convex hull, that leaves out bays and wide holes.
 import vectors { vec2 }
 import ./cells { Bounds }
 import ./geometry { Alignment, Distance, Point, distance_squared }
+import ./ground
+import ./outline { Outline }
 import ./point_index { PointIndex }
 import ./surround { Spot, is_among }
 import ./survey { Survey }
 
 // The alignment puts the survey on the map that's asked about. Only trees within `reach` of a place
 // count toward surrounding it.
-pub data Coverage { survey: read Survey, alignment: Alignment, reach: Distance }
+pub data Coverage {
+  survey: read Survey,
+  alignment: Alignment,
+  reach: Distance,
+  outline: read Outline? = none,
+}
 
 // The point stands in a triangle of the survey's aligned trees, each within reach of it.
 pub spec fn Coverage.surrounds(self, point: Point) -> Bool {
@@ -59,11 +66,26 @@ pub proof fn covered_place_is_among_the_trees(coverage: Coverage, place: Point, 
   claim Spot.nearest(place) is some(spot) and is_among(spot, coverage.spots())
 }
 
-const places_per_job = 128
+// Says for each of these trees of its own whether the survey saw its place. That's decided before
+// they're aligned, which could round a tree off the outline's edge.
+pub fn Coverage.saw_each(self, trees: [Size]) -> List<Bool> {
+  drawn = @outline else return List.filled(trees.size, true)
+  ground.saw_each(drawn, trees.map(tree => @survey.positions[tree]))
+}
 
 // Says for each place whether the survey would have mapped a treetop there, even if it had seemed
 // to be up to `margin` away.
 pub fn Coverage.covers_each(self, places: [Point], margin: Distance) -> List<Bool> {
+  drawn = @outline else return @trees_cover_each(places, margin)
+
+  // A survey with no trees can't be aligned, so its outline could be anywhere.
+  if @survey.size() == 0 { return List.filled(places.size, false) }
+  ground.covers_each(drawn, @alignment, places, margin)
+}
+
+const places_per_job = 128
+
+fn Coverage.trees_cover_each(self, places: [Point], margin: Distance) -> List<Bool> {
   claim result.size == places.size and every at, place in places {
     if result[at] { @covers(place, margin) }
   }

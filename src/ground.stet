@@ -1,17 +1,33 @@
 // Where places stand in an outline. The places are halved again and again, and each half only looks
 // at the edges that pass by it. Unlike a table of cells, that stays quick when the edges are long.
-import ./edge { Edge, Micrometers, edges_around }
-import ./geometry { Alignment, Point }
+import ./edge { Edge, Micrometers, edges_around, micrometers }
+import ./geometry { Alignment, Distance, Point }
 import ./outline { Kind, Outline }
 import ./surround { Millimeters, Spot }
 
 // A place is on the border of a shape if it's on an edge, or less than a margin from one. It's
 // inside an outline if it's inside some area and outside every hole, and outside if it's inside
 // some hole or outside every area.
-pub type Standing = inside | border | outside
+type Standing = inside | border | outside
 
-// The alignment puts the outline on the places' map.
-pub fn standings(
+// Says for each place whether it's in some area and in no hole. An area includes its edge, and a
+// hole doesn't. The places are in the outline's own coordinates.
+pub fn saw_each(outline: Outline, places: [Point]) -> List<Bool> {
+  standings(outline, Alignment.unmoved(), places, 0).map(found => found is not :outside)
+}
+
+// Says for each place whether it's inside a single area and outside every hole, with `margin` to
+// spare. The alignment puts the outline on the places' map.
+pub fn covers_each(
+  outline: Outline,
+  alignment: Alignment,
+  places: [Point],
+  margin: Distance,
+) -> List<Bool> {
+  standings(outline, alignment, places, micrometers(margin)).map(found => found is :inside)
+}
+
+fn standings(
   outline: Outline,
   alignment: Alignment,
   places: [Point],

@@ -2,7 +2,6 @@ import math { tau }
 import random
 import vectors { vec2 }
 import ./contact { find_contact }
-import ./geometry { Distance }
 import ./outline { Shape }
 
 pub fn rectangle(kind: Kind, west: F64, south: F64, east: F64, north: F64) -> Shape {
@@ -69,7 +68,8 @@ fn plain_standings(
 }
 
 // The place is in some area and in no hole. An area includes its edge, and a hole doesn't.
-pub fn plainly_saw(outline: Outline, alignment: Alignment, place: Point) -> Bool {
+pub fn plainly_saw(outline: Outline, place: Point) -> Bool {
+  alignment = Alignment.unmoved()
   plain_standings(outline, :area, alignment, place, 0.0).any(found => found is not :outside)
     and not plain_standings(outline, :hole, alignment, place, 0.0).has(:inside)
 }
@@ -110,10 +110,8 @@ test "places stand where the plain version says, whatever the shapes and the mar
   })
 
   margin: Distance = [0.001, 0.5, 1.0, 2.5][rng.below(4)]
-  expect standings(outline, alignment, places, 0).map(found => found is not :outside)
-    == places.map(place => plainly_saw(outline, alignment, place))
-  expect standings(outline, alignment, places, edge.micrometers(margin))
-      .map(found => found is :inside)
+  expect saw_each(outline, places) == places.map(place => plainly_saw(outline, place))
+  expect covers_each(outline, alignment, places, margin)
     == places.map(place => plainly_covers(outline, alignment, place, margin))
 }
 

@@ -13,6 +13,8 @@ pub data Shape { kind: Kind, corners: List<Point> }
 
 pub data Outline { shapes: List<Shape> }
 
+pub data Outlines { earlier: Outline? = none, later: Outline? = none }
+
 pub type BadOutline =
   | bad_header
   | blank_name(line: Int)
