@@ -8,9 +8,11 @@ import system
 import ./comparison { Comparison }
 import ./fit { Surveys }
 import ./geometry { Distance }
+import ./ground
 import ./heights { heights_disagree }
 import ./legacy { Grid, GridDegrees, GridMeters }
 import ./luck { is_fluke }
+import ./outline { Outline, Outlines }
 import ./report
 import ./row_rules
 import ./search { Contest }
@@ -21,8 +23,10 @@ import ./survey { QuickReader, Survey }
 data Options {
   earlier: cli.File,
   later: cli.File,
+  earlier_outline: cli.File?,    // a CSV (shape, kind, x, y) of the ground that EARLIER saw
+  later_outline: cli.File?,      // the same for LATER, in its own coordinates
   max_distance: Distance = 2.0,  // match treetops at most this many meters apart
-  reach: Distance = 30.0,        // a survey covers what its trees surround within this many meters
+  reach: Distance = 30.0,        // with no outline, cover what trees surround within N meters
   grid_shift: GridMeters = 10,   // the old search shifts up to this many meters
   grid_turn: GridDegrees = 5,    // the old search turns up to this many degrees
 }
@@ -77,6 +81,26 @@ fn read_survey(file: cli.File) -> Survey {
   }
 }
 
+fn read_outline(given: cli.File?, trees: Survey) -> Outline? {
+  file = try given
+  text = io.read_text(file.path()) catch e {
+    fail Failure { exit_code: bad_input, message: "{e.unquoted()}" }
+  }
+
+  drawn = outline.parse(text) catch e {
+    fail Failure { exit_code: bad_input, message: "{file.text()}: {e}" }
+  }
+
+  unseen = ground.saw_each(drawn, trees.positions).count(is_seen => not is_seen)
+  if 2 * unseen > trees.size() {
+    problem = "most of its survey's trees stand where it didn't see. "
+      + "Is it in that survey's coordinates?"
+    fail Failure { exit_code: bad_input, message: "{file.text()}: {problem}" }
+  }
+
+  drawn
+}
+
 // With this many in range, any alignment pairs every tree, and the searches can rule nothing out.
 const crowd = 10
 
@@ -123,7 +147,7 @@ fn run(options: Options) {
   }
 
   claim before report.print_trees(compared, reported) {
-    last Comparison.new(compared, _, reach) returned made
+    last Comparison.new(compared, _, reach, _) returned made
       and identical(reach, options.reach)
       and identical(reported, made)
   }
@@ -159,10 +183,15 @@ fn run(options: Options) {
   both = cores.map([options.earlier, options.later], read_survey)
   refuse_crowd(options.earlier, both[0], options.max_distance)
   refuse_crowd(options.later, both[1], options.max_distance)
+  outlines = Outlines {
+    earlier: read_outline(options.earlier_outline, both[0]),
+    later: read_outline(options.later_outline, both[1]),
+  }
+
   surveys = Surveys { earlier: both[0], later: both[1], max_distance: options.max_distance }
   grid = Grid { max_shift: options.grid_shift, max_turn: options.grid_turn }
   contest = Contest(surveys, grid)
-  comparison = Comparison(surveys, contest.winner(), options.reach)
+  comparison = Comparison(surveys, contest.winner(), options.reach, outlines)
   if not comparison.is_convincing() {
     message = "the surveys don't line up: even the best fit matches too few trees"
     fail Failure { exit_code: no_alignment, message }
