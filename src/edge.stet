@@ -40,8 +40,13 @@ pub fn Edge.is_near(self, spot: Spot, margin: Micrometers) -> Bool {
   if along <= 0 { return are_near(@from, spot, margin) }
   if along >= length_squared { return are_near(@to, spot, margin) }
 
-  // The side is the distance from the edge's line, times the edge's length.
+  // The side is the distance from the edge's line, times the edge's length. Dividing is slow, and
+  // most spots are too far off to need it.
   side = 1000 * @side(spot)
+  if side.abs() > i128(margin) * ((@to.x - @from.x).abs() + (@to.y - @from.y).abs()) {
+    return false
+  }
+
   squared = side.mul_div(side, length_squared, :floor) else panic("no two spots are that far apart")
   side == 0 or squared < i128(margin) * margin
 }

@@ -1,5 +1,6 @@
 // Where places stand in an outline. The places are halved again and again, and each half only looks
 // at the edges that pass by it. Unlike a table of cells, that stays quick when the edges are long.
+import parallel
 import ./edge { Edge, Micrometers, edges_around, micrometers }
 import ./geometry { Alignment, Distance, Point }
 import ./outline { Kind, Outline }
@@ -38,31 +39,50 @@ fn standings(
     View { kind: shape.kind, edges: edges_around(corners) }
   })
 
-  spots = places.map(place => Spot(place))
-  var found = List.filled(spots.size, Standing.outside)
-  locate(views, spots, List.filled_by(spots.size, at => Size(at)), margin, edit found)
-  found
+  locate(views, places.map(place => Spot(place)), margin)
 }
 
 const spots_per_box = 8
+const spots_per_job = 1024
 
-// Finds the standings of the spots that are asked about.
-fn locate(
-  views: [View],
-  spots: [Spot],
-  asked: [Size],
-  margin: Micrometers,
-  edit found: [Standing],
-) {
-  box = Box.around(spots, asked) else return
-  nearby = views.filter_map(view => view.within(box, margin))
-  if asked.size <= spots_per_box or box.low == box.high or nearby.all(view => view.is_settled()) {
-    for at in asked { found[at] = standing(nearby, spots[at], margin) }
-    return
+fn locate(views: [View], spots: [Spot], margin: Micrometers) -> List<Standing> {
+  box = Box.around(spots) else return []
+  nearby = narrowed(views, box, margin)
+  if spots.size <= spots_per_box or box.low == box.high or nearby.all(view => view.is_settled()) {
+    return spots.map(spot => standing(nearby, spot, margin))
   }
 
-  locate(nearby, spots, asked.filter(at => box.is_in_first_half(spots[at])), margin, edit found)
-  locate(nearby, spots, asked.filter(at => not box.is_in_first_half(spots[at])), margin, edit found)
+  first = spots.filter(spot => box.is_in_first_half(spot))
+  second = spots.filter(spot => not box.is_in_first_half(spot))
+  (of_first, of_second) = if spots.size <= spots_per_job {
+    (locate(nearby, first, margin), locate(nearby, second, margin))
+  } else {
+    parallel.both_complete(
+      () => locate(nearby, first, margin),
+      () => locate(nearby, second, margin),
+    )
+  }
+
+  var found = List<Standing>(), firsts = 0
+  for at, spot in spots {
+    found.push(if box.is_in_first_half(spot) { of_first[firsts] } else { of_second[at - firsts] })
+    firsts += Int(box.is_in_first_half(spot))
+  }
+
+  found
+}
+
+// Once a shape holds the whole box, the others of its kind make no difference there.
+fn narrowed(views: [View], box: Box, margin: Micrometers) -> List<View> {
+  var nearby = views.filter_map(view => view.within(box, margin))
+  for kind in Kind.all {
+    if nearby.any(view => view.kind == kind and view.is_settled()) {
+      nearby.retain(view => view.kind != kind)
+      nearby.push(View { kind, is_odd: true })
+    }
+  }
+
+  nearby
 }
 
 fn standing(views: [View], spot: Spot, margin: Micrometers) -> Standing {
@@ -130,11 +150,11 @@ fn View.add_level(edit self, level: Millimeters, box: Box) {
 
 type Box { low: Spot, high: Spot }
 
-fn Box.around(spots: [Spot], asked: [Size]) -> Box? {
-  var low = spots[try asked.first()], high = low
-  for at in asked {
-    low = Spot { x: min(low.x, spots[at].x), y: min(low.y, spots[at].y) }
-    high = Spot { x: max(high.x, spots[at].x), y: max(high.y, spots[at].y) }
+fn Box.around(spots: [Spot]) -> Box? {
+  var low = try spots.first(), high = low
+  for spot in spots {
+    low = Spot { x: min(low.x, spot.x), y: min(low.y, spot.y) }
+    high = Spot { x: max(high.x, spot.x), y: max(high.y, spot.y) }
   }
 
   Box { low, high }

@@ -119,3 +119,10 @@ test "many places in one spot all get its standing" {
   shapes = [rectangle(:area, 0.0, 0.0, 40.0, 40.0)][..]
   expect along_row(shapes, List.filled(50, 0.0), 0) == List.filled(50, Standing.border)
 }
+
+test "the places of several jobs get their own answers" {
+  var rng = random.new(1)
+  outline = Outline { shapes: [Shape { kind: :area, corners: any_corners(edit rng, 30) }] }
+  places = List.filled_by(5 * spots_per_job, _ => vec2(rng.float(), rng.float()).scale(30.0))
+  expect saw_each(outline, places) == places.map(place => plainly_saw(outline, place))
+}
