@@ -30,6 +30,6 @@ test "an edge whose ends were rounded to one spot is that spot" {
 }
 
 test "a margin is the decimal that was written, and not the float's error" {
-  expect [0.001, 1.1, 2.0004, 1e9].map(meters => micrometers(meters))
+  expect [0.001, 1.1, 2.0004, 1e9].filter_map(meters => micrometers(meters))
     == [1000, 1_100_000, 2_000_400, 1_000_000_000_000_000]
 }

@@ -1,9 +1,13 @@
 // Where places stand in an outline. The places are halved again and again, and each half only looks
 // at the edges that pass by it. Unlike a table of cells, that stays quick when the edges are long.
+part ground_proofs
+
 import parallel
 import ./edge { Edge, Micrometers, edges_around, micrometers }
+import ./edge_rules { edge_past_the_margin_is_clear, is_within, leftness, meets_ray }
 import ./geometry { Alignment, Distance, Point }
-import ./outline { Kind, Outline }
+import ./ground_rules { covers, edges_of, is_by_edge, is_enclosed, saw, spot_of }
+import ./outline { Kind, Outline, Shape }
 import ./surround { Millimeters, Spot }
 
 // A place is on the border of a shape if it's on an edge, or less than a margin from one. It's
@@ -14,6 +18,9 @@ type Standing = inside | border | outside
 // Says for each place whether it's in some area and in no hole. An area includes its edge, and a
 // hole doesn't. The places are in the outline's own coordinates.
 pub fn saw_each(outline: Outline, places: [Point]) -> List<Bool> {
+  claim result.size == places.size
+    and every at, place in places { result[at] == saw(outline, Alignment.unmoved(), place) }
+
   standings(outline, Alignment.unmoved(), places, 0).map(found => found is not :outside)
 }
 
@@ -25,7 +32,11 @@ pub fn covers_each(
   places: [Point],
   margin: Distance,
 ) -> List<Bool> {
-  standings(outline, alignment, places, micrometers(margin)).map(found => found is :inside)
+  claim result.size == places.size
+    and every at, place in places { result[at] == covers(outline, alignment, place, margin) }
+
+  room = micrometers(margin) else panic("a distance has a limit")
+  standings(outline, alignment, places, room).map(found => found is :inside)
 }
 
 fn standings(
@@ -34,11 +45,11 @@ fn standings(
   places: [Point],
   margin: Micrometers,
 ) -> List<Standing> {
-  views = outline.shapes.map(shape => {
-    corners = shape.corners.map(corner => Spot(alignment.apply(corner)))
-    View { kind: shape.kind, edges: edges_around(corners) }
-  })
+  claim result.size == places.size and every at, place in places {
+    result[at] == standing_in(outline, alignment, spot_of(place), margin)
+  }
 
+  views = outline.shapes.map(shape => View(shape, alignment))
   locate(views, places.map(place => Spot(place)), margin)
 }
 
@@ -46,6 +57,9 @@ const spots_per_box = 8
 const spots_per_job = 1024
 
 fn locate(views: [View], spots: [Spot], margin: Micrometers) -> List<Standing> {
+  claim result.size == spots.size
+    and every at, spot in spots { result[at] == standing_among(views, spot, margin) }
+
   box = Box.around(spots) else return []
   nearby = narrowed(views, box, margin)
   if spots.size <= spots_per_box or box.low == box.high or nearby.all(view => view.is_settled()) {
@@ -65,6 +79,11 @@ fn locate(views: [View], spots: [Spot], margin: Micrometers) -> List<Standing> {
 
   var found = List<Standing>(), firsts = 0
   for at, spot in spots {
+    invariant firsts == spots[..at].count(done => box.is_in_first_half(done))
+    invariant found.size == at
+      and every done in 0..at { found[done] == standing_among(nearby, spots[done], margin) }
+
+    proof place_in_half(spots, at, box)
     found.push(if box.is_in_first_half(spot) { of_first[firsts] } else { of_second[at - firsts] })
     firsts += Int(box.is_in_first_half(spot))
   }
@@ -74,11 +93,29 @@ fn locate(views: [View], spots: [Spot], margin: Micrometers) -> List<Standing> {
 
 // Once a shape holds the whole box, the others of its kind make no difference there.
 fn narrowed(views: [View], box: Box, margin: Micrometers) -> List<View> {
+  claim every spot: Spot {
+    if box.has(spot) {
+      standing_among(result, spot, margin) == standing_among(views, spot, margin)
+    }
+  }
+
   var nearby = views.filter_map(view => view.within(box, margin))
   for kind in Kind.all {
-    if nearby.any(view => view.kind == kind and view.is_settled()) {
+    invariant every spot: Spot {
+      if box.has(spot) {
+        standing_among(nearby, spot, margin) == standing_among(views, spot, margin)
+      }
+    }
+
+    if nearby.any(view => view.kind == kind and view.is_settled() and view.is_odd) {
+      spec before = nearby
       nearby.retain(view => view.kind != kind)
       nearby.push(View { kind, is_odd: true })
+      prove every spot: Spot {
+        standing_among(nearby, spot, margin) == standing_among(before, spot, margin)
+      } by {
+        whole_shape_stands_for_its_kind(before, nearby, kind, spot, margin)
+      }
     }
   }
 
@@ -86,6 +123,8 @@ fn narrowed(views: [View], box: Box, margin: Micrometers) -> List<View> {
 }
 
 fn standing(views: [View], spot: Spot, margin: Micrometers) -> Standing {
+  claim result == standing_among(views, spot, margin)
+
   var in_area = false, by_area = false, by_hole = false
   for view in views {
     match (view.kind, view.standing(spot, margin)) {
@@ -110,7 +149,19 @@ type View {
   is_odd: Bool = false,  // an odd number of levels were north of the whole box, and were left out
 }
 
+fn View.new(shape: Shape, alignment: Alignment) -> View {
+  claim result.kind == shape.kind
+    and result.edges == edges_of(shape, alignment)
+    and result.levels.is_empty()
+    and not result.is_odd
+
+  corners = shape.corners.map(corner => Spot(alignment.apply(corner)))
+  View { kind: shape.kind, edges: edges_around(corners) }
+}
+
 fn View.standing(self, spot: Spot, margin: Micrometers) -> Standing {
+  claim result == @standing_of(spot, margin)
+
   if @edges.any(edge => edge.is_near(spot, margin)) { return :border }
   passed = @edges.count(edge => edge.is_east_of(spot)) + @levels.count(level => level > spot.y)
   if (passed % 2 == 1) != @is_odd { :inside } else { :outside }
@@ -121,10 +172,42 @@ fn View.is_settled(self) -> Bool { @edges.is_empty() and @levels.is_empty() }
 
 // Returns the view from a smaller box, or none if all of that is outside the shape.
 fn View.within(self, box: Box, margin: Micrometers) -> View? {
+  claim if result is some(smaller) { smaller.kind == @kind }
+  claim every spot: Spot {
+    if box.has(spot) {
+      @standing_of(spot, margin)
+        == if result is some(smaller) { smaller.standing_of(spot, margin) } else { :outside }
+    }
+  }
+
   var view = View { kind: @kind, is_odd: @is_odd }
-  for level in @levels { view.add_level(level, box) }
-  for edge in @edges {
-    match box.bearing(edge, margin.ceil_div(1000)) {
+  for at, level in @levels {
+    invariant view.kind == @kind and view.edges.is_empty()
+    invariant every spot: Spot {
+      if box.has(spot) {
+        view.has_odd_levels(spot) == (@is_odd != is_odd_north(@levels[..at], spot))
+      }
+    }
+
+    view.add_level(level, box)
+  }
+
+  for at, edge in @edges {
+    invariant view.kind == @kind
+    invariant every spot: Spot {
+      if box.has(spot) {
+        is_by_edge(view.edges, spot, margin) == is_by_edge(@edges[..at], spot, margin)
+      }
+    }
+
+    invariant every spot: Spot {
+      if box.has(spot) {
+        (view.has_odd_levels(spot) != is_enclosed(view.edges, spot))
+          == (@has_odd_levels(spot) != is_enclosed(@edges[..at], spot))
+      }
+    }
+
+    match box.bearing(edge, margin) {
       :close => view.edges.push(edge)
       :east => {
         view.add_level(edge.from.y, box)
@@ -139,6 +222,13 @@ fn View.within(self, box: Box, margin: Micrometers) -> View? {
 
 // Two of the same level cancel out, so a run of edges leaves only its two ends.
 fn View.add_level(edit self, level: Millimeters, box: Box) {
+  claim @kind == old @kind and @edges == old @edges
+  claim every spot: Spot {
+    if box.has(spot) {
+      @has_odd_levels(spot) == ((old self).has_odd_levels(spot) != (level > spot.y))
+    }
+  }
+
   if level > box.high.y {
     @is_odd = not @is_odd
   } else if @levels.last() == level {
@@ -151,6 +241,12 @@ fn View.add_level(edit self, level: Millimeters, box: Box) {
 type Box { low: Spot, high: Spot }
 
 fn Box.around(spots: [Spot]) -> Box? {
+  claim if result is some(box) {
+    every spot in spots { box.has(spot) }
+  } else {
+    spots.is_empty()
+  }
+
   var low = try spots.first(), high = low
   for spot in spots {
     low = Spot { x: min(low.x, spot.x), y: min(low.y, spot.y) }
@@ -168,11 +264,20 @@ fn Box.is_in_first_half(self, spot: Spot) -> Bool {
   }
 }
 
-// An edge that isn't close is more than `room` millimeters from every spot of the box.
 type Bearing = close | east | elsewhere
 
-fn Box.bearing(self, edge: Edge, room: Int) -> Bearing {
-  (from, to) = (edge.from, edge.to)
+fn Box.bearing(self, edge: Edge, margin: Micrometers) -> Bearing {
+  claim every spot: Spot {
+    if @has(spot) { result.is_true_of(edge, spot, margin) }
+  }
+
+  (from, to, room) = (edge.from, edge.to, margin.ceil_div(1000))
+  prove every spot: Spot {
+    if @has(spot) { has_bearings(self, edge, spot, margin, room) }
+  } by {
+    bearings_hold(self, edge, spot, margin, room)
+  }
+
   if max(from.y, to.y) < @low.y - room or min(from.y, to.y) > @high.y + room { return :elsewhere }
   if max(from.x, to.x) < @low.x - room { return :elsewhere }
   if min(from.x, to.x) > @high.x + room { return :east }
