@@ -1,7 +1,7 @@
 // What became of each tree, given a fit.
 import ./coverage { Coverage }
 import ./fit { Fit, Surveys }
-import ./geometry { Alignment, Distance }
+import ./geometry { Alignment, Distance, Point }
 import ./outline { Outlines }
 
 // A tree is in the shared area if its own survey saw its place and the other covers it. It's
@@ -17,24 +17,55 @@ pub data Side {
 
 pub data Comparison { fit: Fit, earlier: Side, later: Side }
 
-// Every tree that's called missing stands in a place that the other survey covers.
-spec fn Side.is_missing_only_inside(
-  self,
+pub spec fn is_in_shared_area(
+  position: Point,
   own: Coverage,
   other: Coverage,
   margin: Distance,
 ) -> Bool {
+  own.saw(position) and other.covers(own.alignment.apply(position), margin)
+}
+
+// Every tree that's called missing stands in the shared area. If the other survey has an outline,
+// no tree that's called outside does.
+spec fn Side.follows_shared_area(self, own: Coverage, other: Coverage, margin: Distance) -> Bool {
   @fates.size == own.survey.size() and every tree, position in own.survey.positions {
-    if @fates[tree] is :missing { other.covers(own.alignment.apply(position), margin) }
+    match @fates[tree] {
+      :matched => true
+      :missing => is_in_shared_area(position, own, other, margin)
+      :outside => other.outline is none or not is_in_shared_area(position, own, other, margin)
+    }
   }
 }
 
+// Each survey's ground, on the earlier map.
+pub spec fn Comparison.coverages(
+  self,
+  surveys: Surveys,
+  reach: Distance,
+  outlines: Outlines,
+) -> (Coverage, Coverage) {
+  (
+    Coverage {
+      survey: surveys.earlier,
+      alignment: Alignment.unmoved(),
+      reach,
+      outline: outlines.earlier,
+    },
+    Coverage { survey: surveys.later, alignment: @fit.alignment, reach, outline: outlines.later },
+  )
+}
+
 // A tree outside the shared area has neither fallen nor appeared.
-pub spec fn Comparison.changes_only_inside(self, surveys: Surveys, reach: Distance) -> Bool {
-  earlier = Coverage { survey: surveys.earlier, alignment: Alignment.unmoved(), reach }
-  later = Coverage { survey: surveys.later, alignment: @fit.alignment, reach }
-  @earlier.is_missing_only_inside(earlier, later, surveys.max_distance)
-    and @later.is_missing_only_inside(later, earlier, surveys.max_distance)
+pub spec fn Comparison.follows_shared_area(
+  self,
+  surveys: Surveys,
+  reach: Distance,
+  outlines: Outlines,
+) -> Bool {
+  (earlier, later) = @coverages(surveys, reach, outlines)
+  @earlier.follows_shared_area(earlier, later, surveys.max_distance)
+    and @later.follows_shared_area(later, earlier, surveys.max_distance)
 }
 
 // Each tree has a fate, and is called matched exactly when it's in a pair.
@@ -56,7 +87,7 @@ pub fn Comparison.new(
   outlines: Outlines = Outlines {},
 ) -> Comparison {
   claim identical(result.fit, fit)
-  claim result.changes_only_inside(surveys, reach)
+  claim result.follows_shared_area(surveys, reach, outlines)
   claim result.matches_exactly_the_paired(surveys)
 
   var earlier_matched = List.filled(surveys.earlier.size(), false)
@@ -98,7 +129,7 @@ fn judge(own: Coverage, matched: [Bool], other: Coverage, margin: Distance) -> S
   require matched.size == own.survey.size()
   claim result.fates.size == matched.size
   claim every tree, fate in result.fates { (fate is :matched) == matched[tree] }
-  claim result.is_missing_only_inside(own, other, margin)
+  claim result.follows_shared_area(own, other, margin)
 
   // The matched trees' places only matter to `is_mostly_matched`, and only if there are few.
   has_few_matches = 2 * matched.count(is_matched => is_matched) < matched.size

@@ -4,7 +4,6 @@ import vectors { vec2 }
 import ./coverage { plainly_covered }
 import ./fit { scored }
 import ./forest { any_forest }
-import ./geometry { Point }
 import ./ground { plainly_covers, plainly_saw, rectangle }
 import ./outline { Outline, Shape }
 import ./survey { Survey, Tree }

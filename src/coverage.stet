@@ -4,6 +4,7 @@ import vectors { vec2 }
 import ./cells { Bounds }
 import ./geometry { Alignment, Distance, Point, distance_squared }
 import ./ground
+import ./ground_rules
 import ./outline { Outline }
 import ./point_index { PointIndex }
 import ./surround { Spot, is_among }
@@ -47,7 +48,7 @@ spec fn Coverage.has_tree_near(self, point: Point, spot: Spot) -> Bool {
 }
 
 // The survey surrounds the place, and each corner of the square that's `margin` from it each way.
-pub spec fn Coverage.covers(self, place: Point, margin: Distance) -> Bool {
+spec fn Coverage.trees_cover(self, place: Point, margin: Distance) -> Bool {
   @surrounds(place)
     and @surrounds(place + vec2(margin, margin))
     and @surrounds(place + vec2(margin, -margin))
@@ -55,20 +56,36 @@ pub spec fn Coverage.covers(self, place: Point, margin: Distance) -> Bool {
     and @surrounds(place + vec2(-margin, -margin))
 }
 
+// Given an outline, the reach plays no part.
+pub spec fn Coverage.covers(self, place: Point, margin: Distance) -> Bool {
+  drawn = @outline else return @trees_cover(place, margin)
+  @survey.size() > 0 and ground_rules.covers(drawn, @alignment, place, margin)
+}
+
+// The survey saw this position of its own map, or has no outline.
+pub spec fn Coverage.saw(self, position: Point) -> Bool {
+  drawn = @outline else return true
+  ground_rules.saw(drawn, Alignment.unmoved(), position)
+}
+
 pub spec fn Coverage.spots(self) -> List<Spot> {
   @survey.positions.filter_map(tree => Spot.nearest(@alignment.apply(tree)))
 }
 
-// By `nothing_past_the_edge_is_among`, a covered place is then never past all of the survey's
-// trees.
+// By `nothing_past_the_edge_is_among`, a place that's covered without an outline is then never
+// past all of the survey's trees.
 pub proof fn covered_place_is_among_the_trees(coverage: Coverage, place: Point, margin: Distance) {
-  require coverage.covers(place, margin)
+  require coverage.outline is none, coverage.covers(place, margin)
   claim Spot.nearest(place) is some(spot) and is_among(spot, coverage.spots())
 }
 
 // Says for each of these trees of its own whether the survey saw its place. That's decided before
 // they're aligned, which could round a tree off the outline's edge.
 pub fn Coverage.saw_each(self, trees: [Size]) -> List<Bool> {
+  proved require every tree in trees { @survey.has(tree) }
+  claim result.size == trees.size
+    and every at, tree in trees { result[at] == @saw(@survey.positions[tree]) }
+
   drawn = @outline else return List.filled(trees.size, true)
   ground.saw_each(drawn, trees.map(tree => @survey.positions[tree]))
 }
@@ -76,6 +93,10 @@ pub fn Coverage.saw_each(self, trees: [Size]) -> List<Bool> {
 // Says for each place whether the survey would have mapped a treetop there, even if it had seemed
 // to be up to `margin` away.
 pub fn Coverage.covers_each(self, places: [Point], margin: Distance) -> List<Bool> {
+  claim result.size == places.size and every at, place in places {
+    if result[at] or @outline is not none { result[at] == @covers(place, margin) }
+  }
+
   drawn = @outline else return @trees_cover_each(places, margin)
 
   // A survey with no trees can't be aligned, so its outline could be anywhere.
@@ -87,7 +108,7 @@ const places_per_job = 128
 
 fn Coverage.trees_cover_each(self, places: [Point], margin: Distance) -> List<Bool> {
   claim result.size == places.size and every at, place in places {
-    if result[at] { @covers(place, margin) }
+    if result[at] { @trees_cover(place, margin) }
   }
 
   var verdicts = List.filled<Bool?>(places.size, none)
@@ -96,7 +117,7 @@ fn Coverage.trees_cover_each(self, places: [Point], margin: Distance) -> List<Bo
   })
 
   prove every at, verdict in verdicts {
-    if verdict == true { @covers(places[at], margin) }
+    if verdict == true { @trees_cover(places[at], margin) }
   }
 
   // On the very edge of the nearby trees, the k-d tree's order decides.
@@ -120,7 +141,7 @@ fn Coverage.edge_verdict(
   index: PointIndex,
 ) -> Bool {
   proved require index.is_made_from(trees) and every tree in trees { @has_tree(tree) }
-  claim if result { @covers(place, margin) }
+  claim if result { @trees_cover(place, margin) }
 
   with_margin(place, margin).all(point => {
     @is_surrounded_by(point, index.in_circle(point, @reach).map(tree => Spot(trees[tree])))
@@ -146,7 +167,7 @@ fn with_margin(place: Point, margin: Distance) -> [Point; 5] {
 
 // Returns none if the answer could depend on the order of the trees.
 fn Coverage.clear_verdict(self, place: Point, margin: Distance) -> Bool? {
-  claim if result == true { @covers(place, margin) }
+  claim if result == true { @trees_cover(place, margin) }
 
   if @trees_past_corners(place, margin) is some(corners)
       and with_margin(place, margin).all(point => @is_between(point, corners)) {

@@ -64,5 +64,6 @@ pub proof fn covered_place_was_seen(
   place: Point,
   margin: Distance,
 ) {
+  about covers(outline, alignment, place, margin)
   claim if covers(outline, alignment, place, margin) { saw(outline, alignment, place) }
 }

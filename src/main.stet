@@ -82,6 +82,18 @@ fn read_survey(file: cli.File) -> Survey {
 }
 
 fn read_outline(given: cli.File?, trees: Survey) -> Outline? {
+  // The outline is what was made of this file, and there's one whenever a file is given.
+  claim before io.read_text(path, _) { given is some(named) and path == named.path() }
+  claim if succeeds {
+    if result is some(found) {
+      last io.read_text returned contents
+        and last outline.parse(contents) returned parsed
+        and identical(found, parsed)
+    } else {
+      given is none
+    }
+  }
+
   file = try given
   text = io.read_text(file.path()) catch e {
     fail Failure { exit_code: bad_input, message: "{e.unquoted()}" }
@@ -126,6 +138,12 @@ spec fn was_read(file: cli.File, wanted: Survey) -> Bool {
   any read_survey(given) returned found { identical(given, file) and identical(found, wanted) }
 }
 
+spec fn was_outlined(file: cli.File?, trees: Survey, wanted: Outline?) -> Bool {
+  any read_outline(given, checked) returned found {
+    identical(given, file) and identical(checked, trees) and identical(found, wanted)
+  }
+}
+
 fn run(options: Options) {
   // The surveys are those of the two files, in their order.
   claim before report.print_trees(compared, _) {
@@ -137,18 +155,24 @@ fn run(options: Options) {
     identical(compared.max_distance, options.max_distance)
       and reported.fit.matches_no_tree_twice()
       and reported.fit.matches_only_close_trees(compared)
-      and reported.changes_only_inside(compared, options.reach)
+      and last Comparison.new(_, _, _, drawn) returned _
+      and reported.follows_shared_area(compared, options.reach, drawn)
   }
 
   // So they hold for the rows of its table.
   claim before report.print_trees(compared, reported) {
     row_rules.has_each_tree_once(compared, reported)
-      and row_rules.has_only_earned_statuses(compared, reported, options.reach)
+      and last Comparison.new(_, _, _, drawn) returned _
+      and row_rules.has_only_earned_statuses(compared, reported, options.reach, drawn)
+      and row_rules.has_changes_only_on_seen_ground(compared, reported, drawn)
   }
 
+  // Each outline is the one that was given for its survey.
   claim before report.print_trees(compared, reported) {
-    last Comparison.new(compared, _, reach, _) returned made
+    last Comparison.new(compared, _, reach, drawn) returned made
       and identical(reach, options.reach)
+      and was_outlined(options.earlier_outline, compared.earlier, drawn.earlier)
+      and was_outlined(options.later_outline, compared.later, drawn.later)
       and identical(reported, made)
   }
 
@@ -209,7 +233,7 @@ fn run(options: Options) {
   }
 
   proof row_rules.each_tree_has_one_row(surveys, comparison)
-  proof row_rules.each_status_is_earned(surveys, comparison, options.reach)
+  proof row_rules.each_status_is_earned(surveys, comparison, options.reach, outlines)
   _ = report.print_trees(surveys, comparison)
   flush_output()
   io.print_error(report.summary(surveys, contest, comparison))

@@ -1,9 +1,11 @@
 // What a reader of the table relies on, stated of its rows.
-import ./comparison { Comparison, Fate }
+import ./comparison { Comparison, Fate, is_in_shared_area }
 import ./coverage { Coverage }
 import ./fit { Fit, Surveys }
 import ./geometry { Alignment, Distance, Point, distance_squared }
+import ./ground_rules
 import ./legacy { Pair }
+import ./outline { Outline, Outlines }
 import ./rows { Row, Status, Year, all_rows, lone_row, lone_rows, matched_rows }
 
 // No tree of either survey is left out, or printed twice.
@@ -18,14 +20,15 @@ spec fn mentions(some_rows: [Row], year: Year, tree: Int) -> Int {
 }
 
 // Each row has the trees that its status calls for. A match is within the allowed distance, and a
-// tree that has fallen or appeared stands in a place that the other survey covers.
+// tree that has fallen or appeared stands in the shared area. If the other survey has an outline,
+// a tree that's outside doesn't.
 pub spec fn has_only_earned_statuses(
   surveys: Surveys,
   comparison: Comparison,
   reach: Distance,
+  outlines: Outlines,
 ) -> Bool {
-  earlier = Coverage { survey: surveys.earlier, alignment: Alignment.unmoved(), reach }
-  later = Coverage { survey: surveys.later, alignment: comparison.fit.alignment, reach }
+  (earlier, later) = comparison.coverages(surveys, reach, outlines)
   every row in all_rows(comparison) { is_earned(row, earlier, later, surveys.max_distance) }
 }
 
@@ -34,12 +37,45 @@ spec fn is_earned(row: Row, earlier: Coverage, later: Coverage, distance: Distan
     (:matched, some(a), some(b)) => earlier.survey.has(a)
       and later.survey.has(b)
       and distance_squared(earlier.survey.positions[a], place(later, b)) <= distance * distance
-    (:fallen, some(a), none) => earlier.survey.has(a) and later.covers(place(earlier, a), distance)
-    (:appeared, none, some(b)) => later.survey.has(b) and earlier.covers(place(later, b), distance)
-    (:outside, some(a), none) => earlier.survey.has(a)
-    (:outside, none, some(b)) => later.survey.has(b)
+    (:fallen, some(a), none) => is_shared(a, earlier, later, distance)
+    (:appeared, none, some(b)) => is_shared(b, later, earlier, distance)
+    (:outside, some(a), none) => may_be_outside(a, earlier, later, distance)
+    (:outside, none, some(b)) => may_be_outside(b, later, earlier, distance)
     else => false
   }
+}
+
+spec fn is_shared(tree: Int, own: Coverage, other: Coverage, distance: Distance) -> Bool {
+  own.survey.has(tree) and is_in_shared_area(own.survey.positions[tree], own, other, distance)
+}
+
+spec fn may_be_outside(tree: Int, own: Coverage, other: Coverage, distance: Distance) -> Bool {
+  own.survey.has(tree) and (other.outline is none or not is_shared(tree, own, other, distance))
+}
+
+// No tree has fallen or appeared on ground that either outline says wasn't seen, whatever the
+// margin and the reach.
+pub spec fn has_changes_only_on_seen_ground(
+  surveys: Surveys,
+  comparison: Comparison,
+  outlines: Outlines,
+) -> Bool {
+  (unmoved, moved) = (Alignment.unmoved(), comparison.fit.alignment)
+  every row in all_rows(comparison) {
+    match (row.status, row.earlier, row.later) {
+      (:fallen, some(a), _) => surveys.earlier.positions.get(a) is some(position)
+        and allows(outlines.earlier, unmoved, position)
+        and allows(outlines.later, moved, unmoved.apply(position))
+      (:appeared, _, some(b)) => surveys.later.positions.get(b) is some(position)
+        and allows(outlines.later, unmoved, position)
+        and allows(outlines.earlier, unmoved, moved.apply(position))
+      else => row.status is :matched | :outside
+    }
+  }
+}
+
+spec fn allows(given: read Outline?, alignment: Alignment, point: Point) -> Bool {
+  if given is some(drawn) { ground_rules.saw(drawn, alignment, point) }
 }
 
 spec fn place(own: Coverage, tree: Int) -> Point {
@@ -115,10 +151,16 @@ proof fn count_lone_rows(
   }
 }
 
-pub proof fn each_status_is_earned(surveys: Surveys, comparison: Comparison, reach: Distance) {
+pub proof fn each_status_is_earned(
+  surveys: Surveys,
+  comparison: Comparison,
+  reach: Distance,
+  outlines: Outlines,
+) {
   require comparison.fit.matches_only_close_trees(surveys),
-    comparison.changes_only_inside(surveys, reach)
-  claim has_only_earned_statuses(surveys, comparison, reach)
+    comparison.follows_shared_area(surveys, reach, outlines)
+  claim has_only_earned_statuses(surveys, comparison, reach, outlines)
+  claim has_changes_only_on_seen_ground(surveys, comparison, outlines)
 
   lone_rows_have_their_fate(:fallen, :earlier, comparison.earlier.fates, :missing)
   lone_rows_have_their_fate(:appeared, :later, comparison.later.fates, :missing)
