@@ -72,34 +72,14 @@ pub proof fn edge_past_the_margin_is_clear(
   if 0 < done < whole {
     // The nearest point is an average of the ends. This is it, times `whole`.
     (x, y) = ((whole - done) * ax + done * bx, (whole - done) * ay + done * by)
-    limit = margin * (east.abs() + north.abs())
-    average_is_past(
-      1000 * (east * ax + north * ay),
-      1000 * (east * bx + north * by),
-      whole - done,
-      done,
-      limit,
-    )
     point_past_the_margin_is_clear(x, y, east, north, margin * whole)
     (left, run, rise) = (leftness(edge, spot), edge.to.x - edge.from.x, edge.to.y - edge.from.y)
-    prove x == left * rise and y == -left * run
     square_scales(left, run, rise)
-    scale_cancels(leftness(edge, spot) * leftness(edge, spot), whole, margin)
   }
-}
-
-proof fn average_is_past(a: Int, b: Int, of_a: Int, of_b: Int, limit: Int) {
-  require a > limit, b > limit, of_a > 0, of_b > 0
-  claim of_a * a + of_b * b > (of_a + of_b) * limit
 }
 
 proof fn square_scales(scale: Int, x: Int, y: Int) {
   claim square_of_length(scale * y, -scale * x) == scale * scale * square_of_length(x, y)
-}
-
-proof fn scale_cancels(square: Int, whole: Int, margin: Int) {
-  require whole > 0, not is_short(square * whole, 1, margin * whole)
-  claim not is_short(square, whole, margin)
 }
 
 proof fn point_past_the_margin_is_clear(x: Int, y: Int, east: Int, north: Int, margin: Int) {

@@ -182,7 +182,6 @@ fn View.within(self, box: Box, margin: Micrometers) -> View? {
 
   var view = View { kind: @kind, is_odd: @is_odd }
   for at, level in @levels {
-    invariant view.kind == @kind and view.edges.is_empty()
     invariant every spot: Spot {
       if box.has(spot) {
         view.has_odd_levels(spot) == (@is_odd != is_odd_north(@levels[..at], spot))
@@ -193,7 +192,6 @@ fn View.within(self, box: Box, margin: Micrometers) -> View? {
   }
 
   for at, edge in @edges {
-    invariant view.kind == @kind
     invariant every spot: Spot {
       if box.has(spot) {
         is_by_edge(view.edges, spot, margin) == is_by_edge(@edges[..at], spot, margin)

@@ -58,7 +58,6 @@ proof fn place_in_half(spots: [Spot], at: Int, box: Box) {
 
   place_in_filter(spots, at, spot => box.is_in_first_half(spot))
   place_in_filter(spots, at, spot => not box.is_in_first_half(spot))
-  prove spots[..at].count(spot => not box.is_in_first_half(spot)) == at - firsts
 }
 
 proof fn place_in_filter(spots: [Spot], at: Int, is_kept: fn(Spot) -> Bool) {
@@ -80,15 +79,6 @@ proof fn whole_shape_stands_for_its_kind(
   require any view in before { view.kind == kind and view.is_settled() and view.is_odd }
   require after == before.filter(view => view.kind != kind) + [View { kind, is_odd: true }]
   claim standing_among(after, spot, margin) == standing_among(before, spot, margin)
-
-  other: Kind = if kind is :area { :hole } else { :area }
-  prove has_view(before, kind, :inside, spot, margin)
-  prove after[after.size - 1].standing_of(spot, margin) is :inside
-  prove has_view(after, kind, :inside, spot, margin)
-  prove has_view(after, other, :inside, spot, margin)
-    == has_view(before, other, :inside, spot, margin)
-  prove has_view(after, other, :border, spot, margin)
-    == has_view(before, other, :border, spot, margin)
 }
 
 // What each of `Box.bearing`'s tests says about one spot.
@@ -135,8 +125,6 @@ proof fn bearings_hold(box: Box, edge: Edge, spot: Spot, margin: Int, room: Int)
   // The spot is no farther from the box's center than its corners are.
   (run, rise) = (to.x - from.x, to.y - from.y)
   (east, north) = (2 * spot.x - box.low.x - box.high.x, 2 * spot.y - box.low.y - box.high.y)
-  prove 2 * leftness(edge, spot)
-    == leftness(edge, box.low) + leftness(edge, box.high) + run * north - rise * east
   product_is_within(run, north, box.high.y - box.low.y)
   product_is_within(rise, east, box.high.x - box.low.x)
   mul_monotonic(margin, 1000 * room, run.abs() + rise.abs())
@@ -153,7 +141,4 @@ proof fn ray_meets_what_is_east(edge: Edge, spot: Spot) {
   claim if min(edge.from.x, edge.to.x) > spot.x {
     meets_ray(edge, spot) == ((edge.from.y > spot.y) != (edge.to.y > spot.y))
   }
-
-  prove leftness(edge, spot)
-    == (edge.from.x - spot.x) * (edge.to.y - spot.y) - (edge.to.x - spot.x) * (edge.from.y - spot.y)
 }
