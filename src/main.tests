@@ -5,6 +5,7 @@ import vectors { vec2 }
 import server/scenarios { CommandResult, run_command, start_command, write_file }
 import ./fit { Fit, scored }
 import ./forest { Forest, Plan, Plot }
+import ./ground { rectangle }
 import ./legacy { old_search }
 import ./survey { Meters, Tree }
 
@@ -974,5 +975,70 @@ test "the surveys are checked first, then each outline in turn, and then the ali
 
     write_outline("b-outline.csv", square_plot)
     expect run_command(with_both_outlines).exit_code == 1
+  })
+}
+
+// The forest is 300 m wide. Its later survey has no trees in a rectangle, which is either a hole in
+// its outline or a blowdown.
+test "outlines tell an unflown strip from a blowdown, and leave the pairs alone" with scenarios {
+  (west, south, east, north, is_unflown) =
+    each((140.0, -9.0, 165.0, 309.0, true), (90.0, 90.0, 210.0, 210.0, false))
+  plot = Plot { width: 300.0 }
+  forest = Forest(1, Plan { earlier: plot, later: plot })
+  later = Survey.of(forest.later.trees().filter(tree => {
+    at = forest.truth.apply(tree.position)
+    not (west < at.x < east and south < at.y < north)
+  }))
+
+  var shapes: List<outline.Shape> = [rectangle(:area, 0.0, 0.0, 300.0, 300.0)]
+  if is_unflown { shapes.push(rectangle(:hole, west, south, east, north)) }
+  corners = shapes.flat_map(shape => shape.corners.map(corner => {
+    at = forest.truth.inverse().apply(corner)
+    "{shape.kind},{shape.kind},{at.x},{at.y}"
+  }))
+
+  with_example(() => {
+    write_outline("b-outline.csv", corners.join(" "))
+    guessed = compare_trees(forest.earlier, later)
+    outcome = compare_trees(forest.earlier, later, "{small_grid} --later-outline b-outline.csv")
+    expect printed_pairs(outcome) == printed_pairs(guessed)
+    expect outcome.stderr.lines()[..2] == guessed.stderr.lines()[..2]
+
+    gone = csv.decode<Printed>(outcome.stdout, ',').filter(row => {
+      row.later_id is none and west < row.x < east and south < row.y < north
+    })
+
+    expect gone.size > 50
+    expect gone.all(row => row.status == if is_unflown { "outside" } else { "fallen" })
+  })
+}
+
+const outline_2026: [u8] = embed "../example/2026-outline.csv"
+
+test "the example's outline hides one fall under a cloud, and shows another" with scenarios {
+  with_example(() => {
+    write_file("outline.csv", outline_2026)
+    outcome = run_command("2025.csv 2026.csv --later-outline outline.csv")
+    expect outcome.stdout.lines()[6..] == [
+      "fallen,a7,,-15.00,14.00,,36.60,,",
+      "appeared,,b6,8.95,20.95,,,24.30,",
+      "outside,a6,,20.00,19.00,,29.80,,",
+    ]
+  })
+}
+
+test "a damaged outline is refused by name or used, and never crashes the command" (
+  position: u16,
+  byte: u8,
+) with scenarios {
+  var damaged = copy outline_2026
+  damaged[Int(position) % damaged.size] = byte
+  with_example(() => {
+    write_file("damaged.csv", damaged)
+    outcome = run_command("2025.csv 2026.csv --grid-turn 0 --later-outline damaged.csv")
+    if outcome.exit_code != 0 {
+      expect outcome.exit_code == 2 and outcome.stdout == ""
+      expect outcome.stderr.starts_with("sametrees: damaged.csv: ")
+    }
   })
 }

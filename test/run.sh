@@ -14,3 +14,7 @@ if [ -w /dev/full ]; then
   grep -q "the output is incomplete" errors
   [ "$(grep -c matched errors)" = 0 ]
 fi
+
+# README.md's example of an outline.
+"$PROGRAM" "$example/2025.csv" "$example/2026.csv" --later-outline "$example/2026-outline.csv" > changes.csv
+grep -q "^fallen,a7," changes.csv
