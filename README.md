@@ -27,13 +27,48 @@ A survey is a CSV file with the columns `id`, `x`, `y` and `height`, in meters, 
 | Option | Default | Meaning |
 |-|-|-|
 | `--max-distance` | 2 m | How far apart matched treetops may be, once aligned. Keep it well under the spacing of the trees, or the search gets slow and strangers are matched. |
-| `--reach` | 30 m | A survey covers a place if three of its trees within this distance surround it. |
+| `--earlier-outline`, `--later-outline` | none | A file with the ground that the survey saw. Either may be given alone. |
+| `--reach` | 30 m | A survey with no outline covers a place if three of its trees within this distance surround it. |
 | `--grid-shift` | 10 m | How far the old search shifts, each way. |
 | `--grid-turn` | 5° | How far the old search turns, each way. |
 
-An unmatched tree is `fallen` or `appeared` only if the other survey covers its place, with `--max-distance` to spare. Otherwise it's `outside`. A blowdown can't be told from a hole in the map. By default, the trees of either are `fallen` if it's up to about 20 m wide, and mostly `outside` if it's a swath of 40 m or a round patch of 50 m. Change `--reach` if you know better, or if your trees are sparse.
+An unmatched tree is `fallen` or `appeared` only if the other survey covers its place, with `--max-distance` to spare. Otherwise it's `outside`. Without an outline, a blowdown can't be told from a hole in the map. By default, the trees of either are `fallen` if it's up to about 20 m wide, and mostly `outside` if it's a swath of 40 m or a round patch of 50 m. Give an outline if you know better, or change `--reach` if your trees are sparse.
 
 It exits with 1 if the surveys don't line up, because the best fit matches too few trees, could be luck or fails the rule on heights, which are checked in that order. It exits with 2 for a bad file or option, and with 3 if the output can't be written.
+
+### Outlines
+
+An outline says where a survey looked. In this one, the 2026 flight reached further west than its trees show, and a cloud hid the place of a6.
+
+    $ cat example/2026-outline.csv
+    shape,kind,x,y
+    flight,area,-20,-10
+    flight,area,45,-10
+    flight,area,45,35
+    flight,area,-20,35
+    cloud,hole,20,13
+    cloud,hole,29,14
+    cloud,hole,24,21
+    $ tmp/main example/2025.csv example/2026.csv --later-outline example/2026-outline.csv 2> /dev/null | tail -n 3
+    fallen,a7,,-15.00,14.00,,36.60,,
+    appeared,,b6,8.95,20.95,,,24.30,
+    outside,a6,,20.00,19.00,,29.80,,
+
+Its columns and numbers follow a survey's rules, and its positions are in that survey's own coordinates. Rows with the same `shape` are one polygon's corners, in order, going either way round, and needn't be adjacent. The last corner joins the first. A corner that repeats the one before it is ignored, as is a last one that repeats the first. Shapes may be concave, and may overlap each other. The survey *saw* every place that's in some `area` and in no `hole`. An area includes its edge, and a hole doesn't.
+
+An unmatched tree is `fallen` or `appeared` exactly when both of these are true:
+1. Its own survey saw its place, or has no outline.
+2. The other survey covers its place. With an outline, that means that the place is inside a single area, at least `--max-distance` from that area's edge, and at least that far outside every hole. Those are straight lines, with positions taken to the millimeter. A survey with no trees covers nothing.
+
+**Overlap neighboring areas** by at least twice `--max-distance`. A tree on the seam of two that only touch is `outside`.
+
+Outlines never change the alignment or the pairs, so a matched tree stays matched even in a hole. They do give the shared area in the check for too few matches.
+
+The surveys are checked first, then the earlier outline, and then the later. An outline is a bad file if:
+- it can't be read, lacks a column, or has a bad number, a blank name or an unknown kind
+- it has no area, or a shape has both kinds or fewer than three corners
+- a shape's edges cross or touch, other than neighbors at their common corner
+- more than half of its own survey's trees stand where it didn't see
 
 ### The rule on heights
 
@@ -45,12 +80,13 @@ The rule has limits:
 
 ## Speed
 
-Two surveys of 50,000 trees take 25 to 35 ms on four cores, or about 70 ms on one. They need 16 MB, and a few more for the C code's process. Surveys that the grid can't line up take several times as long, and a `--max-distance` as wide as the trees' spacing takes ten seconds and a gigabyte. `test/surveys.awk` writes a pair to time.
+Two surveys of 50,000 trees take 25 to 35 ms on four cores, or about 70 ms on one. They need 16 MB, and a few more for the C code's process. Surveys that the grid can't line up take several times as long, and a `--max-distance` as wide as the trees' spacing takes ten seconds and a gigabyte. `test/surveys.awk` writes a pair to time. With an outline of 20,000 corners for each, they take about 0.1 s, or up to 0.3 s if thousands of edges cross the whole forest.
 
 The answers are those of the plain methods, to the last bit:
 - **The grid search** (src/grid.stet) scores only the few trials that could win. A bitmap of the ground near each tree gives a ceiling on the matches of hundreds of shifts at once, and a closer look lowers the ceilings that are left.
 - **Trials and refinements** are paired by src/pairing.stet, which follows the C scorer's rule on every core. The C scorer makes the two fits that are compared and reported.
 - **Neighbors** come from a table of cells. Where two are equally near and it matters, a k-d tree decides.
+- **Places are found in an outline** (src/ground.stet) by halving them again and again, and keeping for each half only the edges that pass by it. A sweep finds edges that touch.
 - **A plainly written file** is read in pieces. Anything else goes to the CSV library.
 
 src/main.counts is the compiler's profile. After a large change, take it again with `stet build --profile`.
@@ -60,9 +96,11 @@ src/main.counts is the compiler's profile. After a large change, take it again w
 The proofs are about runs that finish. None rules out a panic.
 
 **Proved,** of every table that's printed:
-- It compares the surveys that were read from the two files, in their order, with the distance, the reach and the grid that the options give.
+- It compares the surveys that were read from the two files, in their order, with the outlines, the distance, the reach and the grid that the options give.
 - Every tree of both surveys is in exactly one row, and is called matched exactly when it's in one of the fit's pairs.
-- A tree is called fallen or appeared only if the other survey covers its place. That is, the place and the four corners of its margin, `--max-distance` each way, each stand in a triangle of that survey's aligned trees within `--reach`, to the millimeter. Such a place is never past all of those trees in any direction.
+- A tree is called fallen or appeared only if its own survey saw its place or has no outline, and the other survey covers it. With an outline, that's the rule above. Without one, the place and the four corners of its margin, `--max-distance` each way, each stand in a triangle of that survey's aligned trees within `--reach`, to the millimeter. Such a place is never past all of those trees in any direction.
+- No tree is called fallen or appeared on ground that either outline says wasn't seen, to the millimeter.
+- If the other survey has an outline, every unmatched tree that meets both conditions is called fallen or appeared. In these claims, a place is inside a shape if a ray from it passes through an odd number of edges.
 - Standard output gets the header and those rows, once, and nothing else. Each row has its own trees' status, ids, position, distance and heights, and its change is the later height less the earlier. src/rows.stet gives the exact bytes.
 - The grid's fit is used, unchanged, whenever it has more pairs than the triangles' fit.
 - The winning fit, from either search, passes the rule on heights, as src/heights.stet works it out. That rule never refuses a fit whose trees all changed by the same amount.
@@ -72,9 +110,10 @@ The proofs are about runs that finish. None rules out a panic.
 
 **Only tested,** where those proofs stop:
 - **That the grid's fit is the old module's.** This needs the ceilings to be high enough, and the turns, the scores and the ties to be those of the C code. Tests compare each of those with the C module, and the whole search on the default grid with up to 8,193 trees, on its corners and on unrelated surveys. The whole command is run on plots of 50 hectares that the grid wins.
-- **That changes are found.** The proofs would allow every unmatched tree to be called outside, a close pair to be missed, or every comparison to be refused. Tests check that a missing tree inside the shared area is reported, that the C scorer is given both surveys and pairs them closest first, and that the triangles find the right alignment.
+- **That changes are found.** The proofs would allow every unmatched tree to be called outside if the other survey has no outline, a close pair to be missed, or every comparison to be refused. Tests check that a missing tree inside the shared area is reported, that the C scorer is given both surveys and pairs them closest first, and that the triangles find the right alignment.
 - **That the matches are the same trees.** It's proved that no table skips the check for luck, but the check is a matter of odds. In trials on small, dense or narrow plots of unrelated forests, about one pair in 1,000 still got a table. Planted rows can be mismatched too, within the limits of the rule on heights.
 - **That src/heights.stet has the rule that's given above.** The whole command is compared with a plain version of it, around 30 pairs and around a tie.
-- **Reading:** that the options and the surveys hold what the command line and the files say, and that a survey in degrees or kilometers is refused.
-- **The arithmetic that the claims share with the code:** moving a point, measuring a distance, and rounding to the centimeter or the millimeter.
+- **That outlines leave the pairs alone,** though the searches are never given them, and that the check for too few matches counts the right trees.
+- **Reading:** that the options, the surveys and the outlines hold what the command line and the files say, that a survey in degrees or kilometers is refused, and that an outline is refused exactly when it's bad.
+- **The arithmetic that the claims share with the code:** moving a point, measuring a distance, and rounding to the centimeter, the millimeter or the micrometer.
 - The summary's words and numbers, the exit codes, and that each other fast method gives the answers of its plain version, which is in the tests.
