@@ -1,4 +1,3 @@
-import arrays
 import sim
 import vectors { vec2 }
 import ./coverage { plainly_covered }
@@ -92,9 +91,11 @@ test "every unmatched tree that the other survey covers is missing" (seed: Int) 
   expect_plain_side(comparison.later, fit.pairs.map(pair => pair.later), later, earlier)
 }
 
+fn any_offset(most: Int) -> Point { vec2(F64(1 + Sim.below(most)), F64(1 + Sim.below(most))) }
+
 fn any_rectangle(kind: outline.Kind, center: Point, most: Int) -> Shape {
-  [west, south, east, north] = arrays.map([most; 4], limit => F64(1 + Sim.below(limit)))
-  rectangle(kind, center.x - west, center.y - south, center.x + east, center.y + north)
+  (low, high) = (center - any_offset(most), center + any_offset(most))
+  rectangle(kind, low.x, low.y, high.x, high.y)
 }
 
 // Each shape is drawn around one of the survey's trees.
