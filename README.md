@@ -80,7 +80,7 @@ The rule has limits:
 
 ## Speed
 
-Two surveys of 50,000 trees take 25 to 35 ms on four cores, or about 70 ms on one. They need 16 MB, and a few more for the C code's process. Surveys that the grid can't line up take several times as long, and a `--max-distance` as wide as the trees' spacing takes ten seconds and a gigabyte. `test/surveys.awk` writes a pair to time. With an outline of 20,000 corners for each, they take about 0.1 s, or up to 0.3 s if thousands of edges cross the whole forest.
+Two surveys of 50,000 trees take 25 to 35 ms on four cores, or about 70 ms on one. They need 16 MB, and a few more for the C code's process. Surveys that the grid can't line up take several times as long, and a `--max-distance` as wide as the trees' spacing takes ten seconds and a gigabyte. `test/surveys.awk` writes a pair to time. With an outline of 20,000 corners for each, they take about 0.1 s, or under half a second if thousands of edges cross the whole forest.
 
 The answers are those of the plain methods, to the last bit:
 - **The grid search** (src/grid.stet) scores only the few trials that could win. A bitmap of the ground near each tree gives a ceiling on the matches of hundreds of shifts at once, and a closer look lowers the ceilings that are left.
