@@ -1,18 +1,20 @@
 # Notes
 
 ## Open questions
-None.
+- Should a pair that `--max-drop` splits count as a fall even outside the shared area, as at a plot's edge or in an outline's hole? The ticket calls its trees fallen and appeared, with no exception, but SPEC.md and rules 3 and 7 forbid that there. For now the pair is still split, and each of its trees that's outside the shared area is reported as outside.
 
 ## Rules that must always hold
 1. No tree is matched twice.
 2. No tree is matched beyond the allowed distance.
 3. A tree outside the surveys' shared area is never reported as fallen, or as having appeared. A survey's area comes from its outline, or else is inferred from its trees, as README.md describes.
-4. The old alignment is kept whenever it matches more trees.
+4. The old alignment is kept whenever it matches more trees, counted before any pair is split.
 5. Every tree of both surveys is reported exactly once.
-6. No table is printed for a fit that fails the rule on heights, which README.md gives.
+6. No table is printed for a fit that fails the rule on heights, which README.md gives. It's judged before any pair is split.
 7. No tree is reported as fallen or appeared on ground that either outline says wasn't seen.
 8. With both outlines, every unmatched tree that its own survey saw and the other covers is reported as fallen or appeared, unless a survey is empty.
 9. Outlines never change the alignment or the pairs.
+10. With `--max-drop N`, no matched row shows a drop of more than N, and every pair that dropped N or less keeps its row. Without it, no pair is split.
+11. `--max-drop` never changes the alignment, the choice between the searches or whether the surveys line up, and never makes a new pair.
 
 ## Other rules
 - An alignment only turns and shifts. It never scales or mirrors.
@@ -29,4 +31,5 @@ None.
 - Whether a survey saw its own tree is decided in its own coordinates, so no alignment moves a tree off its outline's edge. Whether the other survey covers it is decided on the earlier map, where the later corners and trees are taken to the millimeter once they're aligned. There `--max-distance` is taken to the micrometer.
 - Only an outline's first fault is reported: bad lines come first, then shapes in the order that they're first named, then the lack of an area, and then trees that it didn't see.
 - Heights are rounded to the centimeter as they're read, and a change is the later less the earlier. No offset between the surveys' heights is removed.
+- `--max-drop` isn't rounded to the centimeter, so a drop of 4.35 stays matched at 4.35 and is split at 4.3499999. It's exact to 15 significant digits.
 - Rows are grouped as matched, fallen, appeared and outside. Each group is in the earlier file's order, and then the later's.
