@@ -6,6 +6,7 @@ import cores
 import io
 import system
 import ./comparison { Comparison }
+import ./drops { without_far_drops }
 import ./fit { Surveys }
 import ./geometry { Distance }
 import ./ground
@@ -26,6 +27,7 @@ data Options {
   earlier_outline: cli.File?,    // a CSV (shape, kind, x, y) of the ground that EARLIER saw
   later_outline: cli.File?,      // the same for LATER, in its own coordinates
   max_distance: Distance = 2.0,  // match treetops at most this many meters apart
+  max_drop: Distance?,           // count a top that dropped more than N meters as a fall
   reach: Distance = 30.0,        // with no outline, cover what trees surround within N meters
   grid_shift: GridMeters = 10,   // the old search shifts up to this many meters
   grid_turn: GridDegrees = 5,    // the old search turns up to this many degrees
@@ -232,11 +234,20 @@ fn run(options: Options) {
     fail Failure { exit_code: no_alignment, message }
   }
 
-  proof row_rules.each_tree_has_one_row(surveys, comparison)
-  proof row_rules.each_status_is_earned(surveys, comparison, options.reach, outlines)
-  _ = report.print_trees(surveys, comparison)
+  // A split pair's trees are judged like any other unmatched ones, so that neither is called fallen
+  // or appeared outside the shared area.
+  shown = if options.max_drop is some(max_drop) {
+    kept = without_far_drops(surveys, comparison.fit, max_drop)
+    Comparison(surveys, kept, options.reach, outlines)
+  } else {
+    comparison
+  }
+
+  proof row_rules.each_tree_has_one_row(surveys, shown)
+  proof row_rules.each_status_is_earned(surveys, shown, options.reach, outlines)
+  _ = report.print_trees(surveys, shown)
   flush_output()
-  io.print_error(report.summary(surveys, contest, comparison))
+  io.print_error(report.summary(surveys, contest, shown))
 }
 
 fn main() -> u8 {
