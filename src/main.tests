@@ -56,14 +56,18 @@ data Printed { status: Text, earlier_id: Text?, later_id: Text?, x: F64, y: F64 
 
 Printed is csv.Csv
 
+fn expect_each_tree_once(rows: [Printed], earlier: Survey, later: Survey) {
+  (earlier_ids, later_ids) =
+    (earlier.trees().map(tree => tree.id), later.trees().map(tree => tree.id))
+  expect rows.filter_map(row => row.earlier_id).sorted() == earlier_ids.sorted()
+  expect rows.filter_map(row => row.later_id).sorted() == later_ids.sorted()
+}
+
 test "every tree is printed once, and changes only inside the shared area" with scenarios {
   forest = Forest(each(0..5), Plan { later: Plot { west: 60.0, south: 30.0 } })
-  (earlier_ids, later_ids) =
-    (forest.earlier.trees().map(tree => tree.id), forest.later.trees().map(tree => tree.id))
   with_example(() => {
     rows = csv.decode<Printed>(compare_trees(forest.earlier, forest.later).stdout, ',')
-    expect rows.filter_map(row => row.earlier_id).sorted() == earlier_ids.sorted()
-    expect rows.filter_map(row => row.later_id).sorted() == later_ids.sorted()
+    expect_each_tree_once(rows, forest.earlier, forest.later)
     expect rows.any(row => row.status == "fallen") and rows.any(row => row.status == "appeared")
     for row in rows {
       depth = min(min(row.x - 60.0, 200.0 - row.x), min(row.y - 30.0, 200.0 - row.y))
@@ -84,6 +88,14 @@ data Heights {
 
 Heights is csv.Csv
 
+fn plain_totals(rows: [Heights]) -> Text {
+  counts = ["matched", "fallen", "appeared", "outside"].map(status => {
+    "{rows.count(row => row.status == status)} {status}"
+  })
+
+  "{counts.join(", ")} the shared area."
+}
+
 // The proofs begin with the surveys as they were read, and say nothing of the summary's words.
 test "rows have the heights that the files give their ids, and the summary counts them"
     with scenarios {
@@ -100,11 +112,7 @@ test "rows have the heights that the files give their ids, and the summary count
         == if (before, after) is (some(a), some(b)) { some(b - a) } else { none }
     }
 
-    counts = ["matched", "fallen", "appeared", "outside"].map(status => {
-      "{rows.count(row => row.status == status)} {status}"
-    })
-
-    expect outcome.stderr.lines().last() == "{counts.join(", ")} the shared area."
+    expect outcome.stderr.lines().last() == plain_totals(rows)
   })
 }
 
@@ -1217,5 +1225,78 @@ test "each tree of a split pair is outside if it stands in a hole or too near on
     write_surveys("{ten_earlier} a11,22,22,29.8", "{ten_later} b11,22,22,12.5")
     write_outline("b-outline.csv", "{square_plot} {cloud}")
     expect_ten_matches_and(run_command("{with_later_outline} --max-drop 5"), rows)
+  })
+}
+
+// About one tree in `rarity` loses up to 15 m.
+fn with_drops(trees: Survey, rarity: Int, edit rng: random.Rng) -> Survey {
+  var lowered = trees.trees()
+  for edit tree in lowered {
+    if rng.below(rarity) == 0 { tree.height -= Meters.units(rng.below(1500)) }
+  }
+
+  Survey.of(lowered)
+}
+
+test "--max-drop splits exactly the rows that show a larger drop, and leaves the rest" (seed: Int)
+    with scenarios {
+  set_time_limit(120s)
+  var rng = random.new(seed)
+  plan = Plan { earlier: Plot { width: 120.0 }, later: Plot { west: 20.0, width: 120.0 } }
+  forest = Forest(seed, plan)
+  later = with_drops(forest.later, 1 + rng.below(8), edit rng)
+  with_example(() => {
+    whole = compare_trees(forest.earlier, later)
+    before = csv.decode<Heights>(whole.stdout, ',')
+
+    // The limit is one row's own drop or gain.
+    limit = max((before[rng.below(20)].height_change else panic("matches come first")).abs(), 0.01)
+    split = compare_trees(forest.earlier, later, "{small_grid} --max-drop {limit}")
+    after = csv.decode<Heights>(split.stdout, ',')
+    (old_lines, new_lines) = (whole.stdout.lines(), split.stdout.lines())
+    for at, row in before {
+      is_split = row.height_change is some(change) and change < -limit
+      expect new_lines.has(old_lines[at + 1]) == not is_split
+    }
+
+    expect Set.of(printed_pairs(whole)).has_all(Set.of(printed_pairs(split)))
+    expect_each_tree_once(csv.decode<Printed>(split.stdout, ','), forest.earlier, later)
+    expect split.stderr.lines()[..2] == whole.stderr.lines()[..2]
+    expect split.stderr.lines().last() == plain_totals(after)
+  })
+}
+
+test "--max-drop doesn't rescue a fit whose heights disagree" with scenarios {
+  // Splitting first would leave 15 pairs, which are too few for the rule on heights.
+  earlier = scattered("a", whole_meters(30, at => 20 + at))
+  later = scattered("b", whole_meters(30, at => 49 - at))
+  with_example(() => {
+    expect compare_trees(earlier, later, "--max-drop 0.5") == disagreement()
+  })
+}
+
+test "if every pair is split, trees still fall and appear only inside the shared area"
+    with scenarios {
+  forest = Forest(each(0..5), Plan { later: Plot { west: 60.0, south: 30.0 } })
+  later = Survey.of(forest.later.trees().map(tree => Tree { ..tree, height: 10 }))
+  true_places = Map.of(later.trees(), tree => (tree.id, forest.truth.apply(tree.position)))
+  with_example(() => {
+    outcome = compare_trees(forest.earlier, later, "{small_grid} --max-drop 5")
+    expect outcome.exit_code == 0 and printed_pairs(outcome).is_empty()
+    rows = csv.decode<Printed>(outcome.stdout, ',')
+    expect_each_tree_once(rows, forest.earlier, later)
+    for row in rows {
+      // A later tree is printed where the fit puts it, which can be just past its own plot's edge.
+      at = row.later_id.map(id => true_places[id]) else vec2(row.x, row.y)
+      depth = min(min(at.x - 60.0, 200.0 - at.x), min(at.y - 30.0, 200.0 - at.y))
+      expect if row.status == "outside" { depth < 20.0 } else { depth > 0.0 }
+    }
+  })
+}
+
+test "--help describes --max-drop" with scenarios {
+  with_example(() => {
+    lines = run_command("--help").stdout.lines().map(line => line.words().list().join(" "))
+    expect lines.has("--max-drop N count a top that dropped more than N meters as a fall")
   })
 }

@@ -34,6 +34,15 @@ awk 'BEGIN {
 tail -n +2 changes.csv | cut -d, -f1-3 | sort > actual
 sort expected | cmp - actual
 
+# The middle row's inner trees fall too, and one that's 15 m shorter is mapped in each one's place.
+is_lowered='function is_lowered(id) { return int(id / 317) == 158 && id % 317 > 33 && id % 317 < 313 }'
+awk -F, -v OFS=, "$is_lowered"' is_lowered($1) { $4 -= 15 } { print }' later.csv > lowered.csv
+"$PROGRAM" earlier.csv lowered.csv --max-drop 5 > changes.csv
+tail -n +2 changes.csv | cut -d, -f1-3 | sort > actual
+awk -F, "$is_lowered"'
+  $1 == "matched" && is_lowered($2) { print "fallen," $2 ","; print "appeared,," $3; next }
+  { print }' expected | sort | cmp - actual
+
 # In degrees, every tree is in range of every other, and a search would run for days.
 awk -F, 'NR == 1 { print; next } NR <= 20000 { printf "%s,%.8f,%.8f,%s\n", $1, $2 * 9e-6, $3 * 9e-6, $4 }' \
   earlier.csv > degrees.csv
