@@ -6,8 +6,8 @@ import cores
 import io
 import system
 import ./comparison { Comparison }
-import ./drops { without_far_drops }
-import ./fit { Surveys }
+import ./drops { is_kept_from, without_far_drops }
+import ./fit { Fit, Surveys }
 import ./geometry { Distance }
 import ./ground
 import ./heights { heights_disagree }
@@ -146,6 +146,16 @@ spec fn was_outlined(file: cli.File?, trees: Survey, wanted: Outline?) -> Bool {
   }
 }
 
+spec fn was_convincing(surveys: Surveys, fit: Fit, reach: Distance, outlines: Outlines) -> Bool {
+  any Comparison.new(compared, judged, given, drawn) returned made {
+    identical(compared, surveys)
+      and identical(judged, fit)
+      and identical(given, reach)
+      and identical(drawn, outlines)
+      and made.is_convincing()
+  }
+}
+
 fn run(options: Options) {
   // The surveys are those of the two files, in their order.
   claim before report.print_trees(compared, _) {
@@ -179,25 +189,36 @@ fn run(options: Options) {
   }
 
   // The fit is the winner of a contest on those surveys, with the grid that the user asked for.
+  // It lacks only the pairs that --max-drop splits.
   claim before report.print_trees(compared, reported) {
     last Contest.new(compared, searched) returned held
       and searched.max_shift == options.grid_shift
       and searched.max_turn == options.grid_turn
-      and identical(reported.fit, held.winner())
+      and is_kept_from(compared, reported.fit, held.winner(), options.max_drop)
+  }
+
+  claim before report.print_trees(compared, reported) {
+    if options.max_drop is some(limit) {
+      last Contest.new returned held
+        and row_rules.matches_exactly_the_small_drops(compared, reported, held.winner(), limit)
+    }
   }
 
   // No table is printed for a fit that fails the rule on heights.
-  claim before report.print_trees(compared, reported) {
-    not heights_disagree(compared, reported.fit)
+  claim before report.print_trees(compared, _) {
+    last Contest.new returned held and not heights_disagree(compared, held.winner())
   }
 
-  // The table is printed once, and only if the surveys line up. The summary is of the same fit.
-  claim before report.print_trees(compared, reported) {
-    reported.is_convincing()
+  // A table is printed only if the surveys line up, which is judged before any pair is split.
+  claim before report.print_trees(compared, _) {
+    last Contest.new returned held
       and last is_fluke(compared, judged) returned false
-      and identical(judged, reported.fit)
+      and identical(judged, held.winner())
+      and last Comparison.new(_, _, _, drawn) returned _
+      and was_convincing(compared, judged, options.reach, drawn)
   }
 
+  // It's printed once, and the summary is of the same fit.
   claim if succeeds { report.print_trees.calls.size == 1 }
   claim never uses Stdout except [report.print_trees, flush_output]
   claim before report.summary(compared, described, reported) {

@@ -1,6 +1,7 @@
 // What a reader of the table relies on, stated of its rows.
 import ./comparison { Comparison, Fate, is_in_shared_area }
 import ./coverage { Coverage }
+import ./drops { drops_at_most }
 import ./fit { Fit, Surveys }
 import ./geometry { Alignment, Distance, Point, distance_squared }
 import ./ground_rules
@@ -82,6 +83,19 @@ spec fn place(own: Coverage, tree: Int) -> Point {
   require own.survey.has(tree)
 
   own.alignment.apply(own.survey.positions[tree])
+}
+
+// No matched row shows a drop of more than the limit, and the whole fit's other pairs have theirs.
+pub spec fn matches_exactly_the_small_drops(
+  surveys: Surveys,
+  comparison: Comparison,
+  whole: Fit,
+  limit: Distance,
+) -> Bool {
+  every pair: Pair {
+    row = Row { status: :matched, earlier: Int(pair.earlier), later: Int(pair.later) }
+    all_rows(comparison).has(row) == (whole.pairs.has(pair) and drops_at_most(surveys, pair, limit))
+  }
 }
 
 pub proof fn each_tree_has_one_row(surveys: Surveys, comparison: Comparison) {
