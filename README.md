@@ -27,6 +27,7 @@ A survey is a CSV file with the columns `id`, `x`, `y` and `height`, in meters, 
 | Option | Default | Meaning |
 |-|-|-|
 | `--max-distance` | 2 m | How far apart matched treetops may be, once aligned. Keep it well under the spacing of the trees, or the search gets slow and strangers are matched. |
+| `--max-drop` | none | A pair whose top dropped more than this many meters is split, and counted as a fall. |
 | `--earlier-outline`, `--later-outline` | none | A file with the ground that the survey saw. Either may be given alone. |
 | `--reach` | 30 m | A survey with no outline covers a place if three of its trees within this distance surround it. |
 | `--grid-shift` | 10 m | How far the old search shifts, each way. |
@@ -35,6 +36,19 @@ A survey is a CSV file with the columns `id`, `x`, `y` and `height`, in meters, 
 An unmatched tree is `fallen` or `appeared` only if the other survey covers its place, with `--max-distance` to spare. Otherwise it's `outside`. Without an outline, a blowdown can't be told from a hole in the map. By default, the trees of either are `fallen` if it's up to about 20 m wide, and mostly `outside` if it's a swath of 40 m or a round patch of 50 m. Give an outline if you know better, or change `--reach` if your trees are sparse.
 
 It exits with 1 if the surveys don't line up, because the best fit matches too few trees, could be luck or fails the rule on heights, which are checked in that order. It exits with 2 for a bad file or option, and with 3 if the output can't be written.
+
+### Tops that dropped far
+
+When a canopy tree falls, the next survey often maps a smaller one that stood beneath it, and the two are matched. `--max-drop N` splits each pair whose later height is more than N meters below its earlier one, as the table prints them. The earlier tree is then `fallen`, and the later one `appeared`. A drop of exactly N stays matched, and so does any gain. N is from 0.001 to 1,000,000,000. In the example, a5 dropped 1.20 m:
+
+    $ tmp/main example/2025.csv example/2026.csv --max-drop 1 2> /dev/null | grep -e a5 -e b3
+    fallen,a5,,14.00,12.00,,33.10,,
+    appeared,,b3,13.81,12.09,,,31.90,
+
+- **A standing tree whose crown snapped by more than N can't be told from a fall.**
+- **A split tree is `outside` if it isn't in the shared area,** like any other unmatched tree. That happens near a plot's edge, or in or beside a hole, and may happen to just one tree of a pair. Without outlines, it was about 3 split pairs in 100 on made-up plots of 50 hectares, and one in 4 on a single hectare.
+
+Neither tree is paired with another. The alignment, the choice between the searches and whether the surveys line up are all decided before any pair is split. So the summary's first line still counts the split pairs, while its last counts the rows that are printed.
 
 ### Outlines
 
@@ -96,14 +110,15 @@ src/main.counts is the compiler's profile. After a large change, take it again w
 The proofs are about runs that finish. None rules out a panic.
 
 **Proved,** of every table that's printed:
-- It compares the surveys that were read from the two files, in their order, with the outlines, the distance, the reach and the grid that the options give.
-- Every tree of both surveys is in exactly one row, and is called matched exactly when it's in one of the fit's pairs.
+- It compares the surveys that were read from the two files, in their order, with the outlines, the distance, the reach, the grid and the largest drop that the options give.
+- Every tree of both surveys is in exactly one row, and is called matched exactly when it's in one of the fit's pairs that wasn't split.
+- With `--max-drop`, the matched rows are exactly the winning fit's pairs that dropped no more than that, under the same alignment. A pair that didn't lose height is never split, and without the option none is.
 - A tree is called fallen or appeared only if its own survey saw its place or has no outline, and the other survey covers it. With an outline, that's the rule above. Without one, the place and the four corners of its margin, `--max-distance` each way, each stand in a triangle of that survey's aligned trees within `--reach`, to the millimeter. Such a place is never past all of those trees in any direction.
 - No tree is called fallen or appeared on ground that either outline says wasn't seen, to the millimeter.
 - If the other survey has an outline, every unmatched tree that meets both conditions is called fallen or appeared. In these claims, a place is inside a shape if a ray from it passes through an odd number of edges.
 - Standard output gets the header and those rows, once, and nothing else. Each row has its own trees' status, ids, position, distance and heights, and its change is the later height less the earlier. src/rows.stet gives the exact bytes.
-- The grid's fit is used, unchanged, whenever it has more pairs than the triangles' fit.
-- The winning fit, from either search, passes the rule on heights, as src/heights.stet works it out. That rule never refuses a fit whose trees all changed by the same amount.
+- The grid's fit is used whenever it has more pairs than the triangles' fit, unchanged but for the pairs that are then split.
+- The winning fit, from either search, passes the rule on heights, as src/heights.stet works it out, before any pair is split. That rule never refuses a fit whose trees all changed by the same amount.
 - No trial of the whole grid beats the grid's fit, **provided that no ceiling was too low.** Trials are scored there by src/pairing.stet.
 
 **Checked on every call** of the C scorer: no tree is matched twice, or beyond the allowed distance. A wrong answer stops the program. It's proved that the check is right, and that no printed match skips it.
@@ -116,4 +131,5 @@ The proofs are about runs that finish. None rules out a panic.
 - **That outlines leave the pairs alone,** though the searches are never given them, and that the check for too few matches counts the right trees.
 - **Reading:** that the options, the surveys and the outlines hold what the command line and the files say, that a survey in degrees or kilometers is refused, and that an outline is refused exactly when it's bad.
 - **The arithmetic that the claims share with the code:** moving a point, measuring a distance, and rounding to the centimeter, the millimeter or the micrometer.
+- **That a drop is compared exactly.** The claims compare it with `--max-drop` in floating point, as the code does. Tests check that this agrees with the printed decimals, at the limit and on either side of it.
 - The summary's words and numbers, the exit codes, and that each other fast method gives the answers of its plain version, which is in the tests.

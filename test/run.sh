@@ -18,3 +18,8 @@ fi
 # README.md's example of an outline.
 "$PROGRAM" "$example/2025.csv" "$example/2026.csv" --later-outline "$example/2026-outline.csv" > changes.csv
 grep -q "^fallen,a7," changes.csv
+
+# README.md's example of --max-drop.
+"$PROGRAM" "$example/2025.csv" "$example/2026.csv" --max-drop 1 > changes.csv
+grep -qx "fallen,a5,,14.00,12.00,,33.10,," changes.csv
+grep -qx "appeared,,b3,13.81,12.09,,,31.90," changes.csv
