@@ -109,25 +109,30 @@ src/main.counts is the compiler's profile. After a large change, take it again w
 
 The proofs are about runs that finish. None rules out a panic.
 
-**Proved,** of every table that's printed:
-- It compares the surveys that were read from the two files, in their order, with the outlines, the distance, the reach, the grid and the largest drop that the options give.
-- Every tree of both surveys is in exactly one row, and is called matched exactly when it's in one of the fit's pairs that wasn't split.
-- With `--max-drop`, the matched rows are exactly the winning fit's pairs that dropped no more than that, under the same alignment. A pair that didn't lose height is never split, and without the option none is.
-- A tree is called fallen or appeared only if its own survey saw its place or has no outline, and the other survey covers it. With an outline, that's the rule above. Without one, the place and the four corners of its margin, `--max-distance` each way, each stand in a triangle of that survey's aligned trees within `--reach`, to the millimeter. Such a place is never past all of those trees in any direction.
-- No tree is called fallen or appeared on ground that either outline says wasn't seen, to the millimeter.
-- If the other survey has an outline, every unmatched tree that meets both conditions is called fallen or appeared. In these claims, a place is inside a shape if a ray from it passes through an odd number of edges.
-- Standard output gets the header and those rows, once, and nothing else. Each row has its own trees' status, ids, position, distance and heights, and its change is the later height less the earlier. src/rows.stet gives the exact bytes.
-- The grid's fit is used whenever it has more pairs than the triangles' fit, unchanged but for the pairs that are then split.
-- The winning fit, from either search, passes the rule on heights, as src/heights.stet works it out, before any pair is split. That rule never refuses a fit whose trees all changed by the same amount.
-- No trial of the whole grid beats the grid's fit, **provided that no ceiling was too low.** Trials are scored there by src/pairing.stet.
+**It isn't proved that the alignment is right.** A *fit* is an alignment with the pairs that it makes, and every rule below on distance or ground is about the maps as the winning fit lays them. A poor fit can meet them all and still call standing trees fallen, even just outside the ground that both surveys really saw. REVIEWS.md shows this happening, with no warning, for flights that share a long narrow strip, for plots that are kilometers apart, and for a survey of only the tallest trees.
 
-**Checked on every call** of the C scorer: no tree is matched twice, or beyond the allowed distance. A wrong answer stops the program. It's proved that the check is right, and that no printed match skips it.
+**Proved,** of every table that's printed:
+- It compares the two surveys in the order given, with the outlines and options as they were read.
+- Every tree of both surveys is in exactly one row. It's called matched exactly when the winning fit pairs it, and that pair wasn't split.
+- With `--max-drop`, the matched rows are exactly the winning fit's pairs that dropped no more than that, under the same alignment. A pair that didn't lose height is never split, and without the option none is.
+- A tree is called fallen or appeared only if it meets both conditions under "Outlines": its own survey saw its place or has no outline, and the other survey covers it.
+- A survey with no outline covers a place only if three of its trees within `--reach` surround it, and likewise each corner of a square that extends `--max-distance` each way. So it never covers ground beyond its outermost trees, but it may cover a gap between them that nobody surveyed.
+- No tree is called fallen or appeared on ground that either outline says wasn't seen, to the millimeter.
+- If the other survey has an outline, every unmatched tree that meets both conditions is called fallen or appeared.
+- Standard output gets the header and the rows, once, and nothing else. Each row has its own trees' status, ids, position, distance and heights, and its change is the later height less the earlier. src/rows.stet gives the exact bytes.
+- The grid's fit is used whenever it has more pairs than the triangles' fit, unchanged but for the pairs that are then split.
+- The rule on heights never refuses a fit whose trees all changed by the same amount.
+- No shift and turn of the grid beats the grid's fit, **provided that no ceiling was too low.** A *ceiling* is a quick estimate of the most trees that a trial could match, by which the search skips it.
+
+**Checked on every call,** with a proof that no table skips the check:
+- No tree is matched twice, or beyond the allowed distance. A wrong answer from the C scorer stops the program. This check is also proved to be right.
+- The winning fit matches enough trees, isn't likely to be luck, and passes the rule on heights, all before any pair is split. Otherwise the surveys are refused. That these three checks follow their rules is only tested.
 
 **Only tested,** where those proofs stop:
 - **That the grid's fit is the old module's.** This needs the ceilings to be high enough, and the turns, the scores and the ties to be those of the C code. Tests compare each of those with the C module, and the whole search on the default grid with up to 8,193 trees, on its corners and on unrelated surveys. The whole command is run on plots of 50 hectares that the grid wins.
-- **That changes are found.** The proofs would allow every unmatched tree to be called outside if the other survey has no outline, a close pair to be missed, or every comparison to be refused. Tests check that a missing tree inside the shared area is reported, that the C scorer is given both surveys and pairs them closest first, and that the triangles find the right alignment.
-- **That the matches are the same trees.** It's proved that no table skips the check for luck, but the check is a matter of odds. In trials on small, dense or narrow plots of unrelated forests, about one pair in 1,000 still got a table. Planted rows can be mismatched too, within the limits of the rule on heights.
-- **That src/heights.stet has the rule that's given above.** The whole command is compared with a plain version of it, around 30 pairs and around a tie.
+- **That changes are found.** The proofs would allow every unmatched tree to be called outside if the other survey has no outline, a close pair to be missed, or every comparison to be refused. Tests check that a missing tree inside the shared area is reported, that the C scorer is given both surveys and pairs them closest first, and that the triangles find the right alignment in made-up forests, though they miss it in the cases above.
+- **That the matches are the same trees.** The check for luck is a matter of odds, and it can pass a fit that's right in only part of the map. In trials on small, dense or narrow plots of unrelated forests, about one comparison in 1,000 still got a table. Planted rows can be mismatched too, within the limits of the rule on heights.
+- **That the rule on heights is the one given above.** The whole command is compared with a plain version of it, around 30 pairs and around a tie.
 - **That outlines leave the pairs alone,** though the searches are never given them, and that the check for too few matches counts the right trees.
 - **Reading:** that the options, the surveys and the outlines hold what the command line and the files say, that a survey in degrees or kilometers is refused, and that an outline is refused exactly when it's bad.
 - **The arithmetic that the claims share with the code:** moving a point, measuring a distance, and rounding to the centimeter, the millimeter or the micrometer.
