@@ -74,3 +74,84 @@ with open("earlier.csv", "w") as earlier, open("later.csv", "w") as later:
             x, y = cos * x - sin * y + 3.4, sin * x + cos * y - 2.7
             print(f"{id},{x:.2f},{y:.2f},{height + 0.3:.2f}", file=later)
 ```
+
+## 2027-01-08, second review, at 41da682
+
+There are four more bugs. Three give a wrong table with exit 0 and no warning, and one is only slow. The code hasn't changed since the review above, so its bugs and questions still stand.
+
+### Bugs
+
+Run make2.py, below, as shown, and then `tmp/main earlier.csv later.csv`. No tree falls in these surveys. Each keeps its id, and its top wanders under a meter. The later map is turned by 0.2° and shifted by (3.4, -2.7). In the first three, the right number of matches is what the C scorer pairs when that movement is undone, and it's more than either search found.
+
+**1. Half of a transect's trees are called fallen when it's compared with a flight that covers all of it.**
+- Input: `python3 make2.py transect 5`. The earlier survey has the 293 trees of a belt 10 m by 3 km. The later has the 30,000 of the 300 hectares around it.
+- Right: all 293 are matched, and none has fallen.
+- Got: "triangles found none", and **142 matched, 148 fallen.** 30 of the matches are between different trees. Seeds 1 to 20 gave such a table 3 times, and were wrongly refused 6 times.
+- With only the first 149 trees of earlier.csv, all are matched. With the first 150, the surveys "don't line up".
+
+**2. A plantation whose trees are all given one height has every tree matched with a stranger, and takes a minute and 7 GB.**
+- Input: `python3 make2.py planted 1`. There are 50,176 trees, 5 m apart, all 20.00 m tall and later 20.30 m.
+- Right: all 50,176 are matched with themselves. A like plantation with varied heights gets that in under a second.
+- Got: "Used the triangles' fit", **shifted by (168.55, 105.76), with 38,570 matches, all between different trees.** Seed 3 is much the same, and seed 2 has **13,562 fallen.** Each took nearly a minute and over 7 GB.
+- README.md warns that rows can be mismatched when they fit best a row off and their heights are alike. Here the true fit has 11,606 more pairs than the printed one, which is 200 m off.
+
+**3. A survey that has 0 for every height gets hundreds of false falls.**
+- Input: `python3 make2.py unmeasured 1`. Both surveys have the same 5,000 trees on 50 hectares. The earlier is a map of positions only, with 0 in the height column, which can't be left out or blank.
+- Right: all 5,000 are matched, and none has fallen or appeared.
+- Got: "triangles found none", and **4,594 matched, 367 fallen, 365 appeared.** Seeds 1 to 20 gave such a table 6 times.
+
+**4. A dense plot inside a sparse regional survey takes a minute, though its parts take under 3 s together.**
+- Input: `python3 make2.py nested 1`. Each file has 40,000 trees over 40 km by 40 km, and a plot of 30,000 on 50 hectares among them.
+- Right: a few seconds at most. The sparse trees alone take 0.13 s, and the plot alone 2.4 s.
+- Got: all 70,000 matched, after **65 s** on four cores. With 50,000 trees over 10 km by 10 km around the plot, it took 7 s.
+
+### For the owner to decide
+
+- **Should the program warn when the trees are too sparse for `--reach`?** Of 100 real falls, each at least 100 m inside both surveys, the defaults reported 88 at 40 trees a hectare, 47 at 20, 13 at 10, and 2 at 5. README.md says to change `--reach` for sparse trees, but not how sparse, and the summary only counts the rest as outside.
+- **Should the grid win by a pair or two?** SPEC.md says so, but in a dense plot its coarse fit gains those pairs from strangers. On a hectare of 600 trees, where each survey missed a fifth, it won 22 times in 40, by one to four pairs. Those tables averaged 32 wrong matches and 2.7 false falls, where the triangles' fit had 13 and 0.3.
+- **Should many trees at one position make a bad file?** A tree with no GPS fix is often written at (0, 0). With 2,500 of 50,000 trees there in both surveys, they "don't line up", though the other 47,500 all match alone. With 1,000 they did line up. Two unrelated plots of 20 trees, each with 10 more at (0, 0), got a table 6 times in 10.
+
+The question above, on a fit that's right in only part of a map, also covers a map whose scale is off. On 50 hectares, 0.5% gave 1,290 false falls with no warning, and 1% was refused.
+
+### What else was tried, with no bug found
+
+- **Bad outlines:** 6,000 random polygons, many with corners that touch or line up, from millimeters across to near the limit. Each was refused exactly when a check of every pair of edges said so.
+- **The two readers:** 4,000 small files with odd ids, numbers and columns gave the same table and exit code from a file as through a pipe. Lone CRs are refused, even in a file that ends in LF.
+- **Running it:** a survey that was replaced again and again during 100 runs always gave one version's table. One core gives the same table as four. The program runs through a link, and says so if main.foreign is missing.
+- **Forests with known answers:** `--max-distance` from 0.1 to 15, tops that wander by meters, heights that are off by 5 m or rounded to 10 m, positions in whole meters, surveys that each miss 40% of the trees, loop trails, and a slanting belt of 100,000 trees. Swapped x and y were always refused.
+- **Time,** on 50,000 trees: the largest `--reach` took 3.5 s, and `--grid-turn 180 --grid-shift 100` took 5 s.
+
+### make2.py
+
+```python
+import math, random, sys
+
+case, seed = sys.argv[1:]
+random.seed(int(seed))
+
+def stand(count, corner, width, depth):
+    return [(corner + random.uniform(0, width), corner + random.uniform(0, depth), random.uniform(18, 50))
+            for _ in range(count)]
+
+in_earlier = lambda y: True
+if case == "transect":
+    trees, in_earlier = stand(30000, 0, 3000, 1000), lambda y: 500 < y < 510
+if case == "nested":
+    trees = stand(40000, 0, 40000, 40000) + stand(30000, 20000, 1000, 500)
+if case == "planted":
+    trees = [(5 * i + random.uniform(-0.3, 0.3), 5 * j + random.uniform(-0.3, 0.3), 20)
+             for i in range(224) for j in range(224)]
+if case == "unmeasured":
+    trees = stand(5000, 0, 1000, 500)
+
+cos, sin = math.cos(math.radians(0.2)), math.sin(math.radians(0.2))
+with open("earlier.csv", "w") as earlier, open("later.csv", "w") as later:
+    for file in earlier, later:
+        print("id,x,y,height", file=file)
+    for id, (x, y, height) in enumerate(trees):
+        if in_earlier(y):
+            print(f"{id},{x:.2f},{y:.2f},{0 if case == 'unmeasured' else height:.2f}", file=earlier)
+        x, y = x + random.uniform(-0.5, 0.5), y + random.uniform(-0.5, 0.5)
+        x, y = cos * x - sin * y + 3.4, sin * x + cos * y - 2.7
+        print(f"{id},{x:.2f},{y:.2f},{height + 0.3:.2f}", file=later)
+```
