@@ -1,7 +1,7 @@
 # Notes
 
 ## Open questions
-- Should a pair that `--max-drop` splits count as a fall even outside the shared area, as at a plot's edge or in an outline's hole? The ticket calls its trees fallen and appeared, with no exception, but SPEC.md and rules 3 and 7 forbid that there. For now the pair is still split, and each of its trees that's outside the shared area is reported as outside.
+None.
 
 ## Rules that must always hold
 1. No tree is matched twice.
@@ -15,6 +15,7 @@
 9. Outlines never change the alignment or the pairs.
 10. With `--max-drop N`, no matched row shows a drop of more than N, and every pair that dropped N or less keeps its row. Without it, no pair is split.
 11. `--max-drop` never changes the alignment, the choice between the searches or whether the surveys line up, and never makes a new pair.
+12. `--max-drop` splits a pair outside the shared area too, and each of its trees that's outside that area is reported as outside.
 
 ## Other rules
 - An alignment only turns and shifts. It never scales or mirrors.
