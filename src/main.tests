@@ -1300,3 +1300,56 @@ test "--help describes --max-drop" with scenarios {
     expect lines.has("--max-drop N count a top that dropped more than N meters as a fall")
   })
 }
+
+test "only the split pair that's inside the shared area is a fall" with scenarios {
+  with_example(() => {
+    write_surveys(twelve_earlier, twelve_turned.replace("41.5", "16.5").replace("33.4", "14.2"))
+    outcome = run_command("a.csv b.csv --max-drop 5")
+    expect outcome.stderr.contains("10 matched, 1 fallen, 1 appeared, 2 outside")
+    expect_table(
+      outcome,
+      twelve_matched[1..4] + twelve_matched[5..] + [
+        "fallen,a5,,14.00,12.00,,33.10,,",
+        "appeared,,b5,14.00,12.00,,,14.20,",
+        "outside,a1,,4.00,5.00,,41.20,,",
+        "outside,,b1,4.00,5.00,,,16.50,",
+      ],
+    )
+  })
+}
+
+// Each folder has two surveys, any outlines, and the table that the owner expects, if there's one.
+const cases = embed "../cases/"
+
+fn case_file(name: Str, file: Str) -> [u8]? {
+  (try cases.first_where(((path, _)) => path == "{name}/{file}")).1
+}
+
+fn run_case(name: Str, command: Str) -> CommandResult {
+  for file in ["a.csv", "b.csv", "a-outline.csv", "b-outline.csv"] {
+    if case_file(name, file) is some(contents) { write_file(file, contents) }
+  }
+
+  run_command(command)
+}
+
+fn expect_case(name: Str, command: Str, totals: Str) {
+  outcome = run_case(name, command)
+  expect outcome.stderr.contains(totals)
+  expect outcome.exit_code == 0 and case_file(name, "changes.csv") == outcome.stdout.bytes
+}
+
+test "plots that are kilometers apart are all lined up" with scenarios {
+  (name, totals) = each(
+    ("two-plots", "49 matched, 1 fallen, 0 appeared, 0 outside"),
+    ("three-plots", "74 matched, 1 fallen, 0 appeared, 0 outside"),
+  )
+  with_example(() => expect_case(name, "a.csv b.csv", totals))
+}
+
+test "distant plots of different forests are refused" with scenarios {
+  with_example(() => {
+    outcome = run_case("unrelated-plots", "a.csv b.csv")
+    expect outcome.exit_code == 1 and outcome.stdout == "" and outcome.stderr.contains("line up")
+  })
+}
