@@ -6,6 +6,7 @@ import server/scenarios { CommandResult, run_command, start_command, write_file 
 import ./fit { Fit, scored }
 import ./forest { Forest, Plan, Plot }
 import ./ground { rectangle }
+import ./layouts
 import ./legacy { old_search }
 import ./survey { Meters, Tree }
 
@@ -1352,4 +1353,24 @@ test "distant plots of different forests are refused" with scenarios {
     outcome = run_case("unrelated-plots", "a.csv b.csv")
     expect outcome.exit_code == 1 and outcome.stdout == "" and outcome.stderr.contains("line up")
   })
+}
+
+// Every tree that both surveys have is matched with itself, so none that stands is called fallen,
+// and no fall is hidden by a match. Only a grid that matches still more trees may change that.
+fn expect_true_pairs(forest: Forest) {
+  ids = Set.of(forest.later.trees().map(tree => tree.id))
+  shared = forest.earlier.trees().filter(tree => ids.has(tree.id))
+  with_example(() => {
+    outcome = compare_trees(forest.earlier, forest.later, options: "")
+    expect outcome.exit_code == 0
+    pairs = printed_pairs(outcome)
+    expect pairs.size >= shared.size
+    if outcome.stderr.starts_with("Kept the grid") and pairs.size > shared.size { return }
+    expect pairs == shared.map(tree => (tree.id, tree.id))
+  })
+}
+
+test "one slight movement matches every shared tree of distant plots" (seed: Int) with scenarios {
+  set_time_limit(120s)
+  expect_true_pairs(layouts.any_plots().surveyed(seed))
 }
