@@ -24,6 +24,7 @@ None.
 - If both searches match equally many trees, the triangles' fit is used. Among their own fits, a tie goes to the one whose heights agree best.
 - A fit has to match half of one survey's trees, or else half of one survey's trees in the shared area and at least ten there. A tree is in that area if it would be fallen or appeared were it unmatched. A fit also has to be closer than luck would get in one search of 100, given how dense the trees are and how far it moves them. Otherwise the surveys don't line up, and no table is printed. So a survey of under about ten trees may be too small to place.
 - Where triangles fit in many places, as among planted rows or in a thicket, the places whose trees' heights changed most alike are tried.
+- A fit that lines up one plot is swung about it to line up distant ones, by as much as that plot leaves the turn in doubt, and at most 5 degrees at a time. That's undone if it gains no pair, or seems only to slide planted rows along.
 - If the triangles' best fit could be luck, it's dropped, even if it matches more trees than the grid's.
 - A survey may have no trees. Every tree of the other is then outside, whatever the outlines say. Trees are numbered in 32 bits, so it may have about four billion.
 - Columns are found by name, in any order or case, and others are ignored, but no two may have the same name. Ids can't be blank or repeat within a survey. Heights can't be negative, and no number can be over 1,000,000,000 m.

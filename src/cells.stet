@@ -2,7 +2,7 @@
 // each.
 import math { pi }
 import vectors { vec2 }
-import ./geometry { Point, distance_squared }
+import ./geometry { Alignment, Point, distance_squared }
 
 // A slot is a place in `points`, where neighbors are close together. The rows of cells lie end to
 // end in a table, and wrap around it if a map is mostly empty, so distant cells may share an entry.
@@ -24,6 +24,20 @@ pub fn Bounds.around(center: Point, radius: F64) -> Bounds {
 
 pub fn Bounds.within(self, other: Bounds) -> Bounds {
   Bounds { low: @low.max(other.low), high: @high.min(other.high) }
+}
+
+pub fn Bounds.farthest_from(self, point: Point) -> F64 {
+  (point - @low).max(@high - point).length()
+}
+
+// Returns how far apart two alignments put any place in the bounds. They differ most at a corner.
+pub fn Bounds.max_gap(self, one: Alignment, other: Alignment) -> F64 {
+  var widest = 0.0
+  for corner in [@low, @high, vec2(@low.x, @high.y), vec2(@high.x, @low.y)] {
+    widest = max(widest, (one.apply(corner) - other.apply(corner)).length())
+  }
+
+  widest
 }
 
 fn Bounds.of(points: [Point]) -> Bounds {

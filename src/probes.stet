@@ -288,7 +288,7 @@ fn Probes.supported(
 }
 
 // The mean distance from the mean, so growth that all the trees share doesn't count.
-fn scatter(changes: [Int]) -> Int {
+pub fn scatter(changes: [Int]) -> Int {
   mean = changes.sum() / changes.size
   changes.sum(change => (change - mean).abs()) / changes.size
 }

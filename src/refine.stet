@@ -3,45 +3,104 @@ import parallel
 import vectors { vec2 }
 import ./cells { Bounds }
 import ./fit { Surveys }
+import ./gaps { is_in_doubt, slides_rows, turn_doubt }
 import ./geometry { Alignment, Point }
 import ./pairing { Pairing }
 import ./patches { first_patch_size, outward, rank }
 import ./probes { Proposal }
 import ./settled { Settled }
+import ./swing { best_swing }
 
 // Heights settle a tie, as between the ways that a square plantation fits itself.
 pub fn best_alignment(surveys: Surveys, proposals: [Proposal]) -> Alignment? {
   // Most proposals lead to nearly the same alignment, so they share the work of pairing by it.
   settled = Settled(surveys, rough_alignment(surveys, try proposals.first()))
   results = parallel.map(proposals, proposal => refine(surveys, settled, proposal))
-  results.min_by(refined => (-refined.pairs, refined.height_mismatch))?.alignment
+  converge(surveys, try results.min_by(refined => (-refined.pairs, refined.height_mismatch)))
+}
+
+// Swings are kept only if they do better than refits alone.
+fn refine(surveys: Surveys, settled: Settled, proposal: Proposal) -> Refined {
+  (swung, has_swung) = grow(surveys, settled, proposal, may_swing: true)
+  if not has_swung { return swung }
+
+  (unswung, _) = grow(surveys, settled, proposal, may_swing: false)
+  is_better =
+    swung.pairs > unswung.pairs and not slides_rows(surveys, unswung.alignment, swung.alignment)
+  if is_better { swung } else { unswung }
 }
 
 // One triangle gives the turn to about a degree, so distant trees would be paired with strangers.
-// This refits to a patch around the anchor, and doubles the patch until it's the whole survey.
-fn refine(surveys: Surveys, settled: Settled, proposal: Proposal) -> Refined {
-  (later, anchor) = (surveys.later.stand.cells, proposal.anchor)
+// This refits to a patch around the anchor, and doubles the patch until it's the whole survey. It
+// also returns whether it swung the patch about the anchor, to cross a gap.
+fn grow(
+  surveys: Surveys,
+  settled: Settled,
+  proposal: Proposal,
+  may_swing: Bool,
+) -> (Refined, Bool) {
+  (earlier, later) = (surveys.earlier.stand.cells, surveys.later.stand.cells)
+  anchor = proposal.anchor
   order = outward(later, anchor)
   var patch = Patch { surveys, settled, fixed: Pairing(surveys) }, pairing = Pairing(surveys)
-  var alignment = proposal.alignment, size = first_patch_size
-  while size < order.size {
+  var alignment = proposal.alignment, size = first_patch_size, has_swung = false
+
+  // No shared tree is farther than this from the anchor.
+  extent =
+    min(later.bounds.farthest_from(anchor), earlier.bounds.farthest_from(alignment.apply(anchor)))
+  nearest = order.first_items(size).map(slot => later.points[slot])
+  var doubt = if may_swing { turn_doubt(surveys, alignment, anchor, nearest) } else { 0.0 }
+
+  loop {
     // No tree of the patch is farther out than the next one.
-    bounds =
-      Bounds.around(anchor, (later.points[order[size]] - anchor).length()).within(later.bounds)
-    patch.grow_to(order[..size])
+    radius = if size < order.size { (later.points[order[size]] - anchor).length() } else { extent }
+    if is_in_doubt(surveys, doubt, min(radius, extent)) {
+      // Only a few of the patch's trees may be beyond the gap, so the next patch's are asked too.
+      trees = order.first_items(2 * size).map(slot => later.points[slot])
+      swung = best_swing(trees, earlier, surveys.max_distance, alignment, anchor, doubt).alignment
+      has_swung |= not swung.is_exactly(alignment)
+      alignment = swung
+    }
+
+    patch.grow_to(order.first_items(size))
+    if size >= order.size { break }
+
+    bounds = Bounds.around(anchor, radius).within(later.bounds)
     for slot in patch.start_pairing(edit pairing, alignment, bounds) {
       _ = pairing.add(surveys, alignment, slot, other => rank(later, anchor, other))
     }
 
-    alignment = refit(pairing, surveys) else alignment
+    alignment = refit(pairing, surveys, min_patch_pairs) else alignment
+    if is_in_doubt(surveys, doubt, extent) {
+      doubt = turn_doubt(surveys, alignment, anchor, order[..size].map(slot => later.points[slot]))
+    }
+
     size *= 2
   }
 
-  patch.grow_to(order)
   patch.pair_as_whole_survey(edit pairing, alignment)
-  alignment = refit(pairing, surveys) else alignment
-  patch.pair_as_whole_survey(edit pairing, alignment)
-  Refined(alignment, pairing, surveys)
+  closer = refit(pairing, surveys) else alignment
+  patch.pair_as_whole_survey(edit pairing, closer)
+  (Refined(alignment, closer, pairing, surveys), has_swung)
+}
+
+// Fewer pairs than this would give a worse turn than a proposal's.
+const min_patch_pairs = 8
+
+const max_refits = 10
+
+// Refits to the whole survey until that barely moves it, or would lose a pair.
+fn converge(surveys: Surveys, start: Refined) -> Alignment {
+  var best = start
+  for _ in 0..max_refits {
+    if best.last_move <= surveys.max_distance / 100.0 { break }
+    closer = refit(Pairing.of_all(surveys, best.alignment), surveys) else break
+    next = Refined(best.alignment, closer, Pairing.of_all(surveys, closer), surveys)
+    if next.pairs < best.pairs { break }
+    best = next
+  }
+
+  best.alignment
 }
 
 // A growing set of later slots, split into those with a settled pair and those that could go
@@ -100,14 +159,14 @@ fn rough_alignment(surveys: Surveys, proposal: Proposal) -> Alignment {
     step = max(patch.size / (if is_whole { rough_survey_sample } else { rough_patch_sample }), 1)
     pairing.clear()
     for at in 0..patch.size / step { _ = pairing.add_tree(surveys, alignment, patch[at * step]) }
-    alignment = refit(pairing, surveys) else alignment
+    alignment = refit(pairing, surveys, min_patch_pairs) else alignment
     if is_whole { return alignment }
     size *= 2
   }
 }
 
 // Adds up the pairs just as `Alignment.between` would, without listing them.
-simd fn refit(pairing: Pairing, surveys: Surveys) -> Alignment? {
+simd fn refit(pairing: Pairing, surveys: Surveys, min_pairs: Int = 1) -> Alignment? {
   (from, to) = (surveys.later.stand.cells.points[..], surveys.earlier.positions[..])
   var from_sum = vec2(0.0, 0.0), to_sum = vec2(0.0, 0.0), count = 0
   pairing.each_pair((tree, slot) => {
@@ -116,7 +175,7 @@ simd fn refit(pairing: Pairing, surveys: Surveys) -> Alignment? {
     count += 1
   })
 
-  if count == 0 { return none }
+  if count < min_pairs { return none }
   (from_center, to_center) = (from_sum.scale(1.0 / F64(count)), to_sum.scale(1.0 / F64(count)))
   var along = 0.0, across = 0.0
   pairing.each_pair((tree, slot) => {
@@ -128,9 +187,19 @@ simd fn refit(pairing: Pairing, surveys: Surveys) -> Alignment? {
   Alignment.taking(from_center, to_center, across.atan2(along))
 }
 
-type Refined { alignment: Alignment, pairs: Int, height_mismatch: F64 }
+type Refined {
+  alignment: Alignment,
+  pairs: Int,
+  height_mismatch: F64,
+  last_move: F64,  // the latest refit moved no tree farther than this
+}
 
-simd fn Refined.new(alignment: Alignment, pairing: Pairing, surveys: Surveys) -> Refined {
+simd fn Refined.new(
+  previous: Alignment,
+  alignment: Alignment,
+  pairing: Pairing,
+  surveys: Surveys,
+) -> Refined {
   (earlier, later) = (surveys.earlier.heights[..], surveys.later.heights[..])
   indexes = surveys.later.stand.cells.indexes[..]
   var pairs = 0, height_mismatch = 0.0
@@ -139,5 +208,6 @@ simd fn Refined.new(alignment: Alignment, pairing: Pairing, surveys: Surveys) ->
     height_mismatch += F64(later[indexes[slot]] - earlier[tree]).abs()
   })
 
-  Refined { alignment, pairs, height_mismatch }
+  last_move = surveys.later.stand.cells.bounds.max_gap(previous, alignment)
+  Refined { alignment, pairs, height_mismatch, last_move }
 }

@@ -93,10 +93,7 @@ pub inline fn Settled.outcome(self, slot: Size) -> Outcome {
   if stored < alone { :paired(stored) } else if stored == alone { :alone } else { :open }
 }
 
-// Says whether `alignment` is near, for the trees inside `bounds`. Two differ most at a corner.
+// Says whether `alignment` is near, for the trees inside `bounds`.
 pub fn Settled.holds_for(self, alignment: Alignment, bounds: Bounds) -> Bool {
-  (low, high) = (bounds.low, bounds.high)
-  [low, high, vec2(low.x, high.y), vec2(high.x, low.y)].all(corner => {
-    (alignment.apply(corner) - @alignment.apply(corner)).length() <= @leeway
-  })
+  bounds.max_gap(alignment, @alignment) <= @leeway
 }
