@@ -1348,6 +1348,16 @@ test "plots that are kilometers apart are all lined up" with scenarios {
   with_example(() => expect_case(name, "a.csv b.csv", totals))
 }
 
+test "surveys line up though they have no tall triangles in common" with scenarios {
+  (name, command, totals) = each(
+    ("strip", with_both_outlines[..], "49 matched, 1 fallen, 0 appeared, 220 outside"),
+    ("transect", "a.csv b.csv", "151 matched, 1 fallen, 0 appeared, 260 outside"),
+    ("tallest", with_later_outline, "39 matched, 1 fallen, 2 appeared, 258 outside"),
+    ("unmeasured", with_later_outline, "151 matched, 1 fallen, 0 appeared, 0 outside"),
+  )
+  with_example(() => expect_case(name, command, totals))
+}
+
 test "distant plots of different forests are refused" with scenarios {
   with_example(() => {
     outcome = run_case("unrelated-plots", "a.csv b.csv")
