@@ -9,10 +9,15 @@ import ./geometry { Alignment, Point }
 import ./survey { Meters, Survey, Tree }
 
 // What one survey maps of the forest.
-data View { ground: List<Bounds> }
+data View { ground: List<Bounds>, shortest: Meters = 0, has_heights: Bool = true }
 
 fn View.has(self, tree: Tree) -> Bool {
-  @ground.any(part => part.low.max(tree.position).min(part.high) == tree.position)
+  tree.height >= @shortest
+    and @ground.any(part => part.low.max(tree.position).min(part.high) == tree.position)
+}
+
+fn View.record(self, tree: Tree) -> Tree {
+  if @has_heights { tree } else { Tree { ..tree, height: 0 } }
 }
 
 pub type Layout { forest: List<Bounds>, one: View, other: View }
@@ -32,6 +37,25 @@ pub fn any_plots() -> Layout {
   })
 
   Layout { forest: ground, one: View { ground }, other: View { ground } }
+}
+
+// A long flight, and a survey that shares a strip of it, a belt or all of it. That one may also
+// lack the short trees, or the heights.
+pub fn any_partial_view() -> Layout {
+  (length, width) = (any_of(2000, 3000), any_of(10, 25))
+  flight = rectangle(0, 0, length, 70)
+  (strip, belt) = (rectangle(0, 70 - width, length, 70), rectangle(0, 30, length, width))
+  shortest = Meters(any_of(44, 48))
+  other = sim.one_of([
+    View { ground: [strip] },
+    View { ground: [belt] },
+    View { ground: [flight], shortest },
+    View { ground: [flight], has_heights: false },
+    View { ground: [belt], has_heights: false },
+    View { ground: [flight], shortest, has_heights: false },
+  ])
+
+  Layout { forest: [rectangle(0, 0, length, 140)], one: View { ground: [flight] }, other }
 }
 
 // Scatters about 100 trees to the hectare.
@@ -61,10 +85,11 @@ pub fn Layout.surveyed(self, seed: Int) -> Forest {
   (first, second) = if rng.chance(0.5) { (@one, @other) } else { (@other, @one) }
   truth = Alignment((rng.float() - 0.5).to_radians(), any_offset(5.0, edit rng))
   for number, tree in scattered(@forest, edit rng) {
-    if first.has(tree) and number % 25 != 0 { earlier.push(tree) }
+    if first.has(tree) and number % 25 != 0 { earlier.push(first.record(tree)) }
     if second.has(tree) and number % 25 != 1 {
       position = truth.inverse().apply(tree.position + any_offset(0.5, edit rng))
-      later.push(Tree { id: tree.id, position, height: tree.height + Meters.units(rng.below(100)) })
+      height = tree.height + Meters.units(rng.below(100))
+      later.push(second.record(Tree { id: tree.id, position, height }))
     }
   }
 

@@ -1384,3 +1384,10 @@ test "one slight movement matches every shared tree of distant plots" (seed: Int
   set_time_limit(120s)
   expect_true_pairs(layouts.any_plots().surveyed(seed))
 }
+
+test "one slight movement matches every shared tree, whatever part of a flight is mapped" (
+  seed: Int,
+) with scenarios {
+  set_time_limit(120s)
+  expect_true_pairs(layouts.any_partial_view().surveyed(seed))
+}
