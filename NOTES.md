@@ -1,7 +1,8 @@
 # Notes
 
 ## Open questions
-None.
+- How far does "slight" go in rule 13? For now it's the grid's default range, of 10 m and 5 degrees. Shifts of up to 50 m are searched too, but a strip of 10 m or a dozen trees may then be refused.
+- Does rule 13 cover planted rows? A strip, a transect or a distant plot of them often pairs more trees a row off, and rule 4 keeps that fit if the grid finds it. For now only the rule on heights guards them, so they may be refused or mismatched.
 
 ## Rules that must always hold
 1. No tree is matched twice.
@@ -16,6 +17,7 @@ None.
 10. With `--max-drop N`, no matched row shows a drop of more than N, and every pair that dropped N or less keeps its row. Without it, no pair is split.
 11. `--max-drop` never changes the alignment, the choice between the searches or whether the surveys line up, and never makes a new pair.
 12. `--max-drop` splits a pair outside the shared area too, and each of its trees that's outside that area is reported as outside.
+13. Where one slight turn and shift fits all the shared trees of distant plots, a narrow strip, a transect, the tallest trees or a map without heights, the table matches as many as that movement does, but for a rare pair at the edge of the allowed distance.
 
 ## Other rules
 - An alignment only turns and shifts. It never scales or mirrors.
@@ -26,6 +28,8 @@ None.
 - Where triangles fit in many places, as among planted rows or in a thicket, the places whose trees' heights changed most alike are tried.
 - A fit that lines up one plot is swung about it to line up distant ones, by as much as that plot leaves the turn in doubt, and at most 5 degrees at a time. That's undone if it gains no pair, or seems only to slide planted rows along.
 - If the triangles' best fit could be luck, it's dropped, even if it matches more trees than the grid's.
+- Pivots are tried if the triangles have no fit, or the grid's leads it by one pair in 100. Their fit is used if it matches more trees than the grid's, or if the triangles have none and it matches as many more closely. `--grid-shift` and `--grid-turn` don't limit them.
+- The pivots' fit is dropped if luck would do as well in one search of 100,000. The usual one in 100 is enough if the grid's fit passes that already, and matches half of one survey.
 - A survey may have no trees. Every tree of the other is then outside, whatever the outlines say. Trees are numbered in 32 bits, so it may have about four billion.
 - Columns are found by name, in any order or case, and others are ignored, but no two may have the same name. Ids can't be blank or repeat within a survey. Heights can't be negative, and no number can be over 1,000,000,000 m.
 - A survey is refused as a bad file if most of its trees have ten others within the allowed distance, as they do in degrees or kilometers. One of two to ten trees is refused if more than half of them have all the others within it. If both surveys are crowded, the earlier is named.

@@ -80,10 +80,10 @@ fn scattered(ground: [Bounds], edit rng: random.Rng) -> List<Tree> {
 
 // Either view may come first. One tree in 25 falls, one in 25 is new, and the others' tops wander
 // up to half a meter each way.
-pub fn Layout.surveyed(self, seed: Int) -> Forest {
+pub fn Layout.surveyed(self, seed: Int, max_shift: F64 = 5.0) -> Forest {
   var rng = random.new(seed), earlier = List<Tree>(), later = List<Tree>()
   (first, second) = if rng.chance(0.5) { (@one, @other) } else { (@other, @one) }
-  truth = Alignment((rng.float() - 0.5).to_radians(), any_offset(5.0, edit rng))
+  truth = Alignment((rng.float() - 0.5).to_radians(), any_offset(max_shift, edit rng))
   for number, tree in scattered(@forest, edit rng) {
     if first.has(tree) and number % 25 != 0 { earlier.push(first.record(tree)) }
     if second.has(tree) and number % 25 != 1 {

@@ -15,7 +15,7 @@ const ranges = [1.0, 0.7, 0.5, 0.35, 0.25]
 const unevenness = 1.5
 
 // An alignment is trusted if luck would do as well in fewer than one search in this many.
-const odds = 100.0
+pub const usual_odds = 100.0
 
 const trees_per_look = 512
 
@@ -32,11 +32,11 @@ pub fn is_fluke(surveys: Surveys, fit: Fit) -> Bool {
 }
 
 // Looks at more and more of the later trees, until they're enough to rule luck out.
-pub fn could_be_luck(surveys: Surveys, alignment: Alignment) -> Bool {
+pub fn could_be_luck(surveys: Surveys, alignment: Alignment, odds: F64 = usual_odds) -> Bool {
   var evidence = Evidence { surveys, alignment }
   for trees in surveys.later.stand.cells.points.chunks(trees_per_look) {
     for tree in trees { evidence.add(tree) }
-    if evidence.rules_out_luck() { return false }
+    if evidence.rules_out_luck(odds) { return false }
   }
 
   true
@@ -69,7 +69,7 @@ fn Evidence.add(edit self, tree: Point) {
   @bounds = Bounds { low: so_far.low.min(tree), high: so_far.high.max(tree) }
 }
 
-fn Evidence.rules_out_luck(self) -> Bool {
+fn Evidence.rules_out_luck(self, odds: F64) -> Bool {
   bounds = @bounds else return false
   center = (bounds.low + bounds.high).scale(0.5)
   swing = @alignment.radians().abs() * width(bounds)

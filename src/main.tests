@@ -1358,6 +1358,13 @@ test "surveys line up though they have no tall triangles in common" with scenari
   with_example(() => expect_case(name, command, totals))
 }
 
+test "the summary names the pivots' fit, and still gives the old module's count" with scenarios {
+  with_example(() => {
+    expect run_case("transect", "a.csv b.csv").stderr.lines().first()
+      == "Used the pivots' fit: pivots matched 151, triangles found none, and the grid 86."
+  })
+}
+
 test "distant plots of different forests are refused" with scenarios {
   with_example(() => {
     outcome = run_case("unrelated-plots", "a.csv b.csv")

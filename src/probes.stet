@@ -16,6 +16,15 @@ import ./survey { Survey }
 // those trees' changes of height differ from one another, in centimeters.
 pub data Proposal { alignment: Alignment, anchor: Point, support: Int, height_scatter: Int }
 
+// Turns a proposal that moves the earlier survey into one that moves the later.
+pub fn reversed(found: Proposal) -> Proposal {
+  Proposal {
+    ..found,
+    alignment: found.alignment.inverse(),
+    anchor: found.alignment.apply(found.anchor),
+  }
+}
+
 // The survey that the probes are laid on.
 pub data Target { survey: read Survey, halo: read Halo, mesh: read Mesh }
 

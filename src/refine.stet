@@ -1,4 +1,4 @@
-// Refines the triangles' proposals, and chooses the best.
+// Refines the proposals of the triangles or the pivots, and chooses the best.
 import parallel
 import vectors { vec2 }
 import ./cells { Bounds }
@@ -11,12 +11,21 @@ import ./probes { Proposal }
 import ./settled { Settled }
 import ./swing { best_swing }
 
-// Heights settle a tie, as between the ways that a square plantation fits itself.
 pub fn best_alignment(surveys: Surveys, proposals: [Proposal]) -> Alignment? {
+  best_alignment_where(surveys, proposals, _ => true)
+}
+
+// Heights settle a tie, as between the ways that a square plantation fits itself.
+pub fn best_alignment_where(
+  surveys: Surveys,
+  proposals: [Proposal],
+  passes: fn(Alignment) -> Bool,
+) -> Alignment? {
   // Most proposals lead to nearly the same alignment, so they share the work of pairing by it.
   settled = Settled(surveys, rough_alignment(surveys, try proposals.first()))
   results = parallel.map(proposals, proposal => refine(surveys, settled, proposal))
-  converge(surveys, try results.min_by(refined => (-refined.pairs, refined.height_mismatch)))
+  passing = results.filter(refined => passes(refined.alignment))
+  converge(surveys, try passing.min_by(refined => (-refined.pairs, refined.height_mismatch)))
 }
 
 // Swings are kept only if they do better than refits alone.

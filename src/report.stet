@@ -225,9 +225,19 @@ fn totals(earlier: Side, later: Side) -> Text {
 }
 
 fn verdict(contest: Contest) -> Text {
-  triangles = contest.triangles else return "Kept the grid search's fit: triangles found none."
+  by_triangles = match contest.triangles {
+    some(fit) => "triangles matched {fit.pairs.size}"
+    none => "triangles found none"
+  }
+
+  counts = "{by_triangles}, and the grid {contest.grid.pairs.size}"
+  if contest.pivots is some(fit) {
+    return "Used the pivots' fit: pivots matched {fit.pairs.size}, {counts}."
+  }
+
+  if contest.triangles is none { return "Kept the grid search's fit: {by_triangles}." }
   choice = if contest.keeps_grid() { "Kept the grid search's" } else { "Used the triangles'" }
-  "{choice} fit: triangles matched {triangles.pairs.size}, and the grid {contest.grid.pairs.size}."
+  "{choice} fit: {counts}."
 }
 
 pub fn summary(surveys: Surveys, contest: Contest, comparison: Comparison) -> Text {

@@ -1,4 +1,4 @@
-// Finds the best fit from triangles, and sets it against the old grid search's.
+// Finds the best fit from triangles, or else from pivots, and sets it against the old search's.
 import parallel
 import ./fit { Fit, Surveys }
 import ./geometry { Alignment }
@@ -6,6 +6,7 @@ import ./grid { GridSearch, is_best_of_grid, turns_about_center }
 import ./halo { Halo }
 import ./legacy { Grid, Legacy, Scorer }
 import ./luck { could_be_luck }
+import ./pivots
 import ./refine
 import ./triangles { Triangles }
 
@@ -13,12 +14,16 @@ import ./triangles { Triangles }
 pub data Contest {
   grid: Fit,
   triangles: Fit?,
+  pivots: Fit? = none,             // only if it improves on both of those
   ceilings_held: ProofOnly<Bool>,  // no ceiling of the grid search was under its trial's pairs
 }
 
 pub fn Contest.new(surveys: Surveys, grid: Grid) -> Contest {
   claim result.winner().matches_no_tree_twice()
   claim result.winner().matches_only_close_trees(surveys)
+
+  // The summary names the pivots' fit whenever there is one.
+  claim if result.pivots is some(fit) { identical(result.winner(), fit) }
 
   // The grid's fit has the best alignment of the whole grid that was asked for.
   claim any Legacy.grid_directions(max_turn) returned answer {
@@ -70,6 +75,7 @@ fn compete(
 ) -> Contest {
   claim result.winner().matches_no_tree_twice()
   claim result.winner().matches_only_close_trees(surveys)
+  claim if result.pivots is some(fit) { identical(result.winner(), fit) }
   claim search.follows(old search)
   claim if result.ceilings_held { search.has_best(result.grid.alignment) }
 
@@ -89,7 +95,33 @@ fn compete(
   prove search.has_tried(turns)
   found = search.alignment()
   old_fit = if found.is_exactly(likely) { likely_fit } else { surveys.score(edit scorer, found) }
-  Contest { grid: old_fit, triangles: challenger, ceilings_held: search.ceilings_held }
+  Contest {
+    pivots: pivots_fit(surveys, edit scorer, old_fit, challenger),
+    grid: old_fit,
+    triangles: challenger,
+    ceilings_held: search.ceilings_held,
+  }
+}
+
+// Returns none unless the triangles missed the alignment, and pivots improve on the grid's fit.
+fn pivots_fit(surveys: Surveys, edit scorer: Scorer, coarse: Fit, by_triangles: Fit?) -> Fit? {
+  claim if result is some(fit) {
+    fit.matches_no_tree_twice() and fit.matches_only_close_trees(surveys)
+  }
+
+  // The grid may lead a true fit by a few pairs at the edge of the allowed distance.
+  if by_triangles is some(rival) and 100 * rival.pairs.size > 99 * coarse.pairs.size { return none }
+
+  found = surveys.score(edit scorer, try pivots.best_alignment(surveys, coarse))
+  if found.pairs.size > coarse.pairs.size { return found }
+
+  // If the grid has beaten the triangles, even by a single pair, it only gives way to more pairs.
+  wins_tie = by_triangles is none and total_squared(surveys, found) < total_squared(surveys, coarse)
+  if found.pairs.size == coarse.pairs.size and wins_tie { found } else { none }
+}
+
+fn total_squared(surveys: Surveys, fit: Fit) -> F64 {
+  fit.pairs.sum(pair => surveys.gap_squared(fit.alignment, pair))
 }
 
 fn score_any(surveys: Surveys, edit scorer: Scorer, alignment: Alignment?) -> Fit? {
@@ -100,14 +132,20 @@ fn score_any(surveys: Surveys, edit scorer: Scorer, alignment: Alignment?) -> Fi
   surveys.score(edit scorer, try alignment)
 }
 
+// The fit that's set against the grid's.
+fn Contest.challenger(self) -> read Fit? {
+  if @pivots is some(found) { return found }
+  try @triangles
+}
+
 pub fn Contest.keeps_grid(self) -> Bool {
-  challenger = @triangles else return true
+  challenger = @challenger() else return true
   @grid.pairs.size > challenger.pairs.size
 }
 
 pub fn Contest.winner(self) -> Fit {
   // The old alignment is kept whenever it matches more trees, or has no rival, and only then.
-  claim if @triangles is some(rival) and rival.pairs.size >= @grid.pairs.size {
+  claim if (@pivots else @triangles) is some(rival) and rival.pairs.size >= @grid.pairs.size {
     identical(result, rival)
   } else {
     identical(result, @grid)
@@ -116,5 +154,5 @@ pub fn Contest.winner(self) -> Fit {
   // Nobody gets fewer matches than the old module would have given them.
   claim result.pairs.size >= @grid.pairs.size
 
-  if @triangles is some(challenger) and not @keeps_grid() { challenger } else { @grid }
+  if @challenger() is some(challenger) and not @keeps_grid() { challenger } else { @grid }
 }

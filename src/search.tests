@@ -1,7 +1,7 @@
 import vectors { vec2 }
 import ./fit { scored }
 import ./forest { Forest, Plan, Plot, any_forest }
-import ./geometry { Distance }
+import ./geometry { Distance, Point }
 import ./legacy { old_search }
 import ./survey { Meters, Survey, Tree }
 
@@ -88,6 +88,34 @@ test "the old alignment is kept when it matches more trees" {
 test "the old alignment is kept when there are no triangles" {
   contest = contest_between(square([0.0; 4]), square([1.0; 4])[..2])
   expect contest.triangles is none and contest.winner().pairs.size == 2
+}
+
+// Trees in a line, each moved this far to the north. The earlier survey has a row on either side of
+// them too, so they make none of its triangles.
+fn contest_along_line(moves: [F64]) -> Contest {
+  line = List.filled_by(moves.size, at => vec2(F64(40 * at + at * at), 0.0))
+  beside = line.flat_map(
+    place => List.filled_by(6, at => place + vec2(F64(at / 2 * 5), F64(at % 2 * 15 - 7)))
+  )
+  moved = List.filled_by(moves.size, at => line[at] + vec2(0.0, moves[at]))
+  contest_between((line + beside).map(tree_at), moved.map(tree_at))
+}
+
+fn tree_at(position: Point) -> Tree { Tree { id: "", position, height: 30 } }
+
+test "pivots win a tie with the grid only if they fit more closely" {
+  (north, is_on_the_grid) = each((1.0, true), (1.4, false))
+  contest = contest_along_line([north; 12])
+  expect contest.triangles is none and contest.grid.pairs.size == 12
+  expect contest.keeps_grid() == is_on_the_grid and contest.winner().pairs.size == 12
+}
+
+test "the old alignment is kept when it matches more trees than the pivots'" {
+  var moves = [1.5; 12]
+  moves[6] = -1.5
+  contest = contest_along_line(moves)
+  expect contest.triangles is none and contest.grid.pairs.size == 12
+  expect contest.pivots is none and contest.winner() == contest.grid
 }
 
 test "triangles win a tie, and heights choose among their fits" {

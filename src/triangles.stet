@@ -6,7 +6,7 @@ import ./geometry { Alignment, Distance, Point }
 import ./halo { Halo }
 import ./mesh { Mesh, Triangle }
 import ./point_index { PointIndex }
-import ./probes { Probes, Proposal, Target }
+import ./probes { Probes, Proposal, Target, reversed }
 import ./survey { Survey }
 
 const max_probes = 300
@@ -49,14 +49,6 @@ pub fn Triangles.propose(take self, surveys: Surveys, halo: Halo) -> List<Propos
     Target { survey: surveys.earlier, halo, mesh: @others },
     surveys.max_distance,
   )
-}
-
-fn reversed(found: Proposal) -> Proposal {
-  Proposal {
-    ..found,
-    alignment: found.alignment.inverse(),
-    anchor: found.alignment.apply(found.anchor),
-  }
 }
 
 fn match_triangles(probes: Probes, target: Target, tolerance: Distance) -> List<Proposal> {
