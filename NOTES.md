@@ -1,7 +1,7 @@
 # Notes
 
 ## Open questions
-- How far does "slight" go in rule 13? For now it's the grid's default range, of 10 m and 5 degrees. Shifts of up to 50 m are searched too, but a strip of 10 m or a dozen trees may then be refused.
+- How far does "slight" go in rule 13? For now it's the grid's default range, of 10 m and 5 degrees. Shifts of up to 50 m are searched too, but a survey of only a dozen trees may then be refused.
 - Does rule 13 cover planted rows? A strip, a transect or a distant plot of them often pairs more trees a row off, and rule 4 keeps that fit if the grid finds it. For now only the rule on heights guards them, so they may be refused or mismatched.
 
 ## Rules that must always hold

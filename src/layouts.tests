@@ -55,7 +55,17 @@ pub fn any_partial_view() -> Layout {
     View { ground: [flight], shortest, has_heights: false },
   ])
 
-  Layout { forest: [rectangle(0, 0, length, 140)], one: View { ground: [flight] }, other }
+  against_flight(length, other)
+}
+
+// Two flights that share a strip of this size.
+pub fn shared_strip(length: Int, width: Int) -> Layout {
+  against_flight(length, View { ground: [rectangle(0, 70 - width, length, 70)] })
+}
+
+fn against_flight(length: Int, other: View) -> Layout {
+  flight = View { ground: [rectangle(0, 0, length, 70)] }
+  Layout { forest: [rectangle(0, 0, length, 140)], one: flight, other }
 }
 
 // Scatters about 100 trees to the hectare.

@@ -3,9 +3,9 @@
 // trees or the heights. A pivot is a tree that's laid on one of the other survey's, so that its
 // neighbors can be swung about it.
 import parallel
-import ./cells { Cells }
+import ./cells { Bounds, Cells }
 import ./fit { Fit, Surveys }
-import ./geometry { Alignment, Distance, Point }
+import ./geometry { Alignment, Distance, Point, distance_squared }
 import ./luck { could_be_luck, is_fluke, usual_odds }
 import ./patches { first_patch_size, outward }
 import ./probes { Proposal, reversed }
@@ -14,7 +14,8 @@ import ./swing { best_swing, slight_turn }
 
 const max_pivots = 32
 const max_proposals = 8
-const max_witnesses = 2 * first_patch_size
+const max_neighbors = 16 * first_patch_size
+const max_witnesses = 32
 
 // This is a second chance for unrelated surveys, so it has to add next to nothing to their luck.
 const long_odds = 1000.0 * usual_odds
@@ -47,8 +48,8 @@ fn propose(surveys: Surveys, start: Alignment, shift: F64) -> List<Proposal> {
   (earlier, later) = (surveys.earlier.stand.cells, surveys.later.stand.cells)
   reach = shift + 3.0 * surveys.max_distance
   (of_earlier, of_later) = parallel.both_complete(
-    () => trees_near(earlier, later, start.inverse(), reach),
-    () => trees_near(later, earlier, start, reach),
+    () => trees_near(earlier.points, later, start.inverse(), reach),
+    () => trees_near(later.points, earlier, start, reach),
   )
   if of_earlier.size < of_later.size {
     found = try_pivots(Cells(of_earlier), later, start.inverse(), shift, surveys.max_distance)
@@ -58,8 +59,28 @@ fn propose(surveys: Surveys, start: Alignment, shift: F64) -> List<Proposal> {
   try_pivots(Cells(of_later), earlier, start, shift, surveys.max_distance)
 }
 
-fn trees_near(from: Cells, onto: Cells, start: Alignment, reach: F64) -> List<Point> {
-  from.points.filter(tree => not onto.in_circle(start.apply(tree), reach).is_empty())
+// Returns the first trees that the alignment lays within reach of one of the others. The rest may
+// be off the other survey's ground, as most of those beside a narrow strip are.
+fn trees_near(
+  trees: [Point],
+  others: Cells,
+  alignment: Alignment,
+  reach: F64,
+  limit: Size? = none,
+) -> List<Point> {
+  var near = List<Point>()
+  for tree in trees {
+    if limit == near.size { break }
+    place = alignment.apply(tree)
+    var is_near = false
+    others.each_near(Bounds.around(place, reach), slot => {
+      is_near |= distance_squared(others.points[slot], place) <= reach * reach
+    })
+
+    if is_near { near.push(tree) }
+  }
+
+  near
 }
 
 // Returns the best supported proposals, with at most one for each pivot. Heights play no part.
@@ -70,15 +91,16 @@ fn try_pivots(
   shift: F64,
   tolerance: Distance,
 ) -> List<Proposal> {
-  pivots = trees_near(from, onto, start, shift)
+  pivots = trees_near(from.points, onto, start, shift)
   count = min(pivots.size, max_pivots)
   found = parallel.filled_by(count, number => {
     pivot = pivots[number * pivots.size / count]
-    witnesses = outward(from, pivot).first_items(max_witnesses).map(slot => from.points[slot])
+    neighbors = outward(from, pivot).first_items(max_neighbors).map(slot => from.points[slot])
     var places = onto.in_circle(start.apply(pivot), shift).map(slot => onto.points[slot])
     places.dedup()  // Thousands of trees may have been written at (0, 0).
     proposals = places.map(place => {
       laid = Alignment.taking(pivot, place, start.radians())
+      witnesses = trees_near(neighbors, onto, laid, 4.0 * tolerance, max_witnesses)
       best = best_swing(witnesses, onto, tolerance, laid, pivot, slight_turn)
       Proposal { alignment: best.alignment, anchor: pivot, support: best.hits, height_scatter: 0 }
     })

@@ -4,12 +4,20 @@ import ./fit { scored }
 import ./forest { Forest, Plan, Plot }
 import ./layouts
 
-test "pivots find a shift that's beyond the grid, with no help from its fit" (seed: Int) {
-  set_time_limit(120s)
-  forest = layouts.any_partial_view().surveyed(seed, max_shift: 20.0)
+fn expect_found_without_grid(forest: Forest) {
   useless = scored(forest.surveys(), Alignment(1.0, vec2(0.0, 0.0)))
   found = best_alignment(forest.surveys(), useless) else panic("the pivots found no fit")
   expect forest.later.positions.all(tree => forest.error_at(tree, found) < 0.3)
+}
+
+test "pivots find a shift that's beyond the grid" (seed: Int) {
+  set_time_limit(120s)
+  expect_found_without_grid(layouts.any_partial_view().surveyed(seed, max_shift: 20.0))
+}
+
+test "pivots find a strip that's narrower than the shift across it" {
+  forest = layouts.shared_strip(each(2398..=2401), 10).surveyed(15, max_shift: 20.0)
+  expect_found_without_grid(forest)
 }
 
 test "pivots find nothing in different forests" (seed: u32) {
