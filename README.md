@@ -4,6 +4,10 @@ Aligns two maps of treetops, and lists the trees that match, how their heights c
 
 Alignments are proposed from triangles of tall trees that have nearly the same sides in both maps. The best are refined, and the winner is scored by the old C module in legacy/, which stands for the station's. So is the alignment that the module's grid search would find, and that one is kept if it matches more trees. Plots that have their own origins and share little may therefore be refused, since stacking them pairs more trees by luck.
 
+Plots that are kilometers apart are lined up by swinging the map about one of them until the others fit. A narrow strip, a transect, a survey of only the tallest trees or a map with 0 for every height may have no tall triangles in common with the other survey. Those are lined up from *pivots*: one tree is laid on another, and its neighbors are swung about it. Pivots start from the grid's pairs, and failing that they try shifts of up to 50 m and turns of up to 5°. The grid's own fit is still kept if it matches more trees. If the pivots' is used, the summary says so:
+
+    Used the pivots' fit: pivots matched 151, triangles found none, and the grid 86.
+
 ## Running it
 
 Build it with `stet build`, which needs a C compiler. Keep the folder main.foreign beside the program.
@@ -92,9 +96,19 @@ The rule has limits:
 - Rows can still be mismatched, with no warning, if the heights are all alike or the pairs are few. Even 100 pairs can be too few. In made-up plantations with evenly spread heights, a fit that was a row off passed about one time in 4 with 49 pairs, one in 6 with 100, and one in 300 with 400.
 - A true fit may be refused if heights were measured more roughly than the trees differ.
 
+### Other limits
+
+- **Tiles that are out with each other, or a wrong scale, give false falls with no warning.** No one turn and shift fits such a map.
+- **A blowdown that replaces about half of the tops can fail the rule on heights.**
+- **Trees written at (0, 0) for want of a position can mislead the alignment,** so remove them first.
+- **A large plantation with all heights alike can be misaligned,** and take a minute and 7 GB. A dense plot inside a sparse regional survey can take a minute too.
+- **Sparse trees need a `--reach` of about three times their spacing.** At 10 trees a hectare, the default found 13 of 122 falls, and 95 m found 119.
+- **Planted rows that two surveys only partly share can fit best a row off.** The rule on heights usually refuses that, but it can miss one plot among several, and can't judge a map without heights.
+- **A survey of only the tallest trees is taken to have seen the others too.** So where it covers them, a full survey's short trees are `appeared`, or `fallen` if the full one came first.
+
 ## Speed
 
-Two surveys of 50,000 trees take 25 to 35 ms on four cores, or about 70 ms on one. They need 16 MB, and a few more for the C code's process. Surveys that the grid can't line up take several times as long, and a `--max-distance` as wide as the trees' spacing takes ten seconds and a gigabyte. `test/surveys.awk` writes a pair to time. With an outline of 20,000 corners for each, they take about 0.1 s, or under half a second if thousands of edges cross the whole forest.
+Two surveys of 50,000 trees take 25 to 35 ms on four cores, or about 70 ms on one. They need 16 MB, and a few more for the C code's process. Surveys that the grid can't line up take several times as long, ones that are refused about ten times, and a `--max-distance` as wide as the trees' spacing takes ten seconds and a gigabyte. `test/surveys.awk` writes a pair to time. With an outline of 20,000 corners for each, they take about 0.1 s, or under half a second if thousands of edges cross the whole forest.
 
 The answers are those of the plain methods, to the last bit:
 - **The grid search** (src/grid.stet) scores only the few trials that could win. A bitmap of the ground near each tree gives a ceiling on the matches of hundreds of shifts at once, and a closer look lowers the ceilings that are left.
@@ -109,7 +123,7 @@ src/main.counts is the compiler's profile. After a large change, take it again w
 
 The proofs are about runs that finish. None rules out a panic.
 
-**It isn't proved that the alignment is right.** A *fit* is an alignment with the pairs that it makes, and every rule below on distance or ground is about the maps as the winning fit lays them. A poor fit can meet them all and still call standing trees fallen, even just outside the ground that both surveys really saw. REVIEWS.md shows this happening, with no warning, for flights that share a long narrow strip, for plots that are kilometers apart, and for a survey of only the tallest trees.
+**It isn't proved that the alignment is right.** A *fit* is an alignment with the pairs that it makes, and every rule below on distance or ground is about the maps as the winning fit lays them. A poor fit can meet them all and still call standing trees fallen, even just outside the ground that both surveys really saw. "Other limits" has the known ways for that to happen.
 
 **Proved,** of every table that's printed:
 - It compares the two surveys in the order given, with the outlines and options as they were read.
@@ -120,7 +134,7 @@ The proofs are about runs that finish. None rules out a panic.
 - No tree is called fallen or appeared on ground that either outline says wasn't seen, to the millimeter.
 - If the other survey has an outline, every unmatched tree that meets both conditions is called fallen or appeared.
 - Standard output gets the header and the rows, once, and nothing else. Each row has its own trees' status, ids, position, distance and heights, and its change is the later height less the earlier. src/rows.stet gives the exact bytes.
-- The grid's fit is used whenever it has more pairs than the triangles' fit, unchanged but for the pairs that are then split.
+- The grid's fit is used whenever it has more pairs than its rival, which is the pivots' fit if there is one and otherwise the triangles'. It's unchanged but for the pairs that are then split.
 - The rule on heights never refuses a fit whose trees all changed by the same amount.
 - No shift and turn of the grid beats the grid's fit, **provided that no ceiling was too low.** A *ceiling* is a quick estimate of the most trees that a trial could match, by which the search skips it.
 
@@ -130,7 +144,8 @@ The proofs are about runs that finish. None rules out a panic.
 
 **Only tested,** where those proofs stop:
 - **That the grid's fit is the old module's.** This needs the ceilings to be high enough, and the turns, the scores and the ties to be those of the C code. Tests compare each of those with the C module, and the whole search on the default grid with up to 8,193 trees, on its corners and on unrelated surveys. The whole command is run on plots of 50 hectares that the grid wins.
-- **That changes are found.** The proofs would allow every unmatched tree to be called outside if the other survey has no outline, a close pair to be missed, or every comparison to be refused. Tests check that a missing tree inside the shared area is reported, that the C scorer is given both surveys and pairs them closest first, and that the triangles find the right alignment in made-up forests, though they miss it in the cases above.
+- **That changes are found.** The proofs would allow every unmatched tree to be called outside if the other survey has no outline, a close pair to be missed, or every comparison to be refused. Tests check that a missing tree inside the shared area is reported, that the C scorer is given both surveys and pairs them closest first, and that the triangles find the right alignment in made-up forests.
+- **That awkward surveys line up.** Tests draw distant plots, strips, transects, the tallest trees and maps without heights, with either file first, and expect exactly their true pairs. Their trees stand at least 4 m apart, since closer ones can be swapped.
 - **That the matches are the same trees.** The check for luck is a matter of odds, and it can pass a fit that's right in only part of the map. In trials on small, dense or narrow plots of unrelated forests, about one comparison in 1,000 still got a table. Planted rows can be mismatched too, within the limits of the rule on heights.
 - **That the rule on heights is the one given above.** The whole command is compared with a plain version of it, around 30 pairs and around a tie.
 - **That outlines leave the pairs alone,** though the searches are never given them, and that the check for too few matches counts the right trees.
