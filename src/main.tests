@@ -14,6 +14,10 @@ const survey_2025: [u8] = embed "../example/2025.csv"
 const survey_2026: [u8] = embed "../example/2026.csv"
 const changes: [u8] = embed "../example/changes.csv"
 
+pub fn on_machine(files: [(Str, [u8])], scene: fn()) {
+  scenarios.run(main, autostart: false, files: files, scene: scene)
+}
+
 fn with_example(scene: fn()) {
   scenarios.run(main, autostart: false, files: [("empty.csv", "id,x,y,height\n")], () => {
     write_file("2025.csv", survey_2025)
@@ -31,14 +35,6 @@ test "the example's trees are matched, fallen, appeared or outside" with scenari
       "Turned the later survey 2.777 degrees about (18.00, 13.06), and shifted it by (-4.01, 2.26).",
       "5 matched, 1 fallen, 1 appeared, 1 outside the shared area.",
     ]
-  })
-}
-
-test "an empty survey shares no area with another" with scenarios {
-  with_example(() => {
-    outcome = run_command(each("2025.csv empty.csv", "empty.csv 2025.csv"))
-    expect outcome.exit_code == 0
-    expect outcome.stderr.ends_with("0 matched, 0 fallen, 0 appeared, 7 outside the shared area.\n")
   })
 }
 
@@ -64,20 +60,6 @@ fn expect_each_tree_once(rows: [Printed], earlier: Survey, later: Survey) {
   expect rows.filter_map(row => row.later_id).sorted() == later_ids.sorted()
 }
 
-test "every tree is printed once, and changes only inside the shared area" with scenarios {
-  forest = Forest(each(0..5), Plan { later: Plot { west: 60.0, south: 30.0 } })
-  with_example(() => {
-    rows = csv.decode<Printed>(compare_trees(forest.earlier, forest.later).stdout, ',')
-    expect_each_tree_once(rows, forest.earlier, forest.later)
-    expect rows.any(row => row.status == "fallen") and rows.any(row => row.status == "appeared")
-    for row in rows {
-      depth = min(min(row.x - 60.0, 200.0 - row.x), min(row.y - 30.0, 200.0 - row.y))
-      if row.status is "fallen" | "appeared" { expect depth > 0.0 }
-      if row.status == "outside" { expect depth < 20.0 }
-    }
-  })
-}
-
 data Heights {
   status: Text,
   earlier_id: Text?,
@@ -95,26 +77,6 @@ fn plain_totals(rows: [Heights]) -> Text {
   })
 
   "{counts.join(", ")} the shared area."
-}
-
-// The proofs begin with the surveys as they were read, and say nothing of the summary's words.
-test "rows have the heights that the files give their ids, and the summary counts them"
-    with scenarios {
-  forest = Forest(1, Plan { later: Plot { west: 60.0, south: 30.0 } })
-  earlier = Map.of(forest.earlier.trees(), tree => (tree.id, Meters(tree.height)))
-  later = Map.of(forest.later.trees(), tree => (tree.id, Meters(tree.height)))
-  with_example(() => {
-    outcome = compare_trees(forest.earlier, forest.later)
-    rows = csv.decode<Heights>(outcome.stdout, ',')
-    for row in rows {
-      (before, after) = (row.earlier_id.map(id => earlier[id]), row.later_id.map(id => later[id]))
-      expect row.earlier_height == before and row.later_height == after
-      expect row.height_change
-        == if (before, after) is (some(a), some(b)) { some(b - a) } else { none }
-    }
-
-    expect outcome.stderr.lines().last() == plain_totals(rows)
-  })
 }
 
 // What the old module finds by itself.
@@ -165,29 +127,6 @@ test "the default grid reaches 10 meters and 5 degrees, and no further" with sce
   with_example(() => {
     outcome = compare_trees(forest.earlier, forest.later, options: "")
     expect outcome.stderr.contains("and the grid {pairs.size}.\n")
-  })
-}
-
-test "a tree that fell 3 m from the edge is outside a shorter reach or a wider margin"
-    with scenarios {
-  (options, status) =
-    each(("", "fallen"), ("--reach 15", "outside"), ("--max-distance 4", "outside"))
-  with_example(() => {
-    write_file("more.csv", concat([survey_2025, "a8,15,5,30\n"]))
-    outcome = run_command("more.csv 2026.csv {options}")
-    expect outcome.stdout.lines().has("{status},a8,,15.00,5.00,,30.00,,")
-  })
-}
-
-test "the default reach is 30 meters" with scenarios {
-  // Each corner of the middle tree's margin is 29.9 or 30.2 m from the trees across from it.
-  (away, status) = each((27.8, "fallen"), (28.1, "outside"))
-  around = "id,x,y,height\nn,0,{away},30\ne,{away},0,35\ns,0,-{away},40\nw,-{away},0,45\n"
-  with_example(() => {
-    write_file("earlier.csv", around + "middle,0,0,30\n")
-    write_file("later.csv", around)
-    outcome = run_command("earlier.csv later.csv")
-    expect outcome.stdout.lines().last() == "{status},middle,,0.00,0.00,,30.00,,"
   })
 }
 

@@ -1,0 +1,42 @@
+// Reads what the command printed, and says what it should print, for the tests in this folder.
+import csv
+import server/scenarios { CommandResult }
+import /src/survey { Meters, Survey }
+
+// A row of the table.
+pub data Printed {
+  status: Text,
+  earlier_id: Text?,
+  later_id: Text?,
+  x: F64,
+  y: F64,
+  earlier_height: Meters?,
+  later_height: Meters?,
+  height_change: Meters?,
+}
+
+pub Printed is csv.Csv
+
+pub fn printed_rows(outcome: CommandResult) -> List<Printed> {
+  csv.decode<Printed>(outcome.stdout, ',')
+}
+
+pub fn printed_pairs(outcome: CommandResult) -> List<(Text, Text)> {
+  printed_rows(outcome).filter_map(row => (try row.earlier_id, try row.later_id))
+}
+
+pub fn expect_each_tree_once(rows: [Printed], earlier: Survey, later: Survey) {
+  (earlier_ids, later_ids) =
+    (earlier.trees().map(tree => tree.id), later.trees().map(tree => tree.id))
+  expect rows.filter_map(row => row.earlier_id).sorted() == earlier_ids.sorted()
+  expect rows.filter_map(row => row.later_id).sorted() == later_ids.sorted()
+}
+
+// The last line of the summary.
+pub fn plain_totals(rows: [Printed]) -> Text {
+  counts = ["matched", "fallen", "appeared", "outside"].map(status => {
+    "{rows.count(row => row.status == status)} {status}"
+  })
+
+  "{counts.join(", ")} the shared area."
+}
