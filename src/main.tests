@@ -3,11 +3,8 @@ import csv
 import random
 import vectors { vec2 }
 import server/scenarios { CommandResult, run_command, start_command, write_file }
-import ./fit { Fit, scored }
 import ./forest { Forest, Plan, Plot }
 import ./ground { rectangle }
-import ./layouts
-import ./legacy { old_search }
 import ./survey { Meters, Tree }
 
 const survey_2025: [u8] = embed "../example/2025.csv"
@@ -79,84 +76,9 @@ fn plain_totals(rows: [Heights]) -> Text {
   "{counts.join(", ")} the shared area."
 }
 
-// What the old module finds by itself.
-fn old_fit(forest: Forest, grid: Grid) -> Fit {
-  scored(forest.surveys(), old_search(forest.earlier.positions, forest.later.positions, 2.0, grid))
-}
-
 fn printed_pairs(outcome: CommandResult) -> List<(Text, Text)> {
   rows = csv.decode<Printed>(outcome.stdout, ',')
   rows.filter_map(row => (try row.earlier_id, try row.later_id))
-}
-
-// The grid wins on about one such plot in 15. With the last two seeds, it's by a single tree.
-test "the old module's pairs are printed when it matches more trees of 50 hectares" with scenarios {
-  set_time_limit(120s)
-  plan = Plan { ..Plan.about_center(707.0, 1.0, vec2(2.0, -3.0)), wander: 0.7 }
-  (seed, lead) = each((8, 2), (9, 1), (23, 1))
-  forest = Forest(seed, plan)
-  pairs = old_fit(forest, Grid { max_shift: 10, max_turn: 5 }).pairs
-  with_example(() => {
-    outcome = compare_trees(forest.earlier, forest.later, options: "")
-    counts = "triangles matched {pairs.size - lead}, and the grid {pairs.size}"
-    expect outcome.exit_code == 0
-    expect outcome.stderr.starts_with(
-      "Kept the grid search's fit: {counts}.\nTurned the later survey 1.000 degrees"
-    )
-
-    expect outcome.stderr.contains("shifted it by (2.00, -3.00).\n{pairs.size} matched, ")
-    expect printed_pairs(outcome)
-      == pairs.map(pair => (copy forest.earlier.id(pair.earlier), copy forest.later.id(pair.later)))
-  })
-}
-
-test "the grid looks as far as its two options say" with scenarios {
-  forest = Forest(1, Plan.about_center(200.0, 3.0, vec2(6.0, 0.0)))
-  grid = Grid { max_shift: each(3, 6), max_turn: each(1, 3) }
-  with_example(() => {
-    options = "--grid-shift {grid.max_shift} --grid-turn {grid.max_turn}"
-    outcome = compare_trees(forest.earlier, forest.later, options)
-    expect outcome.stderr.contains("and the grid {old_fit(forest, grid).pairs.size}.\n")
-  })
-}
-
-test "the default grid reaches 10 meters and 5 degrees, and no further" with scenarios {
-  (degrees, east) = each((5.0, 10.0), (6.0, 10.0), (5.0, 12.0))
-  forest = Forest(1, Plan.about_center(200.0, degrees, vec2(east, 0.0)))
-  pairs = old_fit(forest, Grid { max_shift: 10, max_turn: 5 }).pairs
-  with_example(() => {
-    outcome = compare_trees(forest.earlier, forest.later, options: "")
-    expect outcome.stderr.contains("and the grid {pairs.size}.\n")
-  })
-}
-
-test "surveys of different forests are refused" with scenarios {
-  plan = Plan { earlier: Plot { width: each(60.0, 200.0) } }
-  with_example(() => {
-    outcome = compare_trees(Forest(1, plan).earlier, Forest(2, plan).later)
-    expect outcome.exit_code == 1 and outcome.stdout == ""
-    expect outcome.stderr.contains("the surveys don't line up")
-  })
-}
-
-test "different forests are refused if they're dense, or if one survey is small" with scenarios {
-  plan = each(
-    Plan { earlier: Plot { width: 100.0 }, later: Plot { width: 100.0 }, per_hectare: 800.0 },
-    Plan { later: Plot { width: 30.0 } },
-  )
-  with_example(() => {
-    outcome = compare_trees(Forest(1, plan).earlier, Forest(2, plan).later)
-    expect outcome.exit_code == 1 and outcome.stdout == ""
-    expect outcome.stderr.contains("the surveys don't line up")
-  })
-}
-
-test "a small plot isn't moved to a place that happens to look like it" with scenarios {
-  forest = Forest(3, Plan { earlier: Plot { width: 400.0 }, later: Plot { width: 25.0 } })
-  with_example(() => {
-    outcome = compare_trees(forest.earlier, forest.later, options: "")
-    expect printed_pairs(outcome).all(((earlier, later)) => earlier == later)
-  })
 }
 
 fn refusal(message: Str) -> CommandResult {
@@ -198,44 +120,6 @@ test "a reader that goes away ends the tool with 141" with scenarios {
     process = start_command("2025.csv 2026.csv")
     process.close_output()
     expect process.wait_for_exit(1m) == 141
-  })
-}
-
-// A tree has the same id in both surveys of a forest, so this knows a right pair from a wrong one.
-test "a table's matches are the same trees, whatever the plots' sizes and density" with scenarios {
-  set_time_limit(120s)
-  (earlier_width, later_width) = each((20.0, 20.0), (40.0, 40.0), (120.0, 20.0), (30.0, 120.0))
-  plan = Plan {
-    earlier: Plot { width: earlier_width },
-    later: Plot { width: later_width },
-    degrees: each(1.3, 40.0),
-    per_hectare: each(100.0, 300.0, 800.0),
-  }
-
-  seed = each(0..3)
-  (forest, other) = (Forest(seed, plan), Forest(seed + 100, plan))
-  with_example(() => {
-    expect compare_trees(forest.earlier, other.later).exit_code == 1
-
-    // A handful of trees may be too few to place.
-    outcome = compare_trees(forest.earlier, forest.later)
-    if outcome.exit_code == 1 and min(forest.earlier.size(), forest.later.size()) < 10 { return }
-    expect outcome.exit_code == 0
-    pairs = printed_pairs(outcome)
-    expect 4 * pairs.count(((earlier, later)) => earlier == later) >= 3 * pairs.size
-  })
-}
-
-// Stacking them pairs more trees by luck than the strip holds.
-test "neighboring plots are compared in the narrow strip that they share" with scenarios {
-  plan = Plan { later: Plot { west: 185.0 }, degrees: 0.3, per_hectare: 300.0 }
-  forest = Forest(each(0..3), plan)
-  with_example(() => {
-    outcome = compare_trees(forest.earlier, forest.later, options: "")
-    expect outcome.exit_code == 0
-    pairs = printed_pairs(outcome)
-    expect pairs.size > 60
-      and 10 * pairs.count(((earlier, later)) => earlier == later) > 9 * pairs.size
   })
 }
 
@@ -1256,84 +1140,4 @@ test "only the split pair that's inside the shared area is a fall" with scenario
       ],
     )
   })
-}
-
-// Each folder has two surveys, any outlines, and the table that the owner expects, if there's one.
-const cases = embed "../cases/"
-
-fn case_file(name: Str, file: Str) -> [u8]? {
-  (try cases.first_where(((path, _)) => path == "{name}/{file}")).1
-}
-
-fn run_case(name: Str, command: Str) -> CommandResult {
-  for file in ["a.csv", "b.csv", "a-outline.csv", "b-outline.csv"] {
-    if case_file(name, file) is some(contents) { write_file(file, contents) }
-  }
-
-  run_command(command)
-}
-
-fn expect_case(name: Str, command: Str, totals: Str) {
-  outcome = run_case(name, command)
-  expect outcome.stderr.contains(totals)
-  expect outcome.exit_code == 0 and case_file(name, "changes.csv") == outcome.stdout.bytes
-}
-
-test "plots that are kilometers apart are all lined up" with scenarios {
-  (name, totals) = each(
-    ("two-plots", "49 matched, 1 fallen, 0 appeared, 0 outside"),
-    ("three-plots", "74 matched, 1 fallen, 0 appeared, 0 outside"),
-  )
-  with_example(() => expect_case(name, "a.csv b.csv", totals))
-}
-
-test "surveys line up though they have no tall triangles in common" with scenarios {
-  (name, command, totals) = each(
-    ("strip", with_both_outlines[..], "49 matched, 1 fallen, 0 appeared, 220 outside"),
-    ("transect", "a.csv b.csv", "151 matched, 1 fallen, 0 appeared, 260 outside"),
-    ("tallest", with_later_outline, "39 matched, 1 fallen, 2 appeared, 258 outside"),
-    ("unmeasured", with_later_outline, "151 matched, 1 fallen, 0 appeared, 0 outside"),
-  )
-  with_example(() => expect_case(name, command, totals))
-}
-
-test "the summary names the pivots' fit, and still gives the old module's count" with scenarios {
-  with_example(() => {
-    expect run_case("transect", "a.csv b.csv").stderr.lines().first()
-      == "Used the pivots' fit: pivots matched 151, triangles found none, and the grid 86."
-  })
-}
-
-test "distant plots of different forests are refused" with scenarios {
-  with_example(() => {
-    outcome = run_case("unrelated-plots", "a.csv b.csv")
-    expect outcome.exit_code == 1 and outcome.stdout == "" and outcome.stderr.contains("line up")
-  })
-}
-
-// Every tree that both surveys have is matched with itself, so none that stands is called fallen,
-// and no fall is hidden by a match. Only a grid that matches still more trees may change that.
-fn expect_true_pairs(forest: Forest) {
-  ids = Set.of(forest.later.trees().map(tree => tree.id))
-  shared = forest.earlier.trees().filter(tree => ids.has(tree.id))
-  with_example(() => {
-    outcome = compare_trees(forest.earlier, forest.later, options: "")
-    expect outcome.exit_code == 0
-    pairs = printed_pairs(outcome)
-    expect pairs.size >= shared.size
-    if outcome.stderr.starts_with("Kept the grid") and pairs.size > shared.size { return }
-    expect pairs == shared.map(tree => (tree.id, tree.id))
-  })
-}
-
-test "one slight movement matches every shared tree of distant plots" (seed: Int) with scenarios {
-  set_time_limit(120s)
-  expect_true_pairs(layouts.any_plots().surveyed(seed))
-}
-
-test "one slight movement matches every shared tree, whatever part of a flight is mapped" (
-  seed: Int,
-) with scenarios {
-  set_time_limit(120s)
-  expect_true_pairs(layouts.any_partial_view().surveyed(seed))
 }

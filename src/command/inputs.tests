@@ -28,6 +28,22 @@ pub fn Inputs.example() -> Inputs { Inputs { earlier: example_2025, later: examp
 pub const example_2025: [u8] = embed "../../example/2025.csv"
 pub const example_2026: [u8] = embed "../../example/2026.csv"
 
+// Each folder has two surveys, any outlines, and the table that's expected, if there's one.
+const cases = embed "../../cases/"
+
+pub fn case_file(name: Str, file: Str) -> Contents? {
+  copy (try cases.first_where(((path, _)) => path == "{name}/{file}")).1
+}
+
+pub fn Inputs.of_case(name: Str) -> Inputs {
+  Inputs {
+    earlier: case_file(name, "a.csv") else panic("a case has both surveys"),
+    later: case_file(name, "b.csv") else panic("a case has both surveys"),
+    earlier_outline: case_file(name, "a-outline.csv"),
+    later_outline: case_file(name, "b-outline.csv"),
+  }
+}
+
 // Each run has a new machine, where the files are a.csv, b.csv, a-outline.csv and b-outline.csv.
 pub fn Inputs.run(self, options: Str = "") -> CommandResult {
   var files: List<(Str, [u8])> = [("a.csv", @earlier), ("b.csv", @later)]

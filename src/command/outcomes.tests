@@ -2,6 +2,7 @@
 import csv
 import server/scenarios { CommandResult }
 import /src/survey { Meters, Survey }
+import ./inputs { Inputs, case_file }
 
 // A row of the table.
 pub data Printed {
@@ -39,4 +40,11 @@ pub fn plain_totals(rows: [Printed]) -> Text {
   })
 
   "{counts.join(", ")} the shared area."
+}
+
+// Runs one of the folders in cases/, and expects its table and these words in its summary.
+pub fn expect_case(name: Str, summary: Str, options: Str = "") {
+  outcome = Inputs.of_case(name).run(options)
+  expect outcome.stderr.contains(summary)
+  expect outcome.exit_code == 0 and case_file(name, "changes.csv") == outcome.stdout.bytes
 }
