@@ -85,85 +85,11 @@ fn refusal(message: Str) -> CommandResult {
   CommandResult { exit_code: 2, stderr: "sametrees: {message}\n" }
 }
 
-test "a bad survey is refused with its name" with scenarios {
-  with_example(() => {
-    write_file("twice.csv", "id,x,y,height\na,0,0,30\na,5,5,30\n")
-    expect run_command("2025.csv twice.csv")
-      == refusal("twice.csv: line 3: another tree has the same id")
-    expect run_command("lost.csv 2026.csv") == refusal("lost.csv: no such file or folder")
-  })
-}
-
-test "an option that's out of range is refused" with scenarios {
-  with_example(() => {
-    option = each("--max-distance 0", "--max-distance NaN", "--reach=-1", "--grid-turn 181")
-    outcome = run_command("2025.csv 2026.csv {option}")
-    expect outcome.exit_code == 2 and outcome.stdout == ""
-  })
-}
-
-test "a damaged survey is refused or compared, and never crashes the command" (
-  position: u16,
-  byte: u8,
-) with scenarios {
-  var damaged = copy survey_2026
-  damaged[Int(position) % damaged.size] = byte
-  with_example(() => {
-    write_file("damaged.csv", damaged)
-    outcome = run_command("2025.csv damaged.csv --grid-turn 0")
-    expect outcome.exit_code <= 2 and outcome.stdout.is_empty() == (outcome.exit_code != 0)
-  })
-}
-
 test "a reader that goes away ends the tool with 141" with scenarios {
   with_example(() => {
     process = start_command("2025.csv 2026.csv")
     process.close_output()
     expect process.wait_for_exit(1m) == 141
-  })
-}
-
-fn scaled(survey: Survey, per_meter: F64) -> Survey {
-  Survey.of(survey.trees().map(tree => Tree { ..tree, position: tree.position.scale(per_meter) }))
-}
-
-fn too_crowded(name: Str) -> CommandResult {
-  refusal("{name}: most trees have 10 others within --max-distance. Are x and y in meters?")
-}
-
-const degrees_per_meter = 0.000_009
-
-test "latitudes and longitudes are refused before they're searched" with scenarios {
-  plot = Plot { width: 50.0 }
-  forest = Forest(1, Plan { earlier: plot, later: plot })
-  (earlier, later) =
-    (scaled(forest.earlier, degrees_per_meter), scaled(forest.later, degrees_per_meter))
-  with_example(() => {
-    expect compare_trees(earlier, later) == too_crowded("earlier.csv")
-  })
-}
-
-test "no search starts if the allowed distance spans a crowd, in either survey" with scenarios {
-  plot = Plot { width: 60.0 }
-  forest = Forest(1, Plan { earlier: plot, later: plot })
-  (per_meter, distance) = each((degrees_per_meter, 2.0), (0.001, 2.0), (0.0, 0.001), (0.1, 4.0))
-  (earlier, later, name) = each(
-    (scaled(forest.earlier, per_meter), forest.later, "earlier.csv"),
-    (forest.earlier, scaled(forest.later, per_meter), "later.csv"),
-  )
-  with_example(() => {
-    outcome = compare_trees(earlier, later, "{small_grid} --max-distance {distance}")
-    expect outcome == too_crowded(name)
-  })
-}
-
-test "a generous distance or a few trees in one place are still compared" with scenarios {
-  forest = Forest(1, Plan {})
-  unplaced = List.filled_by(40, at => Tree { id: "u{at}", position: vec2(0.0, 0.0), height: 30 })
-  (earlier, distance) = each((forest.earlier, 8), (Survey.of(forest.earlier.trees() + unplaced), 2))
-  with_example(() => {
-    outcome = compare_trees(earlier, forest.later, "{small_grid} --max-distance {distance}")
-    expect outcome.exit_code == 0
   })
 }
 
@@ -440,87 +366,6 @@ test "too few matches and luck are reported before heights that disagree" with s
 
 fn all_in_range(name: Str) -> CommandResult {
   refusal("{name}: most trees have all the others within --max-distance. Are x and y in meters?")
-}
-
-test "the example is refused in latitude and longitude" with scenarios {
-  earlier = """
-    id,x,y,height
-    a1,-60.0000000,-2.6000000,41.2
-    a2,-59.9997477,-2.5999730,35.0
-    a3,-59.9997207,-2.5997658,47.5
-    a4,-59.9999820,-2.5997297,38.4
-    a5,-59.9998739,-2.5998919,33.1
-    a6,-59.9998198,-2.5998288,29.8
-    a7,-60.0001351,-2.5998739,36.6
-    """
-  later = """
-    id,x,y,height
-    b1,-59.9996792,-2.5997934,47.8
-    b2,-59.9999702,-2.6000135,41.5
-    b3,-59.9998408,-2.5999114,31.9
-    b4,-59.9997154,-2.6000012,35.6
-    b5,-59.9999405,-2.5997450,38.8
-    b6,-59.9998807,-2.5998295,24.3
-    """
-  with_example(() => {
-    write_file("earlier.csv", earlier)
-    write_file("later.csv", later)
-    expect run_command("earlier.csv later.csv") == all_in_range("earlier.csv")
-  })
-}
-
-test "a survey of two trees that are a meter apart is refused" with scenarios {
-  earlier = scattered("a", whole_meters(7, at => 20 + at))
-  later = Survey.of([
-    Tree { id: "b0", position: vec2(24.3, 42.6), height: 20 },
-    Tree { id: "b1", position: vec2(25.3, 42.6), height: 21 },
-  ])
-  with_example(() => {
-    expect compare_trees(earlier, later, options: "") == all_in_range("later.csv")
-  })
-}
-
-fn crowd_refusal(name: Str, count: Size) -> CommandResult {
-  if count <= 10 { all_in_range(name) } else { too_crowded(name) }
-}
-
-test "two trees or more in degrees or kilometers are never taken as meters" with scenarios {
-  (count, per_meter) = (each(2..14), each(degrees_per_meter, 0.001))
-  good = scattered("a", whole_meters(count, at => 20 + at))
-  bad = scaled(good, per_meter)
-  with_example(() => {
-    expect compare_trees(bad, good) == crowd_refusal("earlier.csv", count)
-    expect compare_trees(good, bad) == crowd_refusal("later.csv", count)
-    expect compare_trees(bad, bad) == crowd_refusal("earlier.csv", count)
-  })
-}
-
-// Whole meters often put trees in one place, or exactly the allowed distance apart.
-test "a small survey is a bad file exactly when over half its trees have all the others in range"
-    with scenarios {
-  set_time_limit(120s)
-  count = each(0..11)
-  var rng = random.new(each(0..6)), spots = List<(Int, Int)>()
-  for _ in 0..count { spots.push((rng.below(6), rng.below(3))) }
-  small = Survey.of(List.filled_by(count, at => {
-    Tree { id: "{at}", position: vec2(F64(spots[at].0), F64(spots[at].1)), height: 30 }
-  }))
-
-  with_example(() => {
-    for distance in 1..=4 {
-      crowded = spots.count(
-        ((x, y)) => spots.all(
-          ((east, north)) => (x - east).pow(2) + (y - north).pow(2) <= distance.pow(2)
-        )
-      )
-      outcome = compare_trees(small, Survey.of([]), "{small_grid} --max-distance {distance}")
-      if count >= 2 and 2 * crowded > count {
-        expect outcome == all_in_range("earlier.csv")
-      } else {
-        expect outcome.exit_code == 0
-      }
-    }
-  })
 }
 
 // Writes a CSV file from rows that are set apart by spaces.

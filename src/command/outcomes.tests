@@ -48,3 +48,14 @@ pub fn expect_case(name: Str, summary: Str, options: Str = "") {
   expect outcome.stderr.contains(summary)
   expect outcome.exit_code == 0 and case_file(name, "changes.csv") == outcome.stdout.bytes
 }
+
+// What a bad file gets.
+pub fn refusal(message: Str) -> CommandResult {
+  CommandResult { exit_code: 2, stderr: "sametrees: {message}\n" }
+}
+
+// What a survey of this many trees gets, if most of them are crowded.
+pub fn crowd_refusal(name: Str, trees: Size) -> CommandResult {
+  others = if trees <= 10 { "all the" } else { "10" }
+  refusal("{name}: most trees have {others} others within --max-distance. Are x and y in meters?")
+}
