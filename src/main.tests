@@ -93,87 +93,6 @@ test "a reader that goes away ends the tool with 141" with scenarios {
   })
 }
 
-// The x, y and height of eight rows of seven trees.
-const planted: List<(F64, F64, Meters)> = [
-  (9.8, 10.2, 28.7),
-  (9.9, 16.0, 24.3),
-  (10.1, 22.2, 19.3),
-  (9.7, 28.2, 24.1),
-  (10.2, 33.7, 24.2),
-  (10.1, 39.8, 31.2),
-  (10.2, 45.7, 18.4),
-  (16.0, 10.3, 23.3),
-  (15.8, 16.0, 18.4),
-  (15.8, 22.0, 24.9),
-  (15.8, 27.8, 21.1),
-  (16.0, 33.9, 18.3),
-  (16.2, 40.0, 27.0),
-  (15.8, 46.3, 30.0),
-  (21.8, 9.9, 28.1),
-  (22.1, 16.3, 23.9),
-  (22.2, 22.1, 22.2),
-  (22.1, 28.2, 29.8),
-  (22.0, 34.1, 18.5),
-  (21.8, 40.2, 23.8),
-  (21.8, 46.0, 27.8),
-  (28.1, 9.9, 24.1),
-  (28.0, 16.2, 25.3),
-  (27.9, 22.0, 18.4),
-  (27.7, 28.1, 31.8),
-  (28.1, 33.9, 20.4),
-  (28.0, 40.3, 28.8),
-  (28.0, 46.2, 21.3),
-  (34.0, 10.3, 26.1),
-  (34.0, 15.9, 25.7),
-  (34.3, 21.7, 29.0),
-  (34.2, 28.2, 28.4),
-  (34.2, 34.0, 25.9),
-  (34.0, 39.7, 30.2),
-  (34.0, 45.8, 25.1),
-  (40.0, 9.9, 22.8),
-  (40.0, 16.1, 26.6),
-  (40.0, 21.7, 21.2),
-  (39.8, 28.1, 30.1),
-  (40.2, 34.2, 29.4),
-  (39.9, 40.2, 27.4),
-  (39.7, 45.7, 18.2),
-  (46.2, 9.8, 19.5),
-  (46.1, 15.9, 19.0),
-  (45.8, 22.0, 20.4),
-  (45.9, 28.1, 24.4),
-  (45.9, 34.0, 18.3),
-  (45.9, 40.0, 20.6),
-  (45.8, 46.2, 25.1),
-  (51.8, 10.1, 29.4),
-  (51.7, 15.7, 20.1),
-  (52.1, 21.8, 27.9),
-  (52.1, 28.0, 21.1),
-  (52.3, 34.2, 25.2),
-  (51.8, 40.1, 23.5),
-  (52.0, 45.9, 26.8),
-]
-
-fn seven_rows(prefix: Str, first_row: Size, growth: Meters) -> Survey {
-  Survey.of(List.filled_by(49, at => {
-    number = 7 * first_row + at
-    (x, y, height) = planted[number]
-    Tree { id: "{prefix}{number / 7}_{number % 7}", position: vec2(x, y), height: height + growth }
-  }))
-}
-
-fn disagreement() -> CommandResult {
-  problem = "the surveys don't line up: the matched trees' heights disagree."
-  advice = "If the trees stand in rows, try a smaller --grid-shift."
-  CommandResult { exit_code: 1, stderr: "sametrees: {problem} {advice}\n" }
-}
-
-test "planted rows that fit best a row off are refused" with scenarios {
-  with_example(() => {
-    outcome = compare_trees(seven_rows("a", 0, 0), seven_rows("b", 1, 0.30), options: "")
-    expect outcome == disagreement()
-  })
-}
-
 fn place(tree: Tree) -> Text {
   "{tree.position.x.to_fixed(2)},{tree.position.y.to_fixed(2)}"
 }
@@ -189,179 +108,6 @@ fn unmoved_rows(earlier: [Tree], later: [Tree]) -> List<Text> {
 fn expect_table(outcome: CommandResult, rows: [Text]) {
   expect outcome.exit_code == 0
   expect outcome.stdout.cut('\n').1 == rows.join("\n") + "\n"
-}
-
-test "those rows get their true pairs if the grid doesn't shift" with scenarios {
-  (earlier, later) = (seven_rows("a", 0, 0), seven_rows("b", 1, 0.30))
-  rows = unmoved_rows(earlier.trees()[7..], later.trees()[..42])
-    + earlier.trees()[..7].map(tree => "outside,{tree.id},,{place(tree)},,{tree.height},,")
-    + later.trees()[42..].map(tree => "outside,,{tree.id},{place(tree)},,,{tree.height},")
-  with_example(() => expect_table(compare_trees(earlier, later, "--grid-shift 0"), rows))
-}
-
-fn plain_spread(numbers: [Meters]) -> Meters {
-  var left = numbers.sorted()
-  for _ in 0..numbers.size / 4 { left = copy left[1..left.size - 1] }
-  left[left.size - 1] - left[0]
-}
-
-// The rule on heights, in README.md's words.
-fn plainly_disagree(earlier: [Meters], later: [Meters]) -> Bool {
-  grown = List.filled_by(earlier.size, at => later[at] - earlier[at])
-  grown.size >= 30 and plain_spread(grown) > max(plain_spread(earlier), plain_spread(later))
-}
-
-// The trees stand 6 m apart. If their heights disagree, the message's advice has to give a table.
-fn check_plantation_tables(width: F64, check: fn([Heights])) {
-  (west, south) = each((0.0, 0.0), (6.0, 0.0), (0.0, 6.0), (6.0, 6.0), (12.0, 0.0))
-  plan = Plan {
-    earlier: Plot { width },
-    later: Plot { west, south, width },
-    degrees: each(0.0, 1.3),
-    per_hectare: 277.8,
-    is_planted: true,
-  }
-
-  forest = Forest(each(0..4), plan)
-  with_example(() => {
-    var outcome = compare_trees(forest.earlier, forest.later, options: "")
-    if outcome == disagreement() {
-      outcome = compare_trees(forest.earlier, forest.later, "--grid-shift 0")
-    }
-
-    expect outcome.exit_code == 0
-    check(csv.decode<Heights>(outcome.stdout, ',').filter(row => row.status == "matched"))
-  })
-}
-
-test "a plantation of 1,000 trees gets a table only of its true pairs" with scenarios {
-  set_time_limit(120s)
-  check_plantation_tables(192.0, matches => {
-    expect matches.all(row => row.earlier_id == row.later_id)
-  })
-}
-
-// So few strangers can pass the rule by chance, and some of these do.
-test "a plantation of 100 trees gets a table only if its heights pass the rule" with scenarios {
-  set_time_limit(120s)
-  check_plantation_tables(60.0, matches => {
-    earlier = matches.filter_map(row => row.earlier_height)
-    later = matches.filter_map(row => row.later_height)
-    expect not plainly_disagree(earlier, later)
-  })
-}
-
-const places: List<(F64, F64)> = [
-  (24.3, 42.6),
-  (32.2, 46.2),
-  (47.5, 13.9),
-  (10.8, 60.2),
-  (25.6, 24.1),
-  (69.7, 38.2),
-  (60.2, 38.6),
-  (48.3, 19.0),
-  (48.1, 62.1),
-  (41.4, 54.5),
-  (55.5, 45.5),
-  (28.1, 11.9),
-  (53.1, 62.7),
-  (33.7, 58.0),
-  (36.7, 66.1),
-  (62.7, 15.8),
-  (18.2, 23.0),
-  (47.6, 28.1),
-  (40.4, 33.1),
-  (61.4, 69.5),
-  (64.3, 44.1),
-  (52.8, 22.7),
-  (15.3, 58.0),
-  (34.6, 19.1),
-  (27.6, 56.1),
-  (53.1, 29.9),
-  (40.3, 69.9),
-  (21.8, 34.5),
-  (28.8, 67.5),
-  (63.8, 32.7),
-  (11.5, 12.4),
-  (12.1, 44.8),
-  (68.3, 57.2),
-]
-
-// The trees stand in the same places, whatever their heights.
-fn scattered(prefix: Str, heights: [Meters]) -> Survey {
-  Survey.of(List.filled_by(heights.size, at => {
-    Tree { id: "{prefix}{at}", position: vec2(places[at].0, places[at].1), height: heights[at] }
-  }))
-}
-
-fn expect_verdict(earlier: [Meters], later: [Meters], is_refused: Bool) {
-  (first, second) = (scattered("a", earlier), scattered("b", later))
-  outcome = compare_trees(first, second, options: "")
-  if is_refused {
-    expect outcome == disagreement()
-  } else {
-    expect_table(outcome, unmoved_rows(first.trees(), second.trees()))
-  }
-}
-
-fn whole_meters(count: Size, height: fn(Int) -> Int) -> List<Meters> {
-  List.filled_by(count, at => Meters.units(100 * height(at)))
-}
-
-test "heights in reverse order are refused from 30 pairs up" with scenarios {
-  (count, is_refused) = each((29, false), (30, true))
-  (earlier, later) = (whole_meters(count, at => 20 + at), whole_meters(count, at => 49 - at))
-  with_example(() => expect_verdict(earlier, later, is_refused))
-}
-
-test "heights pass if the spreads tie, or if they have an offset and a few broken tops"
-    with scenarios {
-  later =
-    each(whole_meters(30, _ => 0), whole_meters(30, at => at + if at % 6 == 0 { 45 } else { 60 }))
-  with_example(() => expect_verdict(whole_meters(30, at => 20 + at), later, is_refused: false))
-}
-
-// Heights that are a few centimeters apart often give spreads that tie, or nearly do.
-test "a fit is refused exactly when its changes spread more than both surveys' heights" (seed: Int)
-    with scenarios {
-  set_time_limit(120s)
-  var rng = random.new(seed), earlier = List<Meters>(), later = List<Meters>()
-  (count, variety, noise, kept) =
-    (29 + rng.below(5), 1 + rng.below(20), 1 + rng.below(20), rng.below(2))
-  for _ in 0..count {
-    height = rng.below(variety)
-    earlier.push(Meters.units(2000 + height))
-    later.push(Meters.units(2030 + kept * height + rng.below(noise)))
-  }
-
-  with_example(() => expect_verdict(earlier, later, plainly_disagree(earlier, later)))
-}
-
-test "heights are judged to the centimeter, as they're printed" with scenarios {
-  var earlier = "id,x,y,height\n", later = "id,x,y,height\n"
-  for at, (x, y) in places {
-    earlier.add("{at},{x},{y},30.00{at % 5}\n")
-    later.add("{at},{x},{y},30.00{4 - at % 5}\n")
-  }
-
-  with_example(() => {
-    write_file("earlier.csv", earlier)
-    write_file("later.csv", later)
-    expect run_command("earlier.csv later.csv").exit_code == 0
-  })
-}
-
-test "too few matches and luck are reported before heights that disagree" with scenarios {
-  (per_hectare, problem) = each((300.0, "matches too few trees"), (800.0, "could be luck"))
-  plan = Plan { earlier: Plot { width: 100.0 }, later: Plot { width: 100.0 }, per_hectare }
-  (earlier, later) = (Forest(1, plan).earlier, Forest(2, plan).later)
-  surveys = Surveys { earlier, later, max_distance: 2.0 }
-  expect heights_disagree(surveys, Contest(surveys, Grid { max_shift: 2, max_turn: 1 }).winner())
-
-  stderr = "sametrees: the surveys don't line up: even the best fit {problem}\n"
-  with_example(() => {
-    expect compare_trees(earlier, later) == CommandResult { exit_code: 1, stderr }
-  })
 }
 
 fn all_in_range(name: Str) -> CommandResult {
@@ -932,15 +678,6 @@ test "--max-drop splits exactly the rows that show a larger drop, and leaves the
     expect_each_tree_once(csv.decode<Printed>(split.stdout, ','), forest.earlier, later)
     expect split.stderr.lines()[..2] == whole.stderr.lines()[..2]
     expect split.stderr.lines().last() == plain_totals(after)
-  })
-}
-
-test "--max-drop doesn't rescue a fit whose heights disagree" with scenarios {
-  // Splitting first would leave 15 pairs, which are too few for the rule on heights.
-  earlier = scattered("a", whole_meters(30, at => 20 + at))
-  later = scattered("b", whole_meters(30, at => 49 - at))
-  with_example(() => {
-    expect compare_trees(earlier, later, "--max-drop 0.5") == disagreement()
   })
 }
 

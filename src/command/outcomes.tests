@@ -59,3 +59,16 @@ pub fn crowd_refusal(name: Str, trees: Size) -> CommandResult {
   others = if trees <= 10 { "all the" } else { "10" }
   refusal("{name}: most trees have {others} others within --max-distance. Are x and y in meters?")
 }
+
+// What a fit gets if it fails the rule on heights.
+pub fn disagreement() -> CommandResult {
+  problem = "the surveys don't line up: the matched trees' heights disagree."
+  advice = "If the trees stand in rows, try a smaller --grid-shift."
+  CommandResult { exit_code: 1, stderr: "sametrees: {problem} {advice}\n" }
+}
+
+// Expects exactly these rows under the header.
+pub fn expect_table(outcome: CommandResult, rows: [Text]) {
+  expect outcome.exit_code == 0
+  expect outcome.stdout.cut('\n').1 == rows.join("\n") + "\n"
+}
