@@ -4,7 +4,6 @@ import random
 import vectors { vec2 }
 import server/scenarios { CommandResult, run_command, start_command, write_file }
 import ./forest { Forest, Plan, Plot }
-import ./ground { rectangle }
 import ./survey { Meters, Tree }
 
 const survey_2025: [u8] = embed "../example/2025.csv"
@@ -81,10 +80,6 @@ fn printed_pairs(outcome: CommandResult) -> List<(Text, Text)> {
   rows.filter_map(row => (try row.earlier_id, try row.later_id))
 }
 
-fn refusal(message: Str) -> CommandResult {
-  CommandResult { exit_code: 2, stderr: "sametrees: {message}\n" }
-}
-
 test "a reader that goes away ends the tool with 141" with scenarios {
   with_example(() => {
     process = start_command("2025.csv 2026.csv")
@@ -93,25 +88,9 @@ test "a reader that goes away ends the tool with 141" with scenarios {
   })
 }
 
-fn place(tree: Tree) -> Text {
-  "{tree.position.x.to_fixed(2)},{tree.position.y.to_fixed(2)}"
-}
-
-// The rows of trees that haven't moved, and are listed in the same order in both surveys.
-fn unmoved_rows(earlier: [Tree], later: [Tree]) -> List<Text> {
-  List.filled_by(earlier.size, at => {
-    (a, b) = (earlier[at], later[at])
-    "matched,{a.id},{b.id},{place(a)},0.00,{a.height},{b.height},{b.height - a.height}"
-  })
-}
-
 fn expect_table(outcome: CommandResult, rows: [Text]) {
   expect outcome.exit_code == 0
   expect outcome.stdout.cut('\n').1 == rows.join("\n") + "\n"
-}
-
-fn all_in_range(name: Str) -> CommandResult {
-  refusal("{name}: most trees have all the others within --max-distance. Are x and y in meters?")
 }
 
 // Writes a CSV file from rows that are set apart by spaces.
@@ -164,278 +143,6 @@ fn expect_ten_matches_and(outcome: CommandResult, rows: Str) {
   expect_table(outcome, "{ten_matched} {rows}".words().map(row => copy row))
 }
 
-test "the later outline is turned and shifted with its trees" with scenarios {
-  with_example(() => {
-    write_surveys(
-      "{ten_earlier} a11,22,22,29.8 a12,48,9,32.5 a13,55,30,39.1 a14,59,18,26.4 a15,66,24,34.9",
-      "{ten_turned} b11,487,225,21.5",
-    )
-    write_outline(
-      "b-outline.csv",
-      "plot,area,500,200 plot,area,500,260 plot,area,460,260 plot,area,460,200",
-    )
-    outcome = run_command(with_later_outline)
-    expect outcome.stderr.contains("10 matched, 3 fallen, 1 appeared, 2 outside")
-    expect_ten_matches_and(outcome, """
-      fallen,a11,,22.00,22.00,,29.80,,
-      fallen,a12,,48.00,9.00,,32.50,,
-      fallen,a13,,55.00,30.00,,39.10,,
-      appeared,,b11,25.00,13.00,,,21.50,
-      outside,a14,,59.00,18.00,,26.40,,
-      outside,a15,,66.00,24.00,,34.90,,
-      """)
-  })
-}
-
-test "a tree in or near a hole is outside, unless it's matched" with scenarios {
-  with_example(() => {
-    write_surveys(
-      "{ten_earlier} a11,22,19,29.8 a12,29.99,19,32.5 a13,17,19,39.1 a14,29.5,14.5,26.4 "
-        + "a15,23,25,34.9",
-      ten_later,
-    )
-    write_outline(
-      "b-outline.csv",
-      """
-        {square_plot}
-        cloud,hole,19,16 cloud,hole,28,16 cloud,hole,28,24 cloud,hole,19,24
-        haze,hole,6,18 haze,hole,12,18 haze,hole,12,24 haze,hole,6,24
-        """,
-    )
-    outcome = run_command(with_later_outline)
-    expect outcome.stderr.contains("10 matched, 2 fallen, 0 appeared, 3 outside")
-    expect_ten_matches_and(outcome, """
-      fallen,a13,,17.00,19.00,,39.10,,
-      fallen,a14,,29.50,14.50,,26.40,,
-      outside,a11,,22.00,19.00,,29.80,,
-      outside,a12,,29.99,19.00,,32.50,,
-      outside,a15,,23.00,25.00,,34.90,,
-      """)
-  })
-}
-
-test "with both outlines, a tree's own survey has to have seen it, and the reach plays no part"
-    with scenarios {
-  with_example(() => {
-    write_surveys(
-      "{ten_earlier} a11,22,22,29.8 a12,-4,14,32.5 a13,0,25,39.1 a14,47,32,26.4",
-      "{ten_later} b11,25,13,21.5 b12,48,9,22.5 b13,46,25,23.5 b14,55,8,24.5 b15,27,33,20.5",
-    )
-    write_outline(
-      "a-outline.csv",
-      """
-        plot,area,0,0 plot,area,60,0 plot,area,60,20 plot,area,40,20 plot,area,40,40 plot,area,0,40
-        """,
-    )
-    write_outline(
-      "b-outline.csv",
-      """
-        flight,area,-10,-10 flight,area,52,-10 flight,area,52,50 flight,area,-10,50
-        cloud,hole,24,30 cloud,hole,30,30 cloud,hole,30,36 cloud,hole,24,36
-        """,
-    )
-    expect_ten_matches_and(run_command("{with_both_outlines} --reach 5"), """
-      fallen,a11,,22.00,22.00,,29.80,,
-      fallen,a13,,0.00,25.00,,39.10,,
-      appeared,,b11,25.00,13.00,,,21.50,
-      appeared,,b12,48.00,9.00,,,22.50,
-      outside,a12,,-4.00,14.00,,32.50,,
-      outside,a14,,47.00,32.00,,26.40,,
-      outside,,b13,46.00,25.00,,,23.50,
-      outside,,b14,55.00,8.00,,,24.50,
-      outside,,b15,27.00,33.00,,,20.50,
-      """)
-  })
-}
-
-test "a tree on the seam of two areas is outside, unless they overlap" with scenarios {
-  with_example(() => {
-    write_surveys(
-      "{ten_earlier} a11,20.5,20,29.8 a12,26,18,32.5 a13,44.5,21,39.1 a14,50,12,26.4 "
-        + "a15,50,37.5,34.9",
-      ten_later,
-    )
-    write_rows(
-      "b-outline.csv",
-      "Y,X,note,Kind,Shape",
-      """
-        40,0,,area,west 40,20,,area,west 0,20,stake,area,middle 0,20,,area,west 0,0,,area,west
-        40,0,,area,west 0,46,,area,middle 0,46,again,area,middle 40,46,,area,middle
-        40,20,,area,middle 0,36,,area,east 0,60,,area,east 40,60,,area,east 40,36,,area,east
-        """,
-    )
-    expect_ten_matches_and(run_command("{with_later_outline} --max-distance 3"), """
-      fallen,a12,,26.00,18.00,,32.50,,
-      fallen,a13,,44.50,21.00,,39.10,,
-      fallen,a14,,50.00,12.00,,26.40,,
-      outside,a11,,20.50,20.00,,29.80,,
-      outside,a15,,50.00,37.50,,34.90,,
-      """)
-  })
-}
-
-test "outlines give two transects the shared area that lets them line up" with scenarios {
-  earlier = """
-    a1,3,7,30.1 a2,11,7,25.6 a3,20,4,38 a4,26,3,32.4 a5,32,6,35.9 a6,43,4,25.3 a7,49,6,30.6
-    a8,58,4,40.2 a9,63,4,37.4 a10,72,4,27.6 a11,77,4,40.5 a12,83,4,30.8 a13,89,7,42.5
-    a14,102,4,28.6 a15,115,4,44.3 a16,124,5,25.4 a17,133,4,43.7 a18,141,3,31.6 a19,152,7,25.1
-    a20,165,5,26.3 a21,173,5,34.6 a22,181,4,34.6 a23,194,4,26.1 a24,199,5,41.9 a25,204,7,40.8
-    a26,212,6,36.6
-    """
-  later = """
-    b1,102,4,28.9 b2,115,4,44.6 b3,124,5,25.7 b4,133,4,44 b5,141,3,31.9 b6,152,7,25.4
-    b7,173,5,34.9 b8,181,4,34.9 b9,194,4,26.4 b10,199,5,42.2 b11,204,7,41.1 b12,212,6,36.9
-    b13,217,6,26.2 b14,223,7,44.4 b15,229,3,40.4 b16,238,5,35.5 b17,249,5,40.8 b18,254,7,40.3
-    b19,262,5,26 b20,267,4,32.1 b21,278,5,43.7 b22,286,5,43.8 b23,297,3,31.5 b24,305,5,28.8
-    b25,310,4,39.7
-    """
-  [a, b] = [earlier, later].map(
-    rows => survey.parse("id,x,y,height\n" + rows.words().list().join("\n")).trees()
-  ) else panic("there are two surveys")
-  rows = unmoved_rows(a[13..19] + a[20..], b[..12])
-    + ["fallen,a20,,165.00,5.00,,26.30,,"]
-    + a[..13].map(tree => "outside,{tree.id},,{place(tree)},,{tree.height},,")
-    + b[12..].map(tree => "outside,,{tree.id},{place(tree)},,,{tree.height},")
-  with_example(() => {
-    write_surveys(earlier, later)
-    expect run_command("a.csv b.csv").stderr.contains("matches too few trees")
-
-    write_outline(
-      "a-outline.csv",
-      "transect,area,0,0 transect,area,215,0 transect,area,215,10 transect,area,0,10",
-    )
-    write_outline(
-      "b-outline.csv",
-      "transect,area,99,0 transect,area,313,0 transect,area,313,10 transect,area,99,10",
-    )
-    outcome = run_command(with_both_outlines)
-    expect outcome.stderr.contains("12 matched, 1 fallen, 0 appeared, 26 outside")
-    expect_table(outcome, rows)
-  })
-}
-
-test "an empty survey covers nothing, even with an outline" with scenarios {
-  with_example(() => {
-    write_surveys("a1,4,5,41.2 a2,28,3,35 a3,33,27,47.5 a4,3,31,38.4", "")
-    write_outline("b-outline.csv", square_plot)
-    expect_table(run_command(with_later_outline), [
-      "outside,a1,,4.00,5.00,,41.20,,",
-      "outside,a2,,28.00,3.00,,35.00,,",
-      "outside,a3,,33.00,27.00,,47.50,,",
-      "outside,a4,,3.00,31.00,,38.40,,",
-    ])
-    expect run_command("b.csv a.csv --earlier-outline b-outline.csv").stderr
-      .ends_with("0 matched, 0 fallen, 0 appeared, 4 outside the shared area.\n")
-  })
-}
-
-test "a bad outline is refused with its file, and its line or shape" with scenarios {
-  (rows, problem) = each(
-    (
-      "cloud,hole,20,16 cloud,hole,28,16 cloud,hole,20,24 cloud,hole,28,24",
-      "shape cloud has edges that cross or touch, which begin at lines 7 and 9",
-    ),
-    ("cloud,hole,20,16 cloud,hole,28,16", "shape cloud has fewer than three corners"),
-    ("plot,hole,1,1", "line 6: shape plot is both an area and a hole"),
-    (",hole,1,1", "line 6: the shape's name is blank"),
-    ("cloud,fog,1,1", "line 6: the kind has to be area or hole"),
-    ("cloud,hole,2e9,1", "line 6: x and y have to be within 1,000,000,000 meters of 0"),
-  )
-  with_example(() => {
-    write_surveys("{ten_earlier} a11,22,22,29.8", ten_later)
-    write_outline("a-outline.csv", "{square_plot} {rows}")
-    expect run_command(with_earlier_outline) == refusal("a-outline.csv: {problem}")
-  })
-}
-
-fn mostly_unseen(name: Str) -> CommandResult {
-  problem = "most of its survey's trees stand where it didn't see."
-  refusal("{name}: {problem} Is it in that survey's coordinates?")
-}
-
-test "an outline in the other survey's coordinates is refused" with scenarios {
-  with_example(() => {
-    write_surveys("{ten_earlier} a11,22,22,29.8", ten_turned)
-    write_outline("b-outline.csv", square_plot)
-    expect run_command(with_later_outline) == mostly_unseen("b-outline.csv")
-  })
-}
-
-test "an outline may leave out half of its trees, and no more" with scenarios {
-  // The fifth tree from the west is at 17, and the hole has the rest.
-  west = each(17.0, 16.999)
-  with_example(() => {
-    write_surveys(ten_earlier, ten_later)
-    write_outline("a-outline.csv", "{square_plot} c,hole,{west},0 c,hole,99,0 c,hole,{west},99")
-    outcome = run_command(with_earlier_outline)
-    if west == 17.0 {
-      expect_ten_matches_and(outcome, "")
-    } else {
-      expect outcome == mostly_unseen("a-outline.csv")
-    }
-  })
-}
-
-test "the surveys are checked first, then each outline in turn, and then the alignment"
-    with scenarios {
-  with_example(() => {
-    write_surveys(ten_earlier, "b1,0,0,30 b2,1,0,30")
-    expect run_command(with_both_outlines) == all_in_range("b.csv")
-
-    write_surveys(ten_earlier, "b1,1,1,30 b2,39,1,30 b3,20,39,30")
-    expect run_command(with_both_outlines) == refusal("a-outline.csv: no such file or folder")
-
-    write_outline("a-outline.csv", "plot,area,0,0 plot,area,1,0 plot,area,0,1")
-    expect run_command(with_both_outlines) == mostly_unseen("a-outline.csv")
-
-    write_outline("a-outline.csv", square_plot)
-    write_outline("b-outline.csv", "")
-    expect run_command(with_both_outlines) == refusal("b-outline.csv: the outline has no area")
-
-    write_rows("b-outline.csv", "shape,x,y", "")
-    expect run_command(with_both_outlines)
-      == refusal("b-outline.csv: the first line has to name the columns shape, kind, x and y")
-
-    write_outline("b-outline.csv", square_plot)
-    expect run_command(with_both_outlines).exit_code == 1
-  })
-}
-
-// The forest is 300 m wide. Its later survey has no trees in a rectangle, which is either a hole in
-// its outline or a blowdown.
-test "outlines tell an unflown strip from a blowdown, and leave the pairs alone" with scenarios {
-  (west, south, east, north, is_unflown) =
-    each((140.0, -9.0, 165.0, 309.0, true), (90.0, 90.0, 210.0, 210.0, false))
-  plot = Plot { width: 300.0 }
-  forest = Forest(1, Plan { earlier: plot, later: plot })
-  later = Survey.of(forest.later.trees().filter(tree => {
-    at = forest.truth.apply(tree.position)
-    not (west < at.x < east and south < at.y < north)
-  }))
-
-  var shapes: List<outline.Shape> = [rectangle(:area, 0.0, 0.0, 300.0, 300.0)]
-  if is_unflown { shapes.push(rectangle(:hole, west, south, east, north)) }
-  corners = shapes.flat_map(shape => shape.corners.map(corner => {
-    at = forest.truth.inverse().apply(corner)
-    "{shape.kind},{shape.kind},{at.x},{at.y}"
-  }))
-
-  with_example(() => {
-    write_outline("b-outline.csv", corners.join(" "))
-    guessed = compare_trees(forest.earlier, later)
-    outcome = compare_trees(forest.earlier, later, "{small_grid} --later-outline b-outline.csv")
-    expect printed_pairs(outcome) == printed_pairs(guessed)
-    expect outcome.stderr.lines()[..2] == guessed.stderr.lines()[..2]
-
-    gone = csv.decode<Printed>(outcome.stdout, ',').filter(row => {
-      row.later_id is none and west < row.x < east and south < row.y < north
-    })
-
-    expect gone.size > 50
-    expect gone.all(row => row.status == if is_unflown { "outside" } else { "fallen" })
-  })
-}
-
 const outline_2026: [u8] = embed "../example/2026-outline.csv"
 
 test "the example's outline hides one fall under a cloud, and shows another" with scenarios {
@@ -447,22 +154,6 @@ test "the example's outline hides one fall under a cloud, and shows another" wit
       "appeared,,b6,8.95,20.95,,,24.30,",
       "outside,a6,,20.00,19.00,,29.80,,",
     ]
-  })
-}
-
-test "a damaged outline is refused by name or used, and never crashes the command" (
-  position: u16,
-  byte: u8,
-) with scenarios {
-  var damaged = copy outline_2026
-  damaged[Int(position) % damaged.size] = byte
-  with_example(() => {
-    write_file("damaged.csv", damaged)
-    outcome = run_command("2025.csv 2026.csv --grid-turn 0 --later-outline damaged.csv")
-    if outcome.exit_code != 0 {
-      expect outcome.exit_code == 2 and outcome.stdout == ""
-      expect outcome.stderr.starts_with("sametrees: damaged.csv: ")
-    }
   })
 }
 

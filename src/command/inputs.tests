@@ -27,6 +27,7 @@ pub fn Inputs.example() -> Inputs { Inputs { earlier: example_2025, later: examp
 
 pub const example_2025: [u8] = embed "../../example/2025.csv"
 pub const example_2026: [u8] = embed "../../example/2026.csv"
+pub const example_outline: [u8] = embed "../../example/2026-outline.csv"
 
 // Each folder has two surveys, any outlines, and the table that's expected, if there's one.
 const cases = embed "../../cases/"
@@ -73,6 +74,8 @@ pub fn survey_file(survey: Survey) -> Contents {
     survey.trees().map(tree => "{tree.id},{tree.position.x},{tree.position.y},{tree.height}\n")
   concat([survey_header, "\n", lines.join("")])
 }
+
+pub fn outline_file(rows: Str) -> Contents { csv_file("shape,kind,x,y", rows) }
 
 // The rows are set apart by spaces.
 pub fn csv_file(header: Str, rows: Str) -> Contents {
