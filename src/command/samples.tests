@@ -65,3 +65,15 @@ pub fn expect_ten_matches_and(outcome: CommandResult, rows: Str) {
 
 // An outline around them.
 pub const square_plot = "plot,area,0,0 plot,area,40,0 plot,area,40,40 plot,area,0,40"
+
+// The same trees, and two more.
+pub const twelve_earlier = "{ten_earlier} a11,22,22,29.8 a12,26,13,34.6"
+pub const twelve_later = "{ten_later} b11,22,22,30.1 b12,26,13,34.9"
+pub const twelve_turned = "{ten_turned} b11,478,222,30.1 b12,487,226,34.9"
+
+pub const twelve_matched: List<Text> = """
+  {ten_matched}
+  matched,a11,b11,22.00,22.00,0.00,29.80,30.10,0.30
+  matched,a12,b12,26.00,13.00,0.00,34.60,34.90,0.30
+  """.words()
+  .map(row => copy row)
