@@ -56,3 +56,9 @@ test "a table's matches are the same trees, whatever the plots' sizes and densit
   pairs = printed_pairs(outcome)
   expect 4 * pairs.count(((earlier, later)) => earlier == later) >= 3 * pairs.size
 }
+
+test "a survey whose x and y are swapped is refused" {
+  outcome = Inputs.of_case("mirrored").run()
+  expect outcome.exit_code == 1 and outcome.stdout == ""
+  expect outcome.stderr.contains("don't line up")
+}

@@ -5,7 +5,7 @@ import /src/fit { Fit, scored }
 import /src/forest { Forest, Plan }
 import /src/legacy { Grid, old_search }
 import ./inputs { Inputs }
-import ./outcomes { printed_pairs }
+import ./outcomes { expect_case, printed_pairs }
 
 with scenarios
 
@@ -52,4 +52,18 @@ test "the default grid reaches 10 meters and 5 degrees, and no further" {
 test "the summary names the pivots' fit, and still gives the old module's count" {
   expect Inputs.of_case("transect").run().stderr.lines().first()
     == "Used the pivots' fit: pivots matched 151, triangles found none, and the grid 86."
+}
+
+// Following the other eleven trees leaves one out of range.
+test "the grid's fit is kept when it matches one tree more than the triangles'" {
+  expect_case("one-stray", "Kept the grid search's fit: triangles matched 11, and the grid 12.")
+}
+
+test "the pivots' fit is used when it matches as many trees as the grid's, and more closely" {
+  summary = "Used the pivots' fit: pivots matched 12, triangles found none, and the grid 12."
+  expect_case("lined-trail", summary)
+}
+
+test "the summary gives no counts when the grid's fit has no rival" {
+  expect_case("two-transects", "Kept the grid search's fit: triangles found none.\n")
 }

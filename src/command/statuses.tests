@@ -3,7 +3,7 @@ import server/scenarios
 import /src/forest { Forest, Plan, Plot }
 import /src/survey { Meters, Survey }
 import ./inputs { Inputs, example_2025, small_grid, survey_file }
-import ./outcomes { expect_each_tree_once, plain_totals, printed_rows }
+import ./outcomes { expect_case, expect_each_tree_once, expect_table, plain_totals, printed_rows }
 
 with scenarios
 
@@ -58,4 +58,18 @@ test "the default reach is 30 meters" {
   around = "n,0,{away},30 e,{away},0,35 s,0,-{away},40 w,-{away},0,45"
   outcome = Inputs.of_rows("{around} middle,0,0,30", around).run()
   expect outcome.stdout.lines().last() == "{status},middle,,0.00,0.00,,30.00,,"
+}
+
+test "a missing tree is outside if the trees around it are beyond the reach" {
+  expect_case("short-reach", "12 matched, 0 fallen, 0 appeared, 1 outside", "--reach 8")
+}
+
+test "if the earlier survey is empty, the later trees are printed where they were mapped" {
+  outcome = Inputs.of_rows("", "b1,6,4,41.5 b2,30,2,35.3 b3,35,26,47.8").run()
+  expect outcome.stderr.contains("0 matched, 0 fallen, 0 appeared, 3 outside")
+  expect_table(outcome, [
+    "outside,,b1,6.00,4.00,,,41.50,",
+    "outside,,b2,30.00,2.00,,,35.30,",
+    "outside,,b3,35.00,26.00,,,47.80,",
+  ])
 }

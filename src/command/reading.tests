@@ -1,10 +1,22 @@
-// A bad survey or option is refused, and never crashes the command.
+// How surveys and options are read. A bad one is refused, and never crashes the command.
 import server/scenarios { run_command }
 import /src/main { on_machine }
 import ./inputs { Inputs, csv_file, example_2026 }
-import ./outcomes { refusal }
+import ./outcomes { expect_case, refusal }
+import ./samples { twelve_earlier, twelve_later }
 
 with scenarios
+
+test "a spreadsheet's byte-order mark, line endings, column order and quoted ids are all read" {
+  expect_case("spreadsheet", "shifted it by (-3.25, 2.50)")
+}
+
+test "a repeated id or an impossible height is refused with its file and line" {
+  expect Inputs.of_rows(twelve_earlier, twelve_later.replace("b5,", "b2,")).run()
+    == refusal("b.csv: line 6: another tree has the same id")
+  expect Inputs.of_rows(twelve_earlier.replace("47.5", "-9999"), twelve_later).run()
+    == refusal("a.csv: line 4: the height has to be from 0 to 1,000,000,000 meters")
+}
 
 test "a bad survey is refused with its name" {
   twice = csv_file("id,x,y,height", "a,0,0,30 a,5,5,30")
