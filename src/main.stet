@@ -194,26 +194,31 @@ fn run(options: Options) {
     last Contest.new(compared, searched) returned held
       and searched.max_shift == options.grid_shift
       and searched.max_turn == options.grid_turn
-      and is_kept_from(compared, reported.fit, held.winner(), options.max_drop)
+      and is_kept_from(compared, reported.fit, held.winner(compared).fit, options.max_drop)
   }
 
   claim before report.print_trees(compared, reported) {
     if options.max_drop is some(limit) {
       last Contest.new returned held
-        and row_rules.matches_exactly_the_small_drops(compared, reported, held.winner(), limit)
+        and row_rules.matches_exactly_the_small_drops(
+          compared,
+          reported,
+          held.winner(compared).fit,
+          limit,
+        )
     }
   }
 
   // No table is printed for a fit that fails the rule on heights.
   claim before report.print_trees(compared, _) {
-    last Contest.new returned held and not heights_disagree(compared, held.winner())
+    last Contest.new returned held and not heights_disagree(compared, held.winner(compared).fit)
   }
 
   // A table is printed only if the surveys line up, which is judged before any pair is split.
   claim before report.print_trees(compared, _) {
     last Contest.new returned held
       and last is_fluke(compared, judged) returned false
-      and identical(judged, held.winner())
+      and identical(judged, held.winner(compared).fit)
       and last Comparison.new(_, _, _, drawn) returned _
       and was_convincing(compared, judged, options.reach, drawn)
   }
@@ -238,7 +243,7 @@ fn run(options: Options) {
   surveys = Surveys { earlier: both[0], later: both[1], max_distance: options.max_distance }
   grid = Grid { max_shift: options.grid_shift, max_turn: options.grid_turn }
   contest = Contest(surveys, grid)
-  comparison = Comparison(surveys, contest.winner(), options.reach, outlines)
+  comparison = Comparison(surveys, contest.winner(surveys).fit, options.reach, outlines)
   if not comparison.is_convincing() {
     message = "the surveys don't line up: even the best fit matches too few trees"
     fail Failure { exit_code: no_alignment, message }

@@ -20,13 +20,13 @@ const max_witnesses = 32
 // This is a second chance for unrelated surveys, so it has to add next to nothing to their luck.
 const long_odds = 1000.0 * usual_odds
 
-// `coarse` is the grid's fit, which is often right in part of the map. Its own pairs are tried
-// first, so that planted rows which it lined up aren't slid along.
-pub fn best_alignment(surveys: Surveys, coarse: Fit) -> Alignment? {
+// The grid's fit is often right in part of the map. Its own pairs are tried first, so that planted
+// rows which it lined up aren't slid along.
+pub fn best_alignment(surveys: Surveys, grid_fit: Fit) -> Alignment? {
   fewest = min(surveys.earlier.size(), surveys.later.size())
-  already_line_up = 2 * coarse.pairs.size >= fewest and not is_fluke(surveys, coarse)
+  already_line_up = 2 * grid_fit.pairs.size >= fewest and not is_fluke(surveys, grid_fit)
   odds = if already_line_up { usual_odds } else { long_odds }
-  search(surveys, coarse.alignment, surveys.max_distance, odds)
+  search(surveys, grid_fit.alignment, surveys.max_distance, odds)
     else search(surveys, Alignment.unmoved(), max_shift(surveys), odds)
 }
 

@@ -31,8 +31,8 @@ test "pivots find nothing in different forests" (seed: u32) {
 test "rows that the grid lined up aren't slid along, though that would pair more trees" {
   plan = Plan { later: Plot { west: 32.0 }, per_hectare: 40.0, is_planted: true }
   forest = Forest(each(0..3), plan)
-  coarse = Alignment { ..forest.truth, shift: forest.truth.shift + vec2(0.5, 0.5) }
-  found = best_alignment(forest.surveys(), scored(forest.surveys(), coarse))
+  by_grid = Alignment { ..forest.truth, shift: forest.truth.shift + vec2(0.5, 0.5) }
+  found = best_alignment(forest.surveys(), scored(forest.surveys(), by_grid))
     else panic("the pivots found no fit")
   expect forest.later.positions.all(tree => forest.error_at(tree, found) < 0.3)
 }

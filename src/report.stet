@@ -8,7 +8,7 @@ import ./printout { Printout }
 import ./rows {
   Row, Status, Year, line, lines, lone_row, lone_rows, matched_rows, table_csv, unmatched_rows,
 }
-import ./search { Contest }
+import ./search { Contest, Winner }
 import ./survey { Survey }
 import ./table_text { TableText, is_plain, needs_no_quotes, rounded }
 
@@ -224,25 +224,24 @@ fn totals(earlier: Side, later: Side) -> Text {
     + "{later.count(:missing)} appeared, {outside} outside the shared area."
 }
 
-fn verdict(contest: Contest) -> Text {
+fn verdict(contest: Contest, winner: Winner) -> Text {
   by_triangles = match contest.triangles {
     some(fit) => "triangles matched {fit.pairs.size}"
     none => "triangles found none"
   }
 
   counts = "{by_triangles}, and the grid {contest.grid.pairs.size}"
-  if contest.pivots is some(fit) {
-    return "Used the pivots' fit: pivots matched {fit.pairs.size}, {counts}."
+  match winner.search {
+    :pivots => "Used the pivots' fit: pivots matched {winner.fit.pairs.size}, {counts}."
+    :triangles => "Used the triangles' fit: {counts}."
+    :grid if contest.triangles is none => "Kept the grid search's fit: {by_triangles}."
+    :grid => "Kept the grid search's fit: {counts}."
   }
-
-  if contest.triangles is none { return "Kept the grid search's fit: {by_triangles}." }
-  choice = if contest.keeps_grid() { "Kept the grid search's" } else { "Used the triangles'" }
-  "{choice} fit: {counts}."
 }
 
 pub fn summary(surveys: Surveys, contest: Contest, comparison: Comparison) -> Text {
   """
-    {verdict(contest)}
+    {verdict(contest, contest.winner(surveys))}
     {movement(surveys.later, comparison.fit.alignment)}
     {totals(comparison.earlier, comparison.later)}
     """

@@ -2,15 +2,16 @@ import vectors { vec2 }
 import ./fit { scored }
 import ./forest { Forest, Plan, Plot, any_forest }
 import ./geometry { Distance, Point }
-import ./legacy { old_search }
+import ./legacy { Pair, old_search }
 import ./survey { Meters, Survey, Tree }
 
 const small_grid = Grid { max_shift: 2, max_turn: 1 }
 
 fn expect_aligned(forest: Forest) {
   contest = Contest(forest.surveys(), small_grid)
-  expect not contest.keeps_grid()
-  expect_right(forest, contest.winner())
+  winner = contest.winner(forest.surveys())
+  expect winner.search is not :grid
+  expect_right(forest, winner.fit)
 }
 
 fn expect_right(forest: Forest, fit: Fit) {
@@ -73,26 +74,33 @@ fn square(moves: [F64; 4]) -> List<Tree> {
   })
 }
 
-fn contest_between(earlier: [Tree], later: [Tree]) -> Contest {
+// A contest, with the search that won it and that one's fit.
+type Outcome { contest: Contest, search: Search, fit: Fit }
+
+fn contest_between(earlier: [Tree], later: [Tree]) -> Outcome {
   (first, second) = (Survey.of(earlier), Survey.of(later))
-  Contest(Surveys { earlier: first, later: second, max_distance: 2.0 }, small_grid)
+  surveys = Surveys { earlier: first, later: second, max_distance: 2.0 }
+  contest = Contest(surveys, small_grid)
+  winner = contest.winner(surveys)
+  Outcome { search: winner.search, fit: winner.fit, contest }
 }
 
 test "the old alignment is kept when it matches more trees" {
   // Following the three trees that moved together leaves the fourth out of range.
-  contest = contest_between(square([0.0; 4]), square([1.5, 1.5, 1.5, -1.5]))
+  Outcome { contest, search, fit } =
+    contest_between(square([0.0; 4]), square([1.5, 1.5, 1.5, -1.5]))
   expect contest.triangles?.pairs.size == 3 and contest.grid.pairs.size == 4
-  expect contest.winner() == contest.grid
+  expect search is :grid and fit == contest.grid
 }
 
 test "the old alignment is kept when there are no triangles" {
-  contest = contest_between(square([0.0; 4]), square([1.0; 4])[..2])
-  expect contest.triangles is none and contest.winner().pairs.size == 2
+  Outcome { contest, search, fit } = contest_between(square([0.0; 4]), square([1.0; 4])[..2])
+  expect contest.triangles is none and search is :grid and fit.pairs.size == 2
 }
 
 // Trees in a line, each moved this far to the north. The earlier survey has a row on either side of
 // them too, so they make none of its triangles.
-fn contest_along_line(moves: [F64]) -> Contest {
+fn contest_along_line(moves: [F64]) -> Outcome {
   line = List.filled_by(moves.size, at => vec2(F64(40 * at + at * at), 0.0))
   beside = line.flat_map(
     place => List.filled_by(6, at => place + vec2(F64(at / 2 * 5), F64(at % 2 * 15 - 7)))
@@ -104,26 +112,26 @@ fn contest_along_line(moves: [F64]) -> Contest {
 fn tree_at(position: Point) -> Tree { Tree { id: "", position, height: 30 } }
 
 test "pivots win a tie with the grid only if they fit more closely" {
-  (north, is_on_the_grid) = each((1.0, true), (1.4, false))
-  contest = contest_along_line([north; 12])
+  (north, winning) = each((1.0, Search.grid), (1.4, :pivots))
+  Outcome { contest, search, fit } = contest_along_line([north; 12])
   expect contest.triangles is none and contest.grid.pairs.size == 12
-  expect contest.keeps_grid() == is_on_the_grid and contest.winner().pairs.size == 12
+  expect search == winning and fit.pairs.size == 12
 }
 
 test "the old alignment is kept when it matches more trees than the pivots'" {
   var moves = [1.5; 12]
   moves[6] = -1.5
-  contest = contest_along_line(moves)
+  Outcome { contest, search, fit } = contest_along_line(moves)
   expect contest.triangles is none and contest.grid.pairs.size == 12
-  expect contest.pivots is none and contest.winner() == contest.grid
+  expect search is :grid and fit == contest.grid
 }
 
 test "triangles win a tie, and heights choose among their fits" {
   earlier = square([0.0; 4])
   turned = earlier.map(tree => Tree { ..tree, position: vec2(40.0, 40.0) - tree.position })
-  contest = contest_between(earlier, turned)
-  expect contest.grid.pairs.size == 4 and not contest.keeps_grid()
-  expect contest.winner().pairs.all(pair => pair.earlier == pair.later)
+  Outcome { contest, search, fit } = contest_between(earlier, turned)
+  expect contest.grid.pairs.size == 4 and search is :triangles
+  expect fit.pairs.all(pair => pair.earlier == pair.later)
 }
 
 test "the old search's alignment of both whole surveys competes unchanged" (seed: Int) {
@@ -139,4 +147,15 @@ test "the grid's fit is the old module's at any allowed distance" {
   surveys = Surveys { ..forest.surveys(), max_distance: distance }
   alignment = old_search(forest.earlier.positions, forest.later.positions, distance, small_grid)
   expect Contest(surveys, small_grid).grid == scored(surveys, alignment)
+}
+
+fn fit_of_size(pairs: Size) -> Fit {
+  Fit { alignment: Alignment.unmoved(), pairs: List.filled(pairs, Pair { earlier: 0, later: 0 }) }
+}
+
+test "pivots are tried if the triangles have no fit, or the grid leads it by one pair in 100" {
+  expect calls_for_pivots(fit_of_size(200), none)
+  expect calls_for_pivots(fit_of_size(200), fit_of_size(198))
+  expect not calls_for_pivots(fit_of_size(200), fit_of_size(each(199, 200, 201)))
+  expect not calls_for_pivots(fit_of_size(201), fit_of_size(199))
 }

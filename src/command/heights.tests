@@ -135,7 +135,8 @@ test "too few matches and luck are reported before heights that disagree" {
   plan = Plan { earlier: Plot { width: 100.0 }, later: Plot { width: 100.0 }, per_hectare }
   (earlier, later) = (Forest(1, plan).earlier, Forest(2, plan).later)
   surveys = Surveys { earlier, later, max_distance: 2.0 }
-  expect heights_disagree(surveys, Contest(surveys, Grid { max_shift: 2, max_turn: 1 }).winner())
+  contest = Contest(surveys, Grid { max_shift: 2, max_turn: 1 })
+  expect heights_disagree(surveys, contest.winner(surveys).fit)
 
   stderr = "sametrees: the surveys don't line up: even the best fit {problem}\n"
   expect Inputs(earlier, later).run(small_grid) == CommandResult { exit_code: 1, stderr }

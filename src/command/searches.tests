@@ -9,8 +9,8 @@ import ./outcomes { expect_case, printed_pairs }
 
 with scenarios
 
-// What the old module finds by itself.
-fn old_fit(forest: Forest, grid: Grid) -> Fit {
+// The grid's fit, as the old module finds it by itself.
+fn plain_grid_fit(forest: Forest, grid: Grid) -> Fit {
   scored(forest.surveys(), old_search(forest.earlier.positions, forest.later.positions, 2.0, grid))
 }
 
@@ -20,7 +20,7 @@ test "the old module's pairs are printed when it matches more trees of 50 hectar
   plan = Plan { ..Plan.about_center(707.0, 1.0, vec2(2.0, -3.0)), wander: 0.7 }
   (seed, lead) = each((8, 2), (9, 1), (23, 1))
   forest = Forest(seed, plan)
-  pairs = old_fit(forest, Grid { max_shift: 10, max_turn: 5 }).pairs
+  pairs = plain_grid_fit(forest, Grid { max_shift: 10, max_turn: 5 }).pairs
   outcome = Inputs(forest.earlier, forest.later).run()
   counts = "triangles matched {pairs.size - lead}, and the grid {pairs.size}"
   expect outcome.exit_code == 0
@@ -38,13 +38,13 @@ test "the grid looks as far as its two options say" {
   grid = Grid { max_shift: each(3, 6), max_turn: each(1, 3) }
   options = "--grid-shift {grid.max_shift} --grid-turn {grid.max_turn}"
   outcome = Inputs(forest.earlier, forest.later).run(options)
-  expect outcome.stderr.contains("and the grid {old_fit(forest, grid).pairs.size}.\n")
+  expect outcome.stderr.contains("and the grid {plain_grid_fit(forest, grid).pairs.size}.\n")
 }
 
 test "the default grid reaches 10 meters and 5 degrees, and no further" {
   (degrees, east) = each((5.0, 10.0), (6.0, 10.0), (5.0, 12.0))
   forest = Forest(1, Plan.about_center(200.0, degrees, vec2(east, 0.0)))
-  pairs = old_fit(forest, Grid { max_shift: 10, max_turn: 5 }).pairs
+  pairs = plain_grid_fit(forest, Grid { max_shift: 10, max_turn: 5 }).pairs
   outcome = Inputs(forest.earlier, forest.later).run()
   expect outcome.stderr.contains("and the grid {pairs.size}.\n")
 }
