@@ -2,8 +2,8 @@
 // hectare gives the turn to a tenth of a degree, which is 9 m at a plot that's 5 km away.
 import ./fit { Surveys }
 import ./geometry { Alignment, Point }
+import ./heights { scatter }
 import ./pairing { closest, nobody }
-import ./probes { scatter }
 import ./swing { slight_turn }
 
 // Returns the most that the turn could be off, in radians, if it was fitted to these later trees.

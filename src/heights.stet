@@ -36,3 +36,9 @@ fn spread(take numbers: List<Int>) -> Int {
   dropped = numbers.size / 4
   numbers[numbers.size - 1 - dropped] - numbers[dropped]
 }
+
+// The mean distance from the mean, so growth that all the trees share doesn't count.
+pub fn scatter(changes: [Int]) -> Int {
+  mean = changes.sum() / changes.size
+  changes.sum(change => (change - mean).abs()) / changes.size
+}

@@ -8,7 +8,7 @@ import ./fit { Fit, Surveys }
 import ./geometry { Alignment, Distance, Point, distance_squared }
 import ./luck { could_be_luck, is_fluke, usual_odds }
 import ./patches { first_patch_size, outward }
-import ./probes { Proposal, reversed }
+import ./proposal { Proposal }
 import ./refine
 import ./swing { best_swing, slight_turn }
 
@@ -53,7 +53,7 @@ fn propose(surveys: Surveys, start: Alignment, shift: F64) -> List<Proposal> {
   )
   if of_earlier.size < of_later.size {
     found = try_pivots(Cells(of_earlier), later, start.inverse(), shift, surveys.max_distance)
-    return found.map(reversed)
+    return found.map(proposal => proposal.reversed())
   }
 
   try_pivots(Cells(of_later), earlier, start, shift, surveys.max_distance)
@@ -102,7 +102,7 @@ fn try_pivots(
       laid = Alignment.taking(pivot, place, start.radians())
       witnesses = trees_near(neighbors, onto, laid, 4.0 * tolerance, max_witnesses)
       best = best_swing(witnesses, onto, tolerance, laid, pivot, slight_turn)
-      Proposal { alignment: best.alignment, anchor: pivot, support: best.hits, height_scatter: 0 }
+      Proposal { alignment: best.alignment, anchor: pivot, support: best.hits }
     })
 
     proposals.max_by(proposal => proposal.support)

@@ -5,25 +5,17 @@ import vectors { vec2 }
 import sorted/numbers
 import ./geometry { Alignment, Distance, Point, center, distance_squared }
 import ./halo { Corner, Halo }
+import ./heights { scatter }
 import ./mesh { Mesh, Triangle }
 import ./pairing { closest, nobody }
 import ./point_index { PointIndex }
+import ./proposal { Proposal }
 import ./sieve { Sides, Sieve }
 import ./survey { Survey }
 
-// The alignment is only accurate near `anchor`, a place on the later map. Its support is the number
-// of trees around there that it lays on a tree of the other survey. Its height scatter is how much
-// those trees' changes of height differ from one another, in centimeters.
-pub data Proposal { alignment: Alignment, anchor: Point, support: Int, height_scatter: Int }
-
-// Turns a proposal that moves the earlier survey into one that moves the later.
-pub fn reversed(found: Proposal) -> Proposal {
-  Proposal {
-    ..found,
-    alignment: found.alignment.inverse(),
-    anchor: found.alignment.apply(found.anchor),
-  }
-}
+// One place where a probe fits. Its height scatter is how much the changes of height of the trees
+// that support it differ from one another, in centimeters.
+pub data Placement { proposal: Proposal, height_scatter: Int }
 
 // The survey that the probes are laid on.
 pub data Target { survey: read Survey, halo: read Halo, mesh: read Mesh }
@@ -113,14 +105,14 @@ fn Witnesses.new(from: Survey, anchor: Point, trees: [Size]) -> Witnesses {
   witnesses
 }
 
-type Match { shape: Size, proposal: Proposal }
+type Match { shape: Size, placement: Placement }
 
 const corners_per_job = 256
 
-// Returns every proposal that has at least this support, in the order of the probes.
-pub fn Probes.proposals(self, target: Target, min_support: Int) -> List<Proposal> {
+// Returns every placement that has at least this support, in the order of the probes.
+pub fn Probes.placements(self, target: Target, min_support: Int) -> List<Placement> {
   if @shapes.is_empty() { return [] }
-  if target.mesh.corners.size < corners_per_job { return @proposals_by_shape(target, min_support) }
+  if target.mesh.corners.size < corners_per_job { return @placements_by_shape(target, min_support) }
 
   sieve = Sieve(@shapes.map(shape => shape.sides), @tolerance)
   var matches = parallel
@@ -133,15 +125,16 @@ pub fn Probes.proposals(self, target: Target, min_support: Int) -> List<Proposal
   matches.sort_by(found => found.rank())
   for at in 1..matches.size {
     if matches[at - 1].rank() == matches[at].rank() {
-      return @proposals_by_shape(target, min_support)
+      return @placements_by_shape(target, min_support)
     }
   }
 
-  matches.map(found => found.proposal)
+  matches.map(found => found.placement)
 }
 
 fn Match.rank(self) -> (Size, Int, F64) {
-  (@shape, @proposal.support, @proposal.alignment.radians().abs())
+  proposal = @placement.proposal
+  (@shape, proposal.support, proposal.alignment.radians().abs())
 }
 
 const corners_at_once = 16
@@ -179,8 +172,8 @@ simd fn Probes.matches_at(
     )
     for pair in candidates {
       if @supported(pair.shape, similars[pair.similar].triangle, target.survey, min_support)
-          is some(proposal) {
-        matches.push(Match { shape: pair.shape, proposal })
+          is some(placement) {
+        matches.push(Match { shape: pair.shape, placement })
       }
     }
   }
@@ -201,7 +194,7 @@ inline fn keep(edit candidates: List<Candidate>, passes: fn(Candidate) -> Bool) 
 }
 
 // Looks each shape up in a k-d tree of the target's triangles, whose order decides a tie.
-fn Probes.proposals_by_shape(self, target: Target, min_support: Int) -> List<Proposal> {
+fn Probes.placements_by_shape(self, target: Target, min_support: Int) -> List<Placement> {
   catalog = target.mesh.all()
   by_sides = PointIndex(catalog.map(triangle => vec2(triangle.side(0), triangle.side(1))))
   parallel
@@ -277,7 +270,7 @@ fn Probes.supported(
   similar: Triangle,
   onto: Survey,
   min_support: Int,
-) -> Proposal? {
+) -> Placement? {
   (probe, witnesses) = (@shapes[number].triangle, @witnesses[number / 3])
   alignment = Alignment.between(probe.corners, similar.corners) else panic("it has corners")
   var changes = [0; max_witnesses], support = 0
@@ -292,12 +285,8 @@ fn Probes.supported(
     if support + (@witness_count - 1 - witness) < min_support { return none }
   }
 
-  height_scatter = scatter(changes[..support])
-  Proposal { alignment, anchor: witnesses.anchor, support, height_scatter }
-}
-
-// The mean distance from the mean, so growth that all the trees share doesn't count.
-pub fn scatter(changes: [Int]) -> Int {
-  mean = changes.sum() / changes.size
-  changes.sum(change => (change - mean).abs()) / changes.size
+  Placement {
+    proposal: Proposal { alignment, anchor: witnesses.anchor, support },
+    height_scatter: scatter(changes[..support]),
+  }
 }

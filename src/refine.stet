@@ -7,7 +7,7 @@ import ./gaps { is_in_doubt, slides_rows, turn_doubt }
 import ./geometry { Alignment, Point }
 import ./pairing { Pairing }
 import ./patches { first_patch_size, outward, rank }
-import ./probes { Proposal }
+import ./proposal { Proposal }
 import ./settled { Settled }
 import ./swing { best_swing }
 

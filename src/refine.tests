@@ -103,7 +103,7 @@ fn misturned(forest: Forest, tree: Size, degrees: F64) -> Proposal {
   anchor = forest.later.positions[tree]
   radians = forest.truth.radians() + degrees.to_radians()
   alignment = Alignment.taking(anchor, forest.truth.apply(anchor), radians)
-  Proposal { alignment, anchor, support: 0, height_scatter: 0 }
+  Proposal { alignment, anchor, support: 0 }
 }
 
 test "one proposal that's a degree off is enough to line up distant plots" (seed: Int) {

@@ -1,12 +1,11 @@
 // Proposes alignments by finding the same triangles of tall trees in both surveys.
 import parallel
-import vectors { vec2 }
 import ./fit { Surveys }
-import ./geometry { Alignment, Distance, Point }
+import ./geometry { Alignment, Distance }
 import ./halo { Halo }
-import ./mesh { Mesh, Triangle }
-import ./point_index { PointIndex }
-import ./probes { Probes, Proposal, Target, reversed }
+import ./mesh { Mesh }
+import ./probes { Placement, Probes, Target }
+import ./proposal { Proposal }
 import ./survey { Survey }
 
 const max_probes = 300
@@ -39,6 +38,10 @@ pub fn Triangles.new(surveys: Surveys) -> Triangles {
 
 // Returns the best supported proposals, best first. `halo` is of the earlier survey.
 pub fn Triangles.propose(take self, surveys: Surveys, halo: Halo) -> List<Proposal> {
+  @best_placements(surveys, halo).map(found => found.proposal)
+}
+
+fn Triangles.best_placements(self, surveys: Surveys, halo: Halo) -> List<Placement> {
   if @later_halo is some(later_halo) {
     target = Target { survey: surveys.later, halo: later_halo, mesh: @others }
     return match_triangles(@probes, target, surveys.max_distance).map(reversed)
@@ -51,15 +54,23 @@ pub fn Triangles.propose(take self, surveys: Surveys, halo: Halo) -> List<Propos
   )
 }
 
-fn match_triangles(probes: Probes, target: Target, tolerance: Distance) -> List<Proposal> {
-  // Usually some proposal has every witness, and a wrong one can be dropped after a few misses.
-  var proposals = probes.proposals(target, min_strong(probes.witness_count))
-  best = proposals.map(proposal => proposal.support).max() else 0
+fn reversed(found: Placement) -> Placement {
+  Placement { ..found, proposal: found.proposal.reversed() }
+}
+
+fn match_triangles(probes: Probes, target: Target, tolerance: Distance) -> List<Placement> {
+  // Usually some placement has every witness, and a wrong one can be dropped after a few misses.
+  var placements = probes.placements(target, min_strong(probes.witness_count))
+  best = best_support(placements)
   if best < probes.witness_count {
-    proposals = probes.proposals(target, max(min_strong(best), probes.witness_count.ceil_div(2)))
+    placements = probes.placements(target, max(min_strong(best), probes.witness_count.ceil_div(2)))
   }
 
-  strongest(proposals, probes.size(), tolerance)
+  strongest(placements, probes.size(), tolerance)
+}
+
+fn best_support(placements: [Placement]) -> Int {
+  placements.map(found => found.proposal.support).max() else 0
 }
 
 fn mesh_of(survey: Survey, only_tall: Bool) -> Mesh {
@@ -68,32 +79,33 @@ fn mesh_of(survey: Survey, only_tall: Bool) -> Mesh {
   )
 }
 
-// With less support than this, a proposal is weak.
-fn min_strong(best_support: Int) -> Int { (9 * best_support).ceil_div(10) }
+// With less support than this, a placement is weak.
+fn min_strong(best: Int) -> Int { (9 * best).ceil_div(10) }
 
-// Weak proposals are dropped even if there's room for them. Where surveys barely overlap, a wrong
+// Weak placements are dropped even if there's room for them. Where surveys barely overlap, a wrong
 // alignment that stacks them can pair more trees by chance than the right one does.
 fn strongest(
-  take proposals: List<Proposal>,
+  take placements: List<Placement>,
   probe_count: Size,
   tolerance: Distance,
-) -> List<Proposal> {
-  best = proposals.map(proposal => proposal.support).max() else 0
-  proposals.retain(proposal => proposal.support >= min_strong(best))
-  proposals.sort_by(proposal => (-proposal.support, proposal.alignment.radians().abs()))
+) -> List<Placement> {
+  best = best_support(placements)
+  placements.retain(found => found.proposal.support >= min_strong(best))
+  placements.sort_by(found => (-found.proposal.support, found.proposal.alignment.radians().abs()))
 
   // A probe has one right place. If they fit in more, as among planted rows or in a thicket, only
   // heights can tell which it is. The wrong ones have to go, since they may pair as many trees.
-  if proposals.size > probe_count {
-    proposals.sort_by(proposal => proposal.height_scatter)
-    limit = max_scatter_ratio * proposals[0].height_scatter
-    proposals.retain(proposal => proposal.height_scatter <= limit)
+  if placements.size > probe_count {
+    placements.sort_by(found => found.height_scatter)
+    limit = max_scatter_ratio * placements[0].height_scatter
+    placements.retain(found => found.height_scatter <= limit)
   }
 
-  var kept = List<Proposal>()
-  for proposal in proposals {
+  var kept = List<Placement>()
+  for found in placements {
     if kept.size == max_proposals { break }
-    if not kept.any(other => repeats(proposal, other.alignment, tolerance)) { kept.push(proposal) }
+    is_new = not kept.any(other => repeats(found.proposal, other.proposal.alignment, tolerance))
+    if is_new { kept.push(found) }
   }
 
   kept

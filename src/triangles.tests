@@ -1,7 +1,7 @@
 import sim
 import vectors { vec2 }
 import ./forest { Forest, Plan, Plot, any_forest, snapped }
-import ./geometry { distance_squared }
+import ./geometry { Point, distance_squared }
 import ./mesh { plain_triangles }
 import ./point_index { PointIndex }
 import ./survey { Tree }
@@ -61,14 +61,14 @@ fn plain_corners(survey: Survey, only_tall: Bool) -> List<Point> {
     .map(tree => tree.position)
 }
 
-fn plain_matches(from: Survey, onto: Survey, tolerance: Distance) -> List<Proposal> {
+fn plain_matches(from: Survey, onto: Survey, tolerance: Distance) -> List<Placement> {
   (from_index, onto_index) = (PointIndex(from.positions), PointIndex(onto.positions))
   probes = plain_triangles(plain_corners(from, from.size() >= 150))
   catalog = plain_triangles(plain_corners(onto, from.size() >= 150))
   by_sides = PointIndex(catalog.map(triangle => vec2(triangle.side(0), triangle.side(1))))
   probe_count = min(probes.size, 300)
 
-  var proposals = List<Proposal>()
+  var placements = List<Placement>()
   for number in 0..probe_count {
     probe = probes[number * probes.size / probe_count]
     anchor = probe.corners[0]
@@ -91,22 +91,25 @@ fn plain_matches(from: Survey, onto: Survey, tolerance: Distance) -> List<Propos
         if 2 * support < witnesses.size { continue }
         mean = changes.sum() / support
         height_scatter = changes.sum(change => (change - mean).abs()) / support
-        proposals.push(Proposal { alignment, anchor, support, height_scatter })
+        proposal = Proposal { alignment, anchor, support }
+        placements.push(Placement { proposal, height_scatter })
       }
     }
   }
 
-  strongest(proposals, probe_count, tolerance)
+  strongest(placements, probe_count, tolerance)
 }
 
 fn expect_plain_proposals(surveys: Surveys) {
   (earlier, later, tolerance) = (surveys.earlier, surveys.later, surveys.max_distance)
-  expect proposals_of(surveys)
-    == if later.size() <= earlier.size() {
-      plain_matches(later, earlier, tolerance)
-    } else {
-      plain_matches(earlier, later, tolerance).map(reversed)
-    }
+  plain = if later.size() <= earlier.size() {
+    plain_matches(later, earlier, tolerance)
+  } else {
+    plain_matches(earlier, later, tolerance).map(reversed)
+  }
+
+  expect Triangles(surveys).best_placements(surveys, Halo(earlier.stand.cells, tolerance)) == plain
+  expect proposals_of(surveys) == plain.map(found => found.proposal)
 }
 
 test "the proposals are the plain version's" (seed: Int) {
