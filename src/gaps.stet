@@ -1,10 +1,43 @@
-// Tells when an alignment needs a swing to carry it over a gap in the shared trees. A plot of a
-// hectare gives the turn to a tenth of a degree, which is 9 m at a plot that's 5 km away.
+// Swings a growing alignment about its anchor, to carry it over a gap in the shared trees. A plot
+// of a hectare gives the turn to a tenth of a degree, which is 9 m at a plot that's 5 km away.
 import ./fit { Surveys }
 import ./geometry { Alignment, Point }
+import ./growth { Growth }
 import ./heights { scatter }
 import ./pairing { closest, nobody }
-import ./swing { slight_turn }
+import ./swing { best_swing, slight_turn }
+
+// How far off the turn of a growing alignment could be.
+pub type Doubt {
+  radians: F64,
+  extent: F64,  // no shared tree is farther than this from the anchor
+}
+
+pub fn Doubt.new(surveys: Surveys, growth: Growth) -> Doubt {
+  (earlier, later) = (surveys.earlier.stand.cells.bounds, surveys.later.stand.cells.bounds)
+  (alignment, anchor) = (growth.alignment, growth.anchor)
+  Doubt {
+    radians: turn_doubt(surveys, alignment, anchor, growth.nearest(growth.size)),
+    extent: min(later.farthest_from(anchor), earlier.farthest_from(alignment.apply(anchor))),
+  }
+}
+
+// Returns a better alignment for the patch, if its rim is in doubt and a swing finds one.
+pub fn Doubt.swing(self, surveys: Surveys, growth: Growth) -> Alignment? {
+  if not is_in_doubt(surveys, @radians, min(growth.radius() else @extent, @extent)) { return none }
+
+  // Only a few of the patch's trees may be beyond the gap, so the next patch's are asked too.
+  (trees, earlier) = (growth.nearest(2 * growth.size), surveys.earlier.stand.cells)
+  best = best_swing(trees, earlier, surveys.max_distance, growth.alignment, growth.anchor, @radians)
+  if best.alignment.is_exactly(growth.alignment) { none } else { best.alignment }
+}
+
+// Takes the doubt from the patch that was just refitted, unless it no longer matters anywhere.
+pub fn Doubt.reassess(edit self, surveys: Surveys, growth: Growth) {
+  if is_in_doubt(surveys, @radians, @extent) {
+    @radians = turn_doubt(surveys, growth.alignment, growth.anchor, growth.nearest(growth.size))
+  }
+}
 
 // Returns the most that the turn could be off, in radians, if it was fitted to these later trees.
 pub fn turn_doubt(surveys: Surveys, alignment: Alignment, anchor: Point, trees: [Point]) -> F64 {

@@ -1,9 +1,12 @@
 import sim
+import vectors { vec2 }
 import ./fit { Fit, scored }
 import ./forest { Forest, Plan, Plot, any_forest, snapped }
+import ./gaps { is_in_doubt, turn_doubt }
 import ./geometry { distance_squared }
 import ./layouts
 import ./survey { Meters, Survey, Tree }
+import ./swing { best_swing }
 import ./triangles { proposals_of }
 
 // The plain version has the C scorer pair every patch.
