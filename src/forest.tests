@@ -7,15 +7,64 @@ import ./fit { Surveys }
 import ./geometry { Alignment, Point }
 import ./survey { Meters, Survey, Tree }
 
-// A square, in meters from the forest's southwest corner.
-pub data Plot { west: F64 = 0.0, south: F64 = 0.0, width: F64 = 200.0 }
+// A rectangle, in meters from the forest's southwest corner. It's square unless it has a depth.
+pub data Plot { west: F64 = 0.0, south: F64 = 0.0, width: F64 = 200.0, depth: F64? = none }
+
+pub fn Plot.size(self) -> Point { vec2(@width, @depth else @width) }
 
 fn Plot.has(self, point: Point) -> Bool {
-  @west <= point.x < @west + @width and @south <= point.y < @south + @width
+  @west <= point.x < @west + @size().x and @south <= point.y < @south + @size().y
 }
 
-fn Plot.extent(self) -> F64 { max(@west, @south) + @width }
+fn Plot.extent(self) -> F64 { max(@west + @size().x, @south + @size().y) }
 
+// What one survey maps of the forest.
+pub data View { ground: List<Plot>, shortest: Meters = 0, has_heights: Bool = true }
+
+fn View.has(self, tree: Tree) -> Bool {
+  tree.height >= @shortest and @ground.any(plot => plot.has(tree.position))
+}
+
+fn View.record(self, tree: Tree) -> Tree {
+  if @has_heights { tree } else { Tree { ..tree, height: 0 } }
+}
+
+pub data Forest { earlier: Survey, later: Survey, truth: Alignment }
+
+// Two surveys as they're being made. `truth` lays the later map on the earlier.
+pub data Fieldwork {
+  first: View,
+  second: View,
+  truth: Alignment,
+  wander: F64,
+  earlier: List<Tree> = [],
+  later: List<Tree> = [],
+}
+
+// One tree in 25 falls, one in 25 is new, and the others' tops move by up to `wander` each way and
+// grow by up to a meter.
+pub fn Fieldwork.visit(edit self, number: Int, tree: Tree, edit rng: random.Rng) {
+  if @first.has(tree) and number % 25 != 0 { @earlier.push(@first.record(tree)) }
+
+  moved = Tree { ..tree, position: tree.position + random_offset(@wander, edit rng) }
+  if @second.has(moved) and number % 25 != 1 {
+    position = @truth.inverse().apply(moved.position)
+    height = tree.height + Meters.units(rng.below(100))
+    @later.push(@second.record(Tree { id: tree.id, position, height }))
+  }
+}
+
+// The later survey lists its trees in no order.
+pub fn Fieldwork.finish(take self, edit rng: random.Rng) -> Forest {
+  rng.shuffle(edit @later)
+  Forest { earlier: Survey.of(@earlier), later: Survey.of(@later), truth: @truth }
+}
+
+pub fn random_offset(most: F64, edit rng: random.Rng) -> Point {
+  vec2(rng.float() - 0.5, rng.float() - 0.5).scale(2.0 * most)
+}
+
+// An ordinary forest, with a plot for each survey.
 pub data Plan {
   earlier: Plot = Plot {},
   later: Plot = Plot {},
@@ -33,31 +82,25 @@ pub fn Plan.about_center(width: F64, degrees: F64, shift: Point) -> Plan {
   Plan { earlier: plot, later: plot, degrees, shift: truth.shift }
 }
 
-pub data Forest { earlier: Survey, later: Survey, truth: Alignment }
-
-// One tree in 25 falls, one in 25 is new, and the others' tops move by up to `wander` each way and
-// grow by up to a meter.
 pub fn Forest.new(seed: Int, plan: Plan) -> Forest {
-  var rng = random.new(seed), earlier = List<Tree>(), later = List<Tree>()
-  truth = Alignment(plan.degrees.to_radians(), plan.shift)
+  var rng = random.new(seed)
+  var fieldwork = Fieldwork {
+    first: View { ground: [plan.earlier] },
+    second: View { ground: [plan.later] },
+    truth: Alignment(plan.degrees.to_radians(), plan.shift),
+    wander: plan.wander,
+  }
+
   width = max(plan.earlier.extent(), plan.later.extent())
   count =
     (width * width / (10_000.0 / plan.per_hectare)).floor().to_int() else panic("a plot is small")
   for number in 0..count {
     place = if plan.is_planted { planted_at(number, count) } else { vec2(rng.float(), rng.float()) }
-    position = place.scale(width)
-    tree = Tree { id: "{number}", position, height: Meters.units(rng.between(2000, 5000)) }
-    if plan.earlier.has(position) and number % 25 != 0 { earlier.push(tree) }
-
-    seen_at = position + vec2(rng.float() - 0.5, rng.float() - 0.5).scale(2.0 * plan.wander)
-    if plan.later.has(seen_at) and number % 25 != 1 {
-      height = tree.height + Meters.units(rng.below(100))
-      later.push(Tree { id: tree.id, position: truth.inverse().apply(seen_at), height })
-    }
+    height = Meters.units(rng.between(2000, 5000))
+    fieldwork.visit(number, Tree { id: "{number}", position: place.scale(width), height }, edit rng)
   }
 
-  rng.shuffle(edit later)
-  Forest { earlier: Survey.of(earlier), later: Survey.of(later), truth }
+  fieldwork.finish(edit rng)
 }
 
 // Returns a place in the unit square, which is filled row by row.

@@ -3,28 +3,12 @@
 import random
 import sim
 import vectors { vec2 }
-import ./cells { Bounds, Cells }
-import ./forest { Forest }
+import ./cells { Cells }
+import ./forest { Fieldwork, Forest, Plot, View, random_offset }
 import ./geometry { Alignment, Point }
-import ./survey { Meters, Survey, Tree }
+import ./survey { Meters, Tree }
 
-// What one survey maps of the forest.
-data View { ground: List<Bounds>, shortest: Meters = 0, has_heights: Bool = true }
-
-fn View.has(self, tree: Tree) -> Bool {
-  tree.height >= @shortest
-    and @ground.any(part => part.low.max(tree.position).min(part.high) == tree.position)
-}
-
-fn View.record(self, tree: Tree) -> Tree {
-  if @has_heights { tree } else { Tree { ..tree, height: 0 } }
-}
-
-pub type Layout { forest: List<Bounds>, one: View, other: View }
-
-fn rectangle(west: Int, south: Int, width: Int, depth: Int) -> Bounds {
-  Bounds { low: vec2(F64(west), F64(south)), high: vec2(F64(west + width), F64(south + depth)) }
-}
+pub type Layout { forest: List<Plot>, one: View, other: View }
 
 fn any_of(low: Int, high: Int) -> Int { low + Sim.below(high - low + 1) }
 
@@ -32,8 +16,8 @@ fn any_of(low: Int, high: Int) -> Int { low + Sim.below(high - low + 1) }
 pub fn any_plots() -> Layout {
   spacing = any_of(1000, 6000)
   ground = List.filled_by(any_of(2, 4), at => {
-    width = any_of(50, 100)
-    rectangle(at * spacing, any_of(0, spacing), width, width)
+    width = F64(any_of(50, 100))
+    Plot { west: F64(at * spacing), south: F64(any_of(0, spacing)), width }
   })
 
   Layout { forest: ground, one: View { ground }, other: View { ground } }
@@ -43,8 +27,9 @@ pub fn any_plots() -> Layout {
 // lack the short trees, or the heights.
 pub fn any_partial_view() -> Layout {
   (length, width) = (any_of(2000, 3000), any_of(10, 25))
-  flight = rectangle(0, 0, length, 70)
-  (strip, belt) = (rectangle(0, 70 - width, length, 70), rectangle(0, 30, length, width))
+  flight = band(length, south: 0, depth: 70)
+  (strip, belt) =
+    (band(length, south: 70 - width, depth: 70), band(length, south: 30, depth: width))
   shortest = Meters(any_of(44, 48))
   other = sim.one_of([
     View { ground: [strip] },
@@ -60,21 +45,25 @@ pub fn any_partial_view() -> Layout {
 
 // Two flights that share a strip of this size.
 pub fn shared_strip(length: Int, width: Int) -> Layout {
-  against_flight(length, View { ground: [rectangle(0, 70 - width, length, 70)] })
+  against_flight(length, View { ground: [band(length, south: 70 - width, depth: 70)] })
 }
 
 fn against_flight(length: Int, other: View) -> Layout {
-  flight = View { ground: [rectangle(0, 0, length, 70)] }
-  Layout { forest: [rectangle(0, 0, length, 140)], one: flight, other }
+  flight = View { ground: [band(length, south: 0, depth: 70)] }
+  Layout { forest: [band(length, south: 0, depth: 140)], one: flight, other }
+}
+
+fn band(length: Int, south: Int, depth: Int) -> Plot {
+  Plot { south: F64(south), width: F64(length), depth: F64(depth) }
 }
 
 // Scatters about 100 trees to the hectare.
-fn scattered(ground: [Bounds], edit rng: random.Rng) -> List<Tree> {
+fn spaced_trees(ground: [Plot], edit rng: random.Rng) -> List<Tree> {
   var places = List<Point>()
-  for part in ground {
-    size = part.high - part.low
+  for plot in ground {
+    size = plot.size()
     for _ in 0..((size.x * size.y / 72.0).floor().to_int() else panic("a forest is small")) {
-      places.push(part.low + vec2(rng.float() * size.x, rng.float() * size.y))
+      places.push(vec2(plot.west + rng.float() * size.x, plot.south + rng.float() * size.y))
     }
   }
 
@@ -88,25 +77,12 @@ fn scattered(ground: [Bounds], edit rng: random.Rng) -> List<Tree> {
   trees
 }
 
-// Either view may come first. One tree in 25 falls, one in 25 is new, and the others' tops wander
-// up to half a meter each way.
+// Either view may come first.
 pub fn Layout.surveyed(self, seed: Int, max_shift: F64 = 5.0) -> Forest {
-  var rng = random.new(seed), earlier = List<Tree>(), later = List<Tree>()
+  var rng = random.new(seed)
   (first, second) = if rng.chance(0.5) { (@one, @other) } else { (@other, @one) }
-  truth = Alignment((rng.float() - 0.5).to_radians(), any_offset(max_shift, edit rng))
-  for number, tree in scattered(@forest, edit rng) {
-    if first.has(tree) and number % 25 != 0 { earlier.push(first.record(tree)) }
-    if second.has(tree) and number % 25 != 1 {
-      position = truth.inverse().apply(tree.position + any_offset(0.5, edit rng))
-      height = tree.height + Meters.units(rng.below(100))
-      later.push(second.record(Tree { id: tree.id, position, height }))
-    }
-  }
-
-  rng.shuffle(edit later)
-  Forest { earlier: Survey.of(earlier), later: Survey.of(later), truth }
-}
-
-fn any_offset(most: F64, edit rng: random.Rng) -> Point {
-  vec2(rng.float() - 0.5, rng.float() - 0.5).scale(2.0 * most)
+  truth = Alignment((rng.float() - 0.5).to_radians(), random_offset(max_shift, edit rng))
+  var fieldwork = Fieldwork { first, second, truth, wander: 0.5 }
+  for number, tree in spaced_trees(@forest, edit rng) { fieldwork.visit(number, tree, edit rng) }
+  fieldwork.finish(edit rng)
 }
