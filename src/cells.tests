@@ -23,7 +23,7 @@ test "a search agrees with looking at every point" (
 
 type Shape = outliers | clusters | transect | line
 
-fn scattered(shape: Shape) -> List<Point> {
+fn points_in(shape: Shape) -> List<Point> {
   var rng = random.new(1)
   List.filled_by(900, at => {
     (a, b) = (rng.float(), rng.float())
@@ -41,7 +41,7 @@ fn scattered(shape: Shape) -> List<Point> {
 }
 
 test "cells stay about as wide as the trees' spacing on a mostly empty map" {
-  points = scattered(each(Shape.all))
+  points = points_in(each(Shape.all))
   cells = Cells(points)
   expect 5.0 < cells.side() < 20.0
   for at in 0..points.size by 45 {

@@ -2,20 +2,17 @@ import sim
 import vectors { vec2 }
 import ./coverage { plainly_covered }
 import ./fit { scored }
-import ./forest { any_forest }
+import ./forest { any_forest, trees_at }
 import ./ground { plainly_covers, plainly_saw, rectangle }
 import ./outline { Outline, Shape }
-import ./survey { Survey, Tree }
+import ./survey { Survey }
 
 const corners: List<(F64, F64)> = [(0.0, 0.0), (20.0, 0.0), (0.0, 20.0), (20.0, 20.0)]
 
-fn trees_at(places: [(F64, F64)], east: F64) -> Survey {
-  Survey.of(places.map(((x, y)) => Tree { id: "{x} {y}", position: vec2(x + east, y), height: 30 }))
-}
-
 // Both surveys have a square's corners and then these trees, and the later one is 100 m off.
 fn compare(earlier: List<(F64, F64)>, later: List<(F64, F64)>) -> Comparison {
-  (first, second) = (trees_at(corners + earlier, 0.0), trees_at(corners + later, 100.0))
+  first = trees_at((corners + earlier).map(((x, y)) => vec2(x, y)))
+  second = trees_at((corners + later).map(((x, y)) => vec2(x + 100.0, y)))
   surveys = Surveys { earlier: first, later: second, max_distance: 2.0 }
   Comparison(surveys, scored(surveys, Alignment(0.0, vec2(-100.0, 0.0))), 30.0)
 }
@@ -91,10 +88,10 @@ test "every unmatched tree that the other survey covers is missing" (seed: Int) 
   expect_plain_side(comparison.later, fit.pairs.map(pair => pair.later), later, earlier)
 }
 
-fn any_offset(most: Int) -> Point { vec2(F64(1 + Sim.below(most)), F64(1 + Sim.below(most))) }
+fn any_half_size(most: Int) -> Point { vec2(F64(1 + Sim.below(most)), F64(1 + Sim.below(most))) }
 
 fn any_rectangle(kind: outline.Kind, center: Point, most: Int) -> Shape {
-  (low, high) = (center - any_offset(most), center + any_offset(most))
+  (low, high) = (center - any_half_size(most), center + any_half_size(most))
   rectangle(kind, low.x, low.y, high.x, high.y)
 }
 
@@ -129,7 +126,7 @@ test "with either outline or both, an unmatched tree is missing exactly in the s
 
 test "a tree on its own outline's edge is seen, however that survey is turned" {
   alignment = Alignment(F64(each(0..20)) / 7.0, vec2(3.3, -1.7))
-  (earlier, later) = (trees_at([(500.0, 0.0)], 0.0), trees_at([(0.0, 7.3), (13.1, 20.0)], 0.0))
+  (earlier, later) = (trees_at([vec2(500.0, 0.0)]), trees_at([vec2(0.0, 7.3), vec2(13.1, 20.0)]))
   surveys = Surveys { earlier, later, max_distance: 2.0 }
   outlines = Outlines {
     earlier: Outline { shapes: [rectangle(:area, -99.0, -99.0, 999.0, 99.0)] },

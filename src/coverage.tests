@@ -1,6 +1,5 @@
 import sim
-import ./forest { Forest, Plan, Plot, any_forest }
-import ./survey { Tree }
+import ./forest { Forest, Plan, Plot, any_forest, trees_at }
 
 fn Survey.covers(self, place: Point, margin: Distance) -> Bool {
   Coverage { survey: self, alignment: Alignment.unmoved(), reach: 30.0 }.covers_each(
@@ -18,7 +17,7 @@ fn plot(is_mapped: fn(Int, Int) -> Bool) -> Survey {
     }
   }
 
-  Survey.of(trees.map(position => Tree { id: "", position, height: 30 }))
+  trees_at(trees)
 }
 
 test "a place is covered up to the margin from the edge" {

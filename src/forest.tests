@@ -125,6 +125,15 @@ pub fn forest_of_size(count: Size, plan: Plan = Plan {}) -> Forest {
   Forest { ..forest, later: Survey.of(forest.later.trees()[..count]) }
 }
 
+// Trees of one height, which stand at these places.
+pub fn trees_at(places: [Point]) -> Survey {
+  Survey.of(List.filled_by(places.size, at => Tree {
+    id: "{at}",
+    position: places[at],
+    height: 30,
+  }))
+}
+
 // Rounds the positions to multiples of `step`, so that distances tie and trees may coincide.
 pub fn snapped(survey: Survey, step: F64) -> Survey {
   Survey.of(survey.trees().map(tree => {

@@ -1,5 +1,5 @@
 import sim
-import ./forest { Forest, Plan, Plot, any_forest, forest_of_size, snapped }
+import ./forest { Forest, Plan, Plot, any_forest, forest_of_size, trees_at }
 import ./legacy { Grid, Legacy, old_search, open_scorer }
 import ./survey { Survey, Tree }
 
@@ -23,16 +23,10 @@ test "the search finds the old module's alignment" (seed: Int) {
 type Crowded = Int where -6 <= it <= 6
 type Few = List<(Crowded, Crowded)> where it.size <= 6
 
-fn survey_at(spots: Few, east: F64) -> Survey {
-  Survey.of(spots.map(((x, y)) => Tree {
-    id: "",
-    position: vec2(F64(x) + east, F64(y)),
-    height: 30,
-  }))
-}
-
 test "ties go as they did in the old module" (a: Few, b: Few) {
-  (earlier, later) = (survey_at(a, sim.one_of([0.0, 17.0])), survey_at(b, 0.0))
+  east = sim.one_of([0.0, 17.0])
+  earlier = trees_at(a.map(((x, y)) => vec2(F64(x) + east, F64(y))))
+  later = trees_at(b.map(((x, y)) => vec2(F64(x), F64(y))))
   surveys = Surveys { earlier, later, max_distance: sim.one_of([0.001, 1.0, 2.0, 13.0, 1e9]) }
   expect_old_alignment(surveys, Grid { max_shift: sim.one_of([0, 3, 17]), max_turn: 0 })
 }

@@ -1,7 +1,6 @@
 import vectors { vec2 }
 import ./fit { scored }
-import ./forest { Forest, Plan, Plot }
-import ./survey { Survey, Tree }
+import ./forest { Forest, Plan, Plot, trees_at }
 
 test "the true alignment isn't luck, and one that's 20 m off is, however dense the forest" {
   plan = Plan { per_hectare: each(10.0, 100.0, 1000.0), wander: each(0.1, 1.0) }
@@ -11,10 +10,6 @@ test "the true alignment isn't luck, and one that's 20 m off is, however dense t
     ..forest.truth,
     shift: forest.truth.shift + vec2(20.0, 0.0),
   })
-}
-
-fn trees_at(places: [Point]) -> Survey {
-  Survey.of(places.map(position => Tree { id: "", position, height: 30 }))
 }
 
 test "three trees are enough to confirm a slight shift, but not to be placed on a large map" {

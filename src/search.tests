@@ -1,7 +1,7 @@
 import vectors { vec2 }
 import ./fit { scored }
-import ./forest { Forest, Plan, Plot, any_forest }
-import ./geometry { Distance, Point }
+import ./forest { Forest, Plan, Plot, any_forest, trees_at }
+import ./geometry { Distance }
 import ./legacy { Pair, old_search }
 import ./survey { Meters, Survey, Tree }
 
@@ -106,10 +106,8 @@ fn contest_along_line(moves: [F64]) -> Outcome {
     place => List.filled_by(6, at => place + vec2(F64(at / 2 * 5), F64(at % 2 * 15 - 7)))
   )
   moved = List.filled_by(moves.size, at => line[at] + vec2(0.0, moves[at]))
-  contest_between((line + beside).map(tree_at), moved.map(tree_at))
+  contest_between(trees_at(line + beside).trees(), trees_at(moved).trees())
 }
-
-fn tree_at(position: Point) -> Tree { Tree { id: "", position, height: 30 } }
 
 test "pivots win a tie with the grid only if they fit more closely" {
   (north, winning) = each((1.0, Search.grid), (1.4, :pivots))

@@ -1,10 +1,9 @@
 import sim
 import vectors { vec2 }
-import ./forest { Forest, Plan, Plot, any_forest, snapped }
+import ./forest { Forest, Plan, Plot, any_forest, snapped, trees_at }
 import ./geometry { Point, distance_squared }
 import ./mesh { plain_triangles }
 import ./point_index { PointIndex }
-import ./survey { Tree }
 
 pub fn proposals_of(surveys: Surveys) -> List<Proposal> {
   Triangles(surveys).propose(surveys, Halo(surveys.earlier.stand.cells, surveys.max_distance))
@@ -30,25 +29,21 @@ test "a small survey is found inside a large one, whichever came first" {
   expect_right_proposals(Forest(1, Plan { earlier: large, later: small }))
 }
 
-fn proposals_for(earlier: [(F64, F64)], later: [(F64, F64)]) -> List<Proposal> {
-  (first, second) = (Survey.of(earlier.map(tree_at)), Survey.of(later.map(tree_at)))
+fn proposals_for(earlier: [Point], later: [Point]) -> List<Proposal> {
+  (first, second) = (trees_at(earlier), trees_at(later))
   proposals_of(Surveys { earlier: first, later: second, max_distance: 2.0 })
 }
 
-fn tree_at(place: (F64, F64)) -> Tree {
-  Tree { id: "{place}", position: vec2(place.0, place.1), height: 30 }
-}
-
 test "a triangle matches itself, but not its mirror image or a larger copy" {
-  triangle = [(0.0, 0.0), (30.0, 0.0), (0.0, 40.0)]
+  triangle = [vec2(0.0, 0.0), vec2(30.0, 0.0), vec2(0.0, 40.0)]
   expect proposals_for(triangle, triangle.reversed()).size == 1
-  expect proposals_for(triangle, triangle.map(((x, y)) => (-x, y))).is_empty()
-  expect proposals_for(triangle, triangle.map(((x, y)) => (2.0 * x, 2.0 * y))).is_empty()
+  expect proposals_for(triangle, triangle.map(corner => vec2(-corner.x, corner.y))).is_empty()
+  expect proposals_for(triangle, triangle.map(corner => corner.scale(2.0))).is_empty()
 }
 
 test "trees in fewer than three places make no triangle" {
-  places = [(0.0, 0.0), (30.0, 0.0), (0.0, 0.0)][..each(0..=3)]
-  expect proposals_for(places, [(0.0, 0.0), (30.0, 0.0), (0.0, 40.0)]).is_empty()
+  places = [vec2(0.0, 0.0), vec2(30.0, 0.0), vec2(0.0, 0.0)][..each(0..=3)]
+  expect proposals_for(places, [vec2(0.0, 0.0), vec2(30.0, 0.0), vec2(0.0, 40.0)]).is_empty()
 }
 
 fn plain_corners(survey: Survey, only_tall: Bool) -> List<Point> {
@@ -126,7 +121,7 @@ test "the proposals are the plain version's in a forest that's large enough for 
 }
 
 test "the proposals are the plain version's in a plantation, where they tie" {
-  rows = Survey.of(List.filled_by(260, at => tree_at((F64(at % 20) * 10.0, F64(at / 20) * 11.0))))
+  rows = trees_at(List.filled_by(260, at => vec2(F64(at % 20) * 10.0, F64(at / 20) * 11.0)))
   patch = Survey.of(rows.trees()[..3] + rows.trees()[20..22])
   expect_plain_proposals(Surveys { earlier: rows, later: patch, max_distance: 0.5 })
 }

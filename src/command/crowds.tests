@@ -2,7 +2,7 @@
 import random
 import vectors { vec2 }
 import server/scenarios
-import /src/forest { Forest, Plan, Plot }
+import /src/forest { Forest, Plan, Plot, trees_at }
 import /src/survey { Survey, Tree }
 import ./inputs { Inputs, small_grid }
 import ./outcomes { crowd_refusal }
@@ -72,10 +72,7 @@ test "a small survey is a bad file exactly when over half its trees have all the
   count = each(0..11)
   var rng = random.new(each(0..6)), spots = List<(Int, Int)>()
   for _ in 0..count { spots.push((rng.below(6), rng.below(3))) }
-  small = Survey.of(List.filled_by(count, at => {
-    Tree { id: "{at}", position: vec2(F64(spots[at].0), F64(spots[at].1)), height: 30 }
-  }))
-
+  small = trees_at(spots.map(((x, y)) => vec2(F64(x), F64(y))))
   for distance in 1..=4 {
     crowded = spots.count(
       ((x, y)) => spots.all(
