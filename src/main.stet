@@ -17,7 +17,7 @@ import ./outline { Outline, Outlines }
 import ./report
 import ./row_rules
 import ./search { Contest }
-import ./survey { QuickReader, Survey }
+import ./survey { Survey }
 
 // Aligns two CSV maps of treetops (id, x, y and height, in meters), and lists the trees that match,
 // have fallen or have appeared.
@@ -48,15 +48,11 @@ fn read_quickly(path: Path) -> Survey? {
   if (try io.stat(path)).kind is not :file { return none }
   file = io.open(path)
   file.fail_if_changed(() => {
-    size = file.size()
-    var reader = QuickReader(size)
-    var buffer = List.filled(min(size + 1, bytes_per_piece), u8(0))
-    var at = 0
-    loop {
-      filled = file.read_at(at, edit buffer)
-      at += try reader.add(buffer[..filled], is_last: filled < buffer.size)
-      if filled < buffer.size { return reader.finish() }
-    }
+    survey.parse_quickly(
+      file.size(),
+      bytes_per_piece,
+      (at, edit buffer) => file.read_at(at, edit buffer),
+    )
   })
 }
 

@@ -7,13 +7,28 @@ type Role = id | x | y | height | other
 
 const shortest_line = "a,0,0,0\n"
 
-pub type QuickReader { file_size: Size, roles: List<Role> = [], columns: Columns = Columns {} }
+// `read_at` fills a buffer from an offset in the file, unless that ends first, and returns how many
+// bytes it read.
+pub fn parse_quickly<E>(
+  file_size: Size,
+  piece_size: Size,
+  read_at: fn(Int, edit [u8]) -> Int fails E,
+) -> Survey? {
+  var reader = QuickReader { file_size }
+  var buffer = List.filled(min(file_size + 1, piece_size), u8(0))
+  var at = 0
+  loop {
+    filled = read_at(at, edit buffer)
+    at += try reader.add(buffer[..filled], is_last: filled < buffer.size)
+    if filled < buffer.size { return reader.finish() }
+  }
+}
 
-pub fn QuickReader.new(file_size: Size) -> QuickReader { QuickReader { file_size } }
+type QuickReader { file_size: Size, roles: List<Role> = [], columns: Columns = Columns {} }
 
 // Reads the piece's whole lines, or all of the file's last piece, and returns how many bytes that
 // was. Once it has returned none, the reader is of no more use.
-pub fn QuickReader.add(edit self, piece: [u8], is_last: Bool) -> Size? {
+fn QuickReader.add(edit self, piece: [u8], is_last: Bool) -> Size? {
   size: Size = if is_last { piece.size } else { (try piece.find_last('\n')) + 1 }
   var lines = try piece[..size].utf8()
   if @roles.is_empty() {
@@ -30,7 +45,7 @@ pub fn QuickReader.add(edit self, piece: [u8], is_last: Bool) -> Size? {
   if read_lines(lines, @roles, edit @columns) { size } else { none }
 }
 
-pub fn QuickReader.finish(take self) -> Survey? {
+fn QuickReader.finish(take self) -> Survey? {
   columns = take @columns
   (may_repeat, stand) = parallel.both_complete(
     () => columns.ids.may_repeat(),

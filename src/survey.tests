@@ -32,13 +32,12 @@ test "a cell that isn't a number is refused" {
   }
 }
 
-fn read_quickly(text: Str, piece_size: Size = 64) -> Survey? {
-  var reader = QuickReader(text.size), at = 0
-  loop {
-    piece = text.bytes[at..].first_items(piece_size)
-    at += try reader.add(piece, is_last: piece.size < piece_size)
-    if piece.size < piece_size { return reader.finish() }
-  }
+fn parse_in_pieces(text: Str, piece_size: Size = 64) -> Survey? {
+  parse_quickly(text.size, piece_size, (at, edit buffer) => {
+    piece = text.bytes[at..].first_items(buffer.size)
+    buffer[..piece.size].copy_from(piece)
+    piece.size
+  })
 }
 
 fn any_cell(column: Str) -> Text {
@@ -90,12 +89,12 @@ test "whatever is read quickly is read the same by the CSV library" (_seed: Int)
   ending = sim.one_of(["\n", "\r\n", "\n\n"])
   lines = List.filled_by(Sim.below(4), _ => names.map(any_cell).join(","))
   text = names.join(",") + ending + lines.join(ending) + sim.one_of([ending, ""])
-  if read_quickly(text) is some(survey) { expect survey == parse(text) }
+  if parse_in_pieces(text) is some(survey) { expect survey == parse(text) }
 }
 
 test "a long survey is read quickly in pieces, unless an id repeats" {
   lines = List.filled_by(900, n => "\"tree {n}\",{809_000 + n}.25,-{n}.5,{n % 60}.125\r\n")
   text = "\"ID\",x,y,height\r\n" + lines.join("")
-  expect read_quickly(text, each(64, 4096)) == parse(text)
-  expect read_quickly(text + lines[17]) is none
+  expect parse_in_pieces(text, each(64, 4096)) == parse(text)
+  expect parse_in_pieces(text + lines[17]) is none
 }
