@@ -9,15 +9,14 @@ import ./comparison { Comparison }
 import ./drops { is_kept_from, without_far_drops }
 import ./fit { Fit, Surveys }
 import ./geometry { Distance }
-import ./ground
 import ./heights { heights_disagree }
+import ./input { BadFile, read_outline, read_survey, refuse_crowd, was_outlined, was_read }
 import ./legacy { Grid, GridDegrees, GridMeters }
 import ./luck { is_fluke }
-import ./outline { Outline, Outlines }
+import ./outline { Outlines }
 import ./report
 import ./row_rules
 import ./search { Contest }
-import ./survey { Survey }
 
 // Aligns two CSV maps of treetops (id, x, y and height, in meters), and lists the trees that match,
 // have fallen or have appeared.
@@ -41,104 +40,12 @@ const no_alignment: u8 = 1
 const bad_input: u8 = 2
 const lost_output: u8 = 3
 
-const bytes_per_piece = 64 * 1024
-
-// Returns none for anything but a plainly written survey in an ordinary file.
-fn read_quickly(path: Path) -> Survey? {
-  if (try io.stat(path)).kind is not :file { return none }
-  file = io.open(path)
-  file.fail_if_changed(() => {
-    survey.parse_quickly(
-      file.size(),
-      bytes_per_piece,
-      (at, edit buffer) => file.read_at(at, edit buffer),
-    )
-  })
-}
-
-fn read_survey(file: cli.File) -> Survey {
-  // The survey is what one of the two readers made of this file, and no other is opened.
-  claim before io.open(path) { path == file.path() }
-  claim before io.read_text(path, _) { path == file.path() }
-  claim if succeeds {
-    (last read_quickly returned some(found) and identical(result, found))
-      or (last io.read_text returned contents
-        and last survey.parse(contents) returned parsed
-        and identical(result, parsed))
-  }
-
-  // Whatever goes wrong here is met again below, and reported.
-  if take (read_quickly(file.path()) catch _ { none }) is some(quick) { return quick }
-
-  text = io.read_text(file.path()) catch e {
-    fail Failure { exit_code: bad_input, message: "{e.unquoted()}" }
-  }
-
-  survey.parse(text) catch e {
-    fail Failure { exit_code: bad_input, message: "{file.text()}: {e}" }
-  }
-}
-
-fn read_outline(given: cli.File?, trees: Survey) -> Outline? {
-  // The outline is what was made of this file, and there's one whenever a file is given.
-  claim before io.read_text(path, _) { given is some(named) and path == named.path() }
-  claim if succeeds {
-    if result is some(found) {
-      last io.read_text returned contents
-        and last outline.parse(contents) returned parsed
-        and identical(found, parsed)
-    } else {
-      given is none
-    }
-  }
-
-  file = try given
-  text = io.read_text(file.path()) catch e {
-    fail Failure { exit_code: bad_input, message: "{e.unquoted()}" }
-  }
-
-  drawn = outline.parse(text) catch e {
-    fail Failure { exit_code: bad_input, message: "{file.text()}: {e}" }
-  }
-
-  unseen = ground.saw_each(drawn, trees.positions).count(is_seen => not is_seen)
-  if 2 * unseen > trees.size() {
-    problem = "most of its survey's trees stand where it didn't see. "
-      + "Is it in that survey's coordinates?"
-    fail Failure { exit_code: bad_input, message: "{file.text()}: {problem}" }
-  }
-
-  drawn
-}
-
-// With this many in range, any alignment pairs every tree, and the searches can rule nothing out.
-const crowd = 10
-
-fn refuse_crowd(file: cli.File, trees: Survey, max_distance: Distance) {
-  others = min(crowd, trees.size() - 1)
-  if others > 0 and trees.stand.cells.is_crowded(max_distance, others) {
-    how_many = if others == crowd { "{crowd}" } else { "all the" }
-    problem = "most trees have {how_many} others within --max-distance. Are x and y in meters?"
-    fail Failure { exit_code: bad_input, message: "{file.text()}: {problem}" }
-  }
-}
-
 // Fails if anything that has been printed was lost.
 fn flush_output() {
   claim Stdout.write never called
 
   io.with_stdout(_ => {}) catch e {
     fail Failure { exit_code: lost_output, message: "the output is incomplete: {e}" }
-  }
-}
-
-spec fn was_read(file: cli.File, wanted: Survey) -> Bool {
-  any read_survey(given) returned found { identical(given, file) and identical(found, wanted) }
-}
-
-spec fn was_outlined(file: cli.File?, trees: Survey, wanted: Outline?) -> Bool {
-  any read_outline(given, checked) returned found {
-    identical(given, file) and identical(checked, trees) and identical(found, wanted)
   }
 }
 
@@ -272,6 +179,10 @@ fn run(options: Options) {
   io.print_error(report.summary(surveys, contest, shown))
 }
 
+fn stop(exit_code: u8, message: Str) -> u8 {
+  io.report(exit_code, "sametrees: {system.unquoted_line(message)}")
+}
+
 fn main() -> u8 {
   claim before run(given) {
     any cli.read<Options>(_, _, _, _, _) returned parsed { identical(given, parsed) }
@@ -279,7 +190,10 @@ fn main() -> u8 {
 
   options = cli.read<Options>("sametrees") catch e { return cli.report(e) }
   run(options) catch failure {
-    return io.report(failure.exit_code, "sametrees: {system.unquoted_line(failure.message)}")
+    return match failure {
+      BadFile(bad) => stop(bad_input, bad.message)
+      Failure(other) => stop(other.exit_code, other.message)
+    }
   }
 
   0
