@@ -5,17 +5,13 @@ import cli
 import cores
 import io
 import system
-import ./comparison { Comparison }
-import ./drops { is_kept_from, without_far_drops }
-import ./fit { Fit, Surveys }
+import ./fit { Surveys }
 import ./geometry { Distance }
-import ./heights { heights_disagree }
 import ./input { BadFile, read_outline, read_survey, refuse_crowd, was_outlined, was_read }
+import ./judgment { Misfit, judge }
 import ./legacy { Grid, GridDegrees, GridMeters }
-import ./luck { is_fluke }
 import ./outline { Outlines }
 import ./report
-import ./row_rules
 import ./search { Contest }
 
 // Aligns two CSV maps of treetops (id, x, y and height, in meters), and lists the trees that match,
@@ -34,7 +30,7 @@ data Options {
 
 Options is cli.Cli { earlier as "EARLIER", later as "LATER" }
 
-type Failure { exit_code: u8, message: Text }
+type LostOutput { message: Text }
 
 const no_alignment: u8 = 1
 const bad_input: u8 = 2
@@ -44,86 +40,53 @@ const lost_output: u8 = 3
 fn flush_output() {
   claim Stdout.write never called
 
-  io.with_stdout(_ => {}) catch e {
-    fail Failure { exit_code: lost_output, message: "the output is incomplete: {e}" }
-  }
+  io.with_stdout(_ => {}) catch e { fail LostOutput { message: "the output is incomplete: {e}" } }
 }
 
-spec fn was_convincing(surveys: Surveys, fit: Fit, reach: Distance, outlines: Outlines) -> Bool {
-  any Comparison.new(compared, judged, given, drawn) returned made {
-    identical(compared, surveys)
-      and identical(judged, fit)
-      and identical(given, reach)
-      and identical(drawn, outlines)
-      and made.is_convincing()
-  }
-}
-
+// Reads the files, and compares them.
 fn run(options: Options) {
-  // The surveys are those of the two files, in their order.
-  claim before report.print_trees(compared, _) {
-    was_read(options.earlier, compared.earlier) and was_read(options.later, compared.later)
+  // It compares the two surveys in their order, each with its own outline, by the user's options.
+  claim before compare(surveys, outlines, given) {
+    was_read(options.earlier, surveys.earlier)
+      and was_read(options.later, surveys.later)
+      and was_outlined(options.earlier_outline, surveys.earlier, outlines.earlier)
+      and was_outlined(options.later_outline, surveys.later, outlines.later)
+      and identical(surveys.max_distance, options.max_distance)
+      and identical(given, options)
   }
 
-  // The rules hold for whatever is reported, at the distance and the reach that the user asked for.
-  claim before report.print_trees(compared, reported) {
-    identical(compared.max_distance, options.max_distance)
-      and reported.fit.matches_no_tree_twice()
-      and reported.fit.matches_only_close_trees(compared)
-      and last Comparison.new(_, _, _, drawn) returned _
-      and reported.follows_shared_area(compared, options.reach, drawn)
+  // That's done once, and nothing else prints.
+  claim if succeeds { compare.calls.size == 1 and compare returned _ }
+  claim never uses Stdout except [compare]
+
+  both = cores.map([options.earlier, options.later], read_survey)
+  refuse_crowd(options.earlier, both[0], options.max_distance)
+  refuse_crowd(options.later, both[1], options.max_distance)
+  outlines = Outlines {
+    earlier: read_outline(options.earlier_outline, both[0]),
+    later: read_outline(options.later_outline, both[1]),
   }
 
-  // So they hold for the rows of its table.
-  claim before report.print_trees(compared, reported) {
-    row_rules.has_each_tree_once(compared, reported)
-      and last Comparison.new(_, _, _, drawn) returned _
-      and row_rules.has_only_earned_statuses(compared, reported, options.reach, drawn)
-      and row_rules.has_changes_only_on_seen_ground(compared, reported, drawn)
-  }
+  surveys = Surveys { earlier: both[0], later: both[1], max_distance: options.max_distance }
+  compare(surveys, outlines, options)
+}
 
-  // Each outline is the one that was given for its survey.
-  claim before report.print_trees(compared, reported) {
-    last Comparison.new(compared, _, reach, drawn) returned made
-      and identical(reach, options.reach)
-      and was_outlined(options.earlier_outline, compared.earlier, drawn.earlier)
-      and was_outlined(options.later_outline, compared.later, drawn.later)
-      and identical(reported, made)
-  }
-
-  // The fit is the winner of a contest on those surveys, with the grid that the user asked for.
-  // It lacks only the pairs that --max-drop splits.
-  claim before report.print_trees(compared, reported) {
-    last Contest.new(compared, searched) returned held
+// Aligns the surveys, and prints the table and its summary.
+fn compare(surveys: Surveys, outlines: Outlines, options: Options) {
+  // The fit that's judged is the winner of a contest on the grid that the user asked for.
+  claim before judge(_, judged, _, _, _) {
+    last Contest.new(surveys, searched) returned held
       and searched.max_shift == options.grid_shift
       and searched.max_turn == options.grid_turn
-      and is_kept_from(compared, reported.fit, held.winner(compared).fit, options.max_drop)
+      and last Contest.winner(held, surveys) returned won
+      and identical(judged, won.fit)
   }
 
+  // The table is what `judge` made of it, so it keeps all the rules that are claimed there.
   claim before report.print_trees(compared, reported) {
-    if options.max_drop is some(limit) {
-      last Contest.new returned held
-        and row_rules.matches_exactly_the_small_drops(
-          compared,
-          reported,
-          held.winner(compared).fit,
-          limit,
-        )
-    }
-  }
-
-  // No table is printed for a fit that fails the rule on heights.
-  claim before report.print_trees(compared, _) {
-    last Contest.new returned held and not heights_disagree(compared, held.winner(compared).fit)
-  }
-
-  // A table is printed only if the surveys line up, which is judged before any pair is split.
-  claim before report.print_trees(compared, _) {
-    last Contest.new returned held
-      and last is_fluke(compared, judged) returned false
-      and identical(judged, held.winner(compared).fit)
-      and last Comparison.new(_, _, _, drawn) returned _
-      and was_convincing(compared, judged, options.reach, drawn)
+    identical(compared, surveys)
+      and last judge(surveys, _, options.reach, outlines, options.max_drop) returned made
+      and identical(reported, made)
   }
 
   // It's printed once, and the summary is of the same fit.
@@ -135,48 +98,12 @@ fn run(options: Options) {
       and identical(described, held)
   }
 
-  both = cores.map([options.earlier, options.later], read_survey)
-  refuse_crowd(options.earlier, both[0], options.max_distance)
-  refuse_crowd(options.later, both[1], options.max_distance)
-  outlines = Outlines {
-    earlier: read_outline(options.earlier_outline, both[0]),
-    later: read_outline(options.later_outline, both[1]),
-  }
-
-  surveys = Surveys { earlier: both[0], later: both[1], max_distance: options.max_distance }
-  grid = Grid { max_shift: options.grid_shift, max_turn: options.grid_turn }
-  contest = Contest(surveys, grid)
-  comparison = Comparison(surveys, contest.winner(surveys).fit, options.reach, outlines)
-  if not comparison.is_convincing() {
-    message = "the surveys don't line up: even the best fit matches too few trees"
-    fail Failure { exit_code: no_alignment, message }
-  }
-
-  if is_fluke(surveys, comparison.fit) {
-    message = "the surveys don't line up: even the best fit could be luck"
-    fail Failure { exit_code: no_alignment, message }
-  }
-
-  if heights_disagree(surveys, comparison.fit) {
-    message = "the surveys don't line up: the matched trees' heights disagree. "
-      + "If the trees stand in rows, try a smaller --grid-shift."
-    fail Failure { exit_code: no_alignment, message }
-  }
-
-  // A split pair's trees are judged like any other unmatched ones, so that neither is called fallen
-  // or appeared outside the shared area.
-  shown = if options.max_drop is some(max_drop) {
-    kept = without_far_drops(surveys, comparison.fit, max_drop)
-    Comparison(surveys, kept, options.reach, outlines)
-  } else {
-    comparison
-  }
-
-  proof row_rules.each_tree_has_one_row(surveys, shown)
-  proof row_rules.each_status_is_earned(surveys, shown, options.reach, outlines)
-  _ = report.print_trees(surveys, shown)
+  contest = Contest(surveys, Grid { max_shift: options.grid_shift, max_turn: options.grid_turn })
+  winner = contest.winner(surveys)
+  comparison = judge(surveys, winner.fit, options.reach, outlines, options.max_drop)
+  _ = report.print_trees(surveys, comparison)
   flush_output()
-  io.print_error(report.summary(surveys, contest, shown))
+  io.print_error(report.summary(surveys, contest, comparison))
 }
 
 fn stop(exit_code: u8, message: Str) -> u8 {
@@ -191,8 +118,9 @@ fn main() -> u8 {
   options = cli.read<Options>("sametrees") catch e { return cli.report(e) }
   run(options) catch failure {
     return match failure {
+      Misfit(misfit) => stop(no_alignment, misfit.message())
       BadFile(bad) => stop(bad_input, bad.message)
-      Failure(other) => stop(other.exit_code, other.message)
+      LostOutput(lost) => stop(lost_output, lost.message)
     }
   }
 
