@@ -2,7 +2,7 @@
 // over the corners, as Shamos and Hoey's does. Two edges can't cross before they've been next to
 // each other on that line, and two that only touch do so at a corner.
 import ./edge { Edge }
-import ./surround { Spot }
+import ./spot { Spot }
 
 // Two edges that cross or touch, each by the index of the corner that it begins at.
 pub data Contact { first: Size, second: Size }

@@ -7,7 +7,8 @@ import ./ground
 import ./ground_rules
 import ./outline { Outline }
 import ./point_index { PointIndex }
-import ./surround { Spot, is_among }
+import ./spot { Spot }
+import ./surround { is_among, is_in_triangle, is_surrounded, may_be_on_edge }
 import ./survey { Survey }
 
 // The alignment puts the survey on the map that's asked about. Only trees within `reach` of a place
@@ -30,7 +31,7 @@ pub spec fn Coverage.surrounds(self, point: Point) -> Bool {
         @has_tree_near(point, a)
           and @has_tree_near(point, b)
           and @has_tree_near(point, c)
-          and spot.is_in_triangle(a, b, c)
+          and is_in_triangle(spot, a, b, c)
       }
     }
   }
@@ -152,7 +153,7 @@ fn Coverage.is_surrounded_by(self, point: Point, nearby: [Spot]) -> Bool {
   proved require every spot in nearby { @has_tree_near(point, spot) }
   claim if result { @surrounds(point) }
 
-  Spot(point).is_surrounded(nearby)
+  is_surrounded(Spot(point), nearby)
 }
 
 fn with_margin(place: Point, margin: Distance) -> [Point; 5] {
@@ -186,7 +187,7 @@ fn Coverage.clear_verdict(self, place: Point, margin: Distance) -> Bool? {
       if distance_squared(tree, point) <= @reach * @reach { nearby.push(Spot(tree)) }
     })
 
-    if Spot(point).may_be_on_edge(nearby) {
+    if may_be_on_edge(Spot(point), nearby) {
       is_clear = false
     } else if not @is_surrounded_by(point, nearby) {
       return false
@@ -235,7 +236,7 @@ fn Coverage.is_between(self, point: Point, trees: [Point; 4]) -> Bool {
 
   if not trees.all(tree => distance_squared(tree, point) <= @reach * @reach) { return false }
   (spot, a, b, c, d) = (Spot(point), Spot(trees[0]), Spot(trees[1]), Spot(trees[2]), Spot(trees[3]))
-  spot.is_in_triangle(a, b, c) or spot.is_in_triangle(a, c, d)
+  is_in_triangle(spot, a, b, c) or is_in_triangle(spot, a, c, d)
 }
 
 // Visits every aligned tree that's within `radius` of the place, and some others.

@@ -49,7 +49,7 @@ pub fn plainly_covered(coverage: Coverage, places: [Point], margin: Distance) ->
   steps = [vec2(0.0, 0.0), vec2(1.0, 1.0), vec2(1.0, -1.0), vec2(-1.0, 1.0), vec2(-1.0, -1.0)]
   places.map(place => steps.all(step => {
     point = place + step.scale(margin)
-    Spot(point).is_surrounded(index.in_circle(point, coverage.reach).map(at => Spot(trees[at])))
+    is_surrounded(Spot(point), index.in_circle(point, coverage.reach).map(at => Spot(trees[at])))
   }))
 }
 

@@ -1,7 +1,7 @@
 // The edges of a polygon, in whole millimeters, where every answer is exact.
 import ./edge_rules { is_within, leftness, meets_ray }
 import ./geometry { Distance }
-import ./surround { Spot }
+import ./spot { Spot }
 
 pub data Edge { from: Spot, to: Spot }
 

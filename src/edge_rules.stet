@@ -1,7 +1,7 @@
 // Where a spot stands from an edge, in exact arithmetic. Spots are in millimeters, and margins in
 // micrometers.
 import ./edge { Edge }
-import ./surround { Spot }
+import ./spot { Spot }
 
 // It's the spot's distance to the left of the edge's line, times the edge's length.
 pub spec fn leftness(edge: Edge, spot: Spot) -> Int {

@@ -8,7 +8,7 @@ import ./edge_rules { edge_past_the_margin_is_clear, is_within, leftness, meets_
 import ./geometry { Alignment, Distance, Point }
 import ./ground_rules { covers, edges_of, is_by_edge, is_enclosed, saw, spot_of }
 import ./outline { Kind, Outline, Shape }
-import ./surround { Millimeters, Spot }
+import ./spot { Millimeters, Spot }
 
 // A place is on the border of a shape if it's on an edge, or less than a margin from one. It's
 // inside an outline if it's inside some area and outside every hole, and outside if it's inside

@@ -4,7 +4,7 @@ import ./edge { Edge, micrometers }
 import ./edge_rules { is_within, meets_ray }
 import ./geometry { Alignment, Distance, Point }
 import ./outline { Outline, Shape }
-import ./surround { Spot }
+import ./spot { Spot }
 
 // The program stops if a point is too far off to have a spot.
 pub spec fn spot_of(point: Point) -> Spot { Spot.nearest(point) else Spot { x: 0, y: 0 } }

@@ -3,7 +3,7 @@ import csv
 import vectors { vec2 }
 import ./contact { find_contact }
 import ./geometry { Point }
-import ./surround { Spot }
+import ./spot { Spot }
 import ./survey { is_on_map }
 
 pub type Kind = area | hole

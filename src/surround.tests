@@ -3,7 +3,7 @@ type Crowded = Int where -2 <= it <= 2
 
 fn surround_origin(places: [(Crowded, Crowded)]) -> Bool {
   trees = places.map(((x, y)) => Spot { x, y })
-  Spot { x: 0, y: 0 }.is_surrounded(trees)
+  is_surrounded(Spot { x: 0, y: 0 }, trees)
 }
 
 test "trees in a cross surround its center, and trees in a line surround nothing" {
@@ -32,12 +32,12 @@ test "the trees' order only matters to a spot that may be on their edge" (
 ) {
   var trees = places.first_items(6).map(((x, y)) => Spot { x, y })
   origin = Spot { x: 0, y: 0 }
-  if origin.may_be_on_edge(trees) { return }
+  if may_be_on_edge(origin, trees) { return }
 
-  answer = origin.is_surrounded(trees)
+  answer = is_surrounded(origin, trees)
   for _ in 0..trees.size {
     trees.rotate_left(1)
-    expect origin.is_surrounded(trees) == answer
-      and origin.is_surrounded(trees.reversed()) == answer
+    expect is_surrounded(origin, trees) == answer
+      and is_surrounded(origin, trees.reversed()) == answer
   }
 }
