@@ -2,7 +2,7 @@
 // A later tree that has an earlier one in range is paired, unless another wants the same tree. So
 // only the few that compete have to be paired for each shift.
 import parallel
-import vectors { Vec2, vec2 }
+import vectors { vec2 }
 import ./cells { Bounds }
 import ./fit { Surveys }
 import ./geometry { Alignment, Point, distance_squared }

@@ -9,11 +9,11 @@ import ./outline { Outlines }
 // later one to have appeared.
 pub type Fate = matched | missing | outside
 
+// How many of a survey's trees are matched. Under half, the matches in the shared area are counted.
+pub type MatchedShare = at_least_half | under_half(in_shared_area: Int)
+
 // One survey's trees, in its own order.
-pub data Side {
-  fates: List<Fate>,
-  matched_inside: Int?,  // how many matches stand in the shared area, if under half are matched
-}
+pub data Side { fates: List<Fate>, matched: MatchedShare }
 
 pub data Comparison { fit: Fit, earlier: Side, later: Side }
 
@@ -84,7 +84,7 @@ pub fn Comparison.new(
   surveys: Surveys,
   take fit: Fit,
   reach: Distance,
-  outlines: Outlines = Outlines {},
+  outlines: Outlines,
 ) -> Comparison {
   claim identical(result.fit, fit)
   claim result.follows_shared_area(surveys, reach, outlines)
@@ -119,13 +119,13 @@ pub fn Comparison.new(
   }
 
   Comparison {
-    earlier: judge(earlier, earlier_matched, later, surveys.max_distance),
-    later: judge(later, later_matched, earlier, surveys.max_distance),
+    earlier: side_of(earlier, earlier_matched, later, surveys.max_distance),
+    later: side_of(later, later_matched, earlier, surveys.max_distance),
     fit,
   }
 }
 
-fn judge(own: Coverage, matched: [Bool], other: Coverage, margin: Distance) -> Side {
+fn side_of(own: Coverage, matched: [Bool], other: Coverage, margin: Distance) -> Side {
   require matched.size == own.survey.size()
   claim result.fates.size == matched.size
   claim every tree, fate in result.fates { (fate is :matched) == matched[tree] }
@@ -154,7 +154,10 @@ fn judge(own: Coverage, matched: [Bool], other: Coverage, margin: Distance) -> S
     if matched[tree] and is_shared { matched_inside += 1 }
   }
 
-  Side { fates, matched_inside: if has_few_matches { matched_inside } else { none } }
+  Side {
+    fates,
+    matched: if has_few_matches { :under_half(matched_inside) } else { :at_least_half },
+  }
 }
 
 table fate_of(is_matched: Bool, is_shared: Bool) -> Fate {
@@ -176,6 +179,8 @@ const min_matches_inside = 10
 
 // Half of the whole survey has to be matched, or else half of its part of the shared area.
 fn Side.is_mostly_matched(self) -> Bool {
-  matched_inside = @matched_inside else return true
-  matched_inside >= min_matches_inside and matched_inside >= @count(:missing)
+  match @matched {
+    :at_least_half => true
+    :under_half(inside) => inside >= min_matches_inside and inside >= @count(:missing)
+  }
 }

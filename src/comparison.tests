@@ -14,7 +14,7 @@ fn compare(earlier: List<(F64, F64)>, later: List<(F64, F64)>) -> Comparison {
   first = trees_at((corners + earlier).map(((x, y)) => vec2(x, y)))
   second = trees_at((corners + later).map(((x, y)) => vec2(x + 100.0, y)))
   surveys = Surveys { earlier: first, later: second, max_distance: 2.0 }
-  Comparison(surveys, scored(surveys, Alignment(0.0, vec2(-100.0, 0.0))), 30.0)
+  Comparison(surveys, scored(surveys, Alignment(0.0, vec2(-100.0, 0.0))), 30.0, Outlines {})
 }
 
 test "an unmatched tree is missing only well inside the other survey" {
@@ -37,7 +37,7 @@ fn overlapping(matched_inside: Size, missing: Size) -> Side {
   fates = List.filled(matched_inside + 5, Fate.matched)
     + List.filled(missing, Fate.missing)
     + List.filled(50, Fate.outside)
-  Side { fates, matched_inside }
+  Side { fates, matched: :under_half(matched_inside) }
 }
 
 test "matches along the edge don't make up for missing trees inside" {
@@ -73,7 +73,8 @@ fn expect_plain_side(side: Side, paired: [u32], own: Coverage, other: Coverage) 
   })
 
   inside = paired.count(tree => covered[tree])
-  expect side.matched_inside == if 2 * paired.size < covered.size { some(inside) } else { none }
+  expect side.matched
+    == if 2 * paired.size < covered.size { MatchedShare.under_half(inside) } else { :at_least_half }
 }
 
 // The claims would hold of code that called every unmatched tree outside.
@@ -81,7 +82,7 @@ test "every unmatched tree that the other survey covers is missing" (seed: Int) 
   forest = any_forest(seed, 120)
   (alignment, reach) = (sim.one_of([Alignment.unmoved(), forest.truth]), sim.one_of([30.0, 15.0]))
   fit = scored(forest.surveys(), alignment)
-  comparison = Comparison(forest.surveys(), fit, reach)
+  comparison = Comparison(forest.surveys(), fit, reach, Outlines {})
   earlier = Coverage { survey: forest.earlier, alignment: Alignment.unmoved(), reach }
   later = Coverage { survey: forest.later, alignment, reach }
   expect_plain_side(comparison.earlier, fit.pairs.map(pair => pair.earlier), earlier, later)

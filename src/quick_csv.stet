@@ -159,7 +159,7 @@ inline fn Number.to_height(self) -> Height? {
   Height.of(Meters.units(try @digits.checked_mul([100, 10, 1][@places])))
 }
 
-const max_probes = 64
+const max_collisions = 64
 
 // It's true if an id repeats, and also if so many hashes collide that this would be slow.
 fn Ids.may_repeat(self) -> Bool {
@@ -172,10 +172,10 @@ fn Ids.may_repeat(self) -> Bool {
       hash = (hash.rotate_left(29) ^ word.load_le64_padded()) *% 0x9e37_79b9_7f4a_7c15
     }
 
-    var entry = Int(hash >> (64 - bits)), probes = 0
+    var entry = Int(hash >> (64 - bits)), collisions = 0
     while table[entry] != 0 {
-      if @at(table[entry] - 1) == id or probes == max_probes { return true }
-      (entry, probes) = ((entry + 1) & (table.size - 1), probes + 1)
+      if @at(table[entry] - 1) == id or collisions == max_collisions { return true }
+      (entry, collisions) = ((entry + 1) & (table.size - 1), collisions + 1)
     }
 
     table[entry] = u32(tree + 1)

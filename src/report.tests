@@ -3,6 +3,7 @@ import sim
 import system { FakeStdout }
 import ./fit { scored }
 import ./forest { Forest, Plan, Plot, any_forest }
+import ./outline { Outlines }
 import ./survey { Meters, Tree }
 
 // The plain version makes a record for each row, and has the library write it.
@@ -80,7 +81,7 @@ fn plain_table(surveys: Surveys, comparison: Comparison) -> Text {
 
 fn expect_plain_table(earlier: Survey, later: Survey, alignment: Alignment) {
   surveys = Surveys { earlier, later, max_distance: 2.0 }
-  comparison = Comparison(surveys, scored(surveys, alignment), 30.0)
+  comparison = Comparison(surveys, scored(surveys, alignment), 30.0, Outlines {})
   var printed = FakeStdout.new()
   with Stdout = edit printed { _ = print_trees(surveys, comparison) }
   expect printed.out.utf8_lossy() == plain_table(surveys, comparison)

@@ -1,5 +1,4 @@
 // What becomes of most later trees under every alignment that's near one, in any patch.
-import vectors { vec2 }
 import ./cells { Bounds, Cells }
 import ./fit { Surveys }
 import ./geometry { Alignment, Point, distance_squared }

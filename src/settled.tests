@@ -1,3 +1,4 @@
+import vectors { vec2 }
 import ./fit { scored }
 import ./forest { Forest, Plan }
 
